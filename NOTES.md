@@ -1,0 +1,27 @@
+# Notes
+
+## Open questions for the owner
+The brief is silent on these. Each has the answer that the program gives today.
+
+1. **Can a merge change who is credited with an earlier reservation?** Yes. The two records are
+   replayed as one from the start, so the broker who really came first is credited. Asking about a
+   moment before the merge was recorded gives the answer that was known then.
+2. **May a broker whose protection lapsed get a new period by registering again?** No, however long
+   they wait, or they could keep a buyer forever by paperwork. It takes a qualifying activity, or the
+   buyer's request.
+3. **What happens to a registration that comes second?** It waits in line, and its own period runs
+   meanwhile. If it's still running when those ahead lapse, that broker takes over. Throwing it away
+   would punish a broker who only turns out to be second when two records are merged.
+4. **Which former brokers are owed a share?** One whom the buyer switched away from, and one who
+   lapsed after at least one qualifying activity, each for as many days as the policy says. Several
+   divide the policy's percentage equally. They're owed it on a direct sale too.
+5. **Does a switch need notice or approval?** No. It takes effect at the moment it's recorded for,
+   so the office should record only the requests that it has accepted.
+
+## Rules that must always hold
+1. A buyer has at most one protected broker per project at any moment.
+2. Registering again without a qualifying activity never extends protection.
+3. Nobody takes a buyer from the protected broker before the expiration date, unless the buyer asks.
+4. A reservation is credited to whoever held protection at that moment.
+5. The shares of a reservation add up to exactly one hundred percent, and nobody is paid twice.
+6. Records that are the same person give the answer that one record would have given.
