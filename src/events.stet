@@ -1,0 +1,24 @@
+// What the sales office records.
+import unicode
+import ./dubai { Time }
+
+// Identifies a buyer's record, a broker, a project, a unit or a kind of activity. Names are
+// compared exactly, so a stray space or a hidden character would silently make one broker into two.
+pub type Name = Text where is_name(it), "must be a name with no outer spaces or control characters"
+
+fn is_name(text: Str) -> Bool {
+  not text.is_empty()
+    and unicode.trim(text) == text
+    and not text.char_list().any(char => char.is_unsafe_to_print())
+}
+
+pub type Action =
+  | registration(broker: Name)
+  | activity(broker: Name, kind: Name)  // such as a viewing
+
+pub data Event { at: Time, buyer: Name, project: Name, action: Action }
+
+test "a name can't be mistaken for another by what doesn't show" {
+  expect Name.of(each("Palm Realty", "عقارات النخيل", "B-1001")) is not none
+  expect Name.of(each("", " Palm", "Palm\u{a0}", "Palm\nRealty", "Palm\u{200f}")) is none
+}

@@ -1,0 +1,25 @@
+// The sales office's terms.
+import json { Json }
+import ./events { Name }
+
+// The length of a period. It's counted from the day after the event that starts it.
+pub type Days = Size
+
+pub data Policy {
+  registration_days: Days,
+  // The qualifying activities, each with the period that it earns.
+  activity_days: Map<Name, Days>,
+  // Activities that earn nothing. They're listed so that a misspelled activity can be refused.
+  other_activities: List<Name> = [],
+}
+  where not other_activities.any(kind => activity_days.has(kind)),
+    "an activity can't be in both activity_days and other_activities"
+
+pub Policy is Json
+
+// Refuses an unknown field, since a misspelled one would silently change someone's commission.
+pub fn Policy.from_json(source: [u8]) -> Policy { json.decode_strict<Policy>(source) }
+
+pub fn Policy.lists(self, activity: Str) -> Bool {
+  @activity_days.has(activity) or @other_activities.any(kind => kind == activity)
+}

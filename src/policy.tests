@@ -1,0 +1,24 @@
+fn refusal(source: Str) -> Text {
+  _ = Policy.from_json(source) catch e { return "{e}" }
+  "accepted"
+}
+
+test "a policy is read from JSON" {
+  policy = Policy.from_json(
+    `{"registration_days": 30, "activity_days": {"viewing": 45}, "other_activities": ["call"]}`
+  )
+
+  expect policy.registration_days == 30 and policy.activity_days.get("viewing") == 45
+  expect policy.lists("viewing") and policy.lists("call") and not policy.lists("veiwing")
+}
+
+test "a policy that is wrong or unclear is refused" {
+  expect refusal(`{"registration_days": -1, "activity_days": {}}`).contains("registration_days")
+  expect refusal(`{"registration_days": 30}`).contains("activity_days")
+  expect refusal(`{"registration_days": 30, "activity_days": {}, "other": []}`).contains("other")
+  expect refusal(`{"registration_days": 30, "activity_days": {"call ": 1}}`)
+    .contains("outer spaces")
+  expect refusal(
+    `{"registration_days": 30, "activity_days": {"call": 1}, "other_activities": ["call"]}`
+  ).contains("can't be in both")
+}
