@@ -1,0 +1,147 @@
+// The rules for one buyer in one project.
+//
+// Brokers stand in a line, in the order in which they arrived, and the first one is protected. Each
+// has a period of their own, which runs whether they're first or waiting. They leave the line when
+// it ends.
+import ./dubai { Day }
+import ./events { Action, Name }
+import ./policy { Days, Policy }
+
+// A broker's place in the line, which they keep through the end of `last_day`.
+pub data Place { broker: Name, last_day: Day }
+
+// Silence ended a broker's protection, and the successor's began on the next day.
+pub data Lapse { lost: Place, successor: Place? }
+
+// What an event did.
+pub type Outcome =
+  | earned(last_day: Day)
+  | extended(last_day: Day)
+  | waiting(behind: Name, last_day: Day)
+  | no_effect(Reason)
+
+pub table Reason     | message: Str {
+  already_registered | "the broker has registered this buyer before"
+  not_registered     | "the broker hasn't registered this buyer"
+  not_qualifying     | "it isn't a qualifying activity"
+  already_covered    | "the broker's period already runs that long"
+}
+
+pub type Contest {
+  pub readonly today: Day,
+  pub readonly line: List<Place> = [],
+  // Everyone who has ever been in the line. Nobody is removed, or they could register afresh.
+  registered: Set<Name> = Set(),
+}
+  // Nobody is protected, or waiting, past their last day.
+  claim every place in @line { place.last_day >= @today and @registered.has(place.broker) }
+  // Nobody has two places.
+  claim every i in 0..@line.size {
+    every j in 0..i { @line[i].broker != @line[j].broker }
+  }
+
+pub fn Contest.new(today: Day) -> Contest { Contest { today } }
+
+// The protected broker.
+pub fn Contest.holder(self) -> Place? { @line.first() }
+
+// Lets time pass in silence, and returns the protections that ran out before `day`.
+pub fn Contest.advance_to(edit self, day: Day) -> List<Lapse> {
+  require day >= @today
+
+  // Exactly those whose period has ended leave, and the rest keep their order and their dates.
+  claim @today == day and @line == (old @line).filter(place => place.last_day >= day)
+  claim identical(@registered, old @registered)
+
+  lapses = lapses_before(day, @line)
+  @line.retain(place => place.last_day >= day)
+  @today = day
+  lapses
+}
+
+// Several brokers can hold protection in turn during one silence. One whose period ends while
+// they're still waiting never holds it.
+fn lapses_before(day: Day, line: [Place]) -> List<Lapse> {
+  var lapses = List<Lapse>(), holder = line.first()
+  while holder is some(lost) and lost.last_day < day {
+    successor = line.first_where(place => place.last_day > lost.last_day)
+    lapses.push(Lapse { lost, successor })
+    holder = successor
+  }
+
+  lapses
+}
+
+// Applies something that happened today.
+pub fn Contest.apply(edit self, action: Action, policy: Policy) -> Outcome {
+  claim @today == old @today
+
+  // Registering again changes nothing, even after a lapse.
+  claim if action is :registration(broker) {
+    @registered.has(broker)
+      and if (old @registered).has(broker) { identical(self, old self) } else { true }
+  }
+
+  claim every broker: Name {
+    if (old @registered).has(broker) { @registered.has(broker) }
+  }
+
+  // A first registration joins the end of the line, for the policy's period.
+  claim if action is :registration(broker) and not (old @registered).has(broker) {
+    @line == old @line + [Place { broker, last_day: @today + policy.registration_days }]
+  }
+
+  // The protected broker stays protected, and only their own qualifying activity moves their date.
+  claim if (old self).holder() is some(before) {
+    @holder() is some(after)
+      and after.broker == before.broker
+      and after.last_day
+        == max(before.last_day, @today + days_earned(before.broker, action, policy))
+  }
+
+  match action {
+    :registration(broker) => @register(broker, policy.registration_days)
+    :activity(broker, kind) => {
+      days = policy.activity_days.get(kind) else return :no_effect(:not_qualifying)
+      @extend(broker, days)
+    }
+  }
+}
+
+// The period that `action` earns for `broker` as a qualifying activity, or 0 if it isn't one.
+spec fn days_earned(broker: Name, action: Action, policy: Policy) -> Int {
+  if action is :activity(by, kind) and by == broker {
+    policy.activity_days.get(kind) else 0
+  } else {
+    0
+  }
+}
+
+fn Contest.register(edit self, broker: Name, days: Days) -> Outcome {
+  if @registered.has(broker) { return :no_effect(:already_registered) }
+
+  @registered.add(broker)
+  @line.push(Place { broker, last_day: @today + days })
+  @outcome_at(@line.size - 1, :earned(@today + days))
+}
+
+// The period is counted from the activity, so a burst of them doesn't pile up days.
+fn Contest.extend(edit self, broker: Name, days: Days) -> Outcome {
+  if not @registered.has(broker) { return :no_effect(:not_registered) }
+
+  last_day: Day = @today + days
+  position = @line.find_where(place => place.broker == broker) else {
+    @line.push(Place { broker, last_day })
+    return @outcome_at(@line.size - 1, :earned(last_day))
+  }
+
+  if last_day <= @line[position].last_day { return :no_effect(:already_covered) }
+  @line[position].last_day = last_day
+  @outcome_at(position, :extended(last_day))
+}
+
+fn Contest.outcome_at(self, position: Size, if_first: Outcome) -> Outcome {
+  require position < @line.size
+
+  if position == 0 { if_first } else { :waiting(@line[0].broker, @line[position].last_day) }
+}

@@ -1,0 +1,77 @@
+const terms = Policy {
+  registration_days: 30,
+  activity_days: Map.of_pairs([("viewing", 45), ("meeting", 10)]),
+  other_activities: ["call"],
+}
+
+fn Contest.on(edit self, day: Day, action: Action) -> Outcome {
+  _ = @advance_to(day)
+  @apply(action, terms)
+}
+
+// Who would be protected on `day` if nothing more happened, and through which day.
+fn Contest.holder_on(self, day: Day) -> (Text, Int)? {
+  var later = copy self
+  _ = later.advance_to(day)
+  later.holder().map(place => ("{place.broker}", Int(place.last_day)))
+}
+
+// Palm is protected through day 30.
+fn registered_by_palm() -> Contest {
+  var contest = Contest.new(0)
+  expect contest.on(0, :registration("palm")) == :earned(30)
+  contest
+}
+
+test "a registration protects through its last day, and no longer" {
+  contest = registered_by_palm()
+  expect contest.holder_on(30) == ("palm", 30)
+  expect contest.holder_on(31) is none
+}
+
+test "registering again earns nothing, before or after a lapse" {
+  var contest = registered_by_palm()
+  day = each(0, 30, 31, 5000)
+  expect contest.on(day, :registration("palm")) == :no_effect(:already_registered)
+  expect contest.holder_on(max(day, 31)) is none
+}
+
+test "a qualifying activity extends protection from its own day, and never shortens it" {
+  var contest = registered_by_palm()
+  expect contest.on(5, :activity("palm", "meeting")) == :no_effect(:already_covered)
+  expect contest.on(30, :activity("palm", "viewing")) == :extended(75)
+  expect contest.on(30, :activity("palm", "viewing")) == :no_effect(:already_covered)
+  expect contest.on(70, :activity("palm", "call")) == :no_effect(:not_qualifying)
+  expect contest.holder_on(75) == ("palm", 75)
+}
+
+test "an activity counts only for a broker who has registered the buyer" {
+  var contest = registered_by_palm()
+  expect contest.on(40, :activity("dune", "viewing")) == :no_effect(:not_registered)
+  expect contest.holder() is none
+  expect contest.on(40, :activity("palm", "viewing")) == :earned(85)
+}
+
+test "a rival waits, and takes over for what is left of their own period" {
+  var contest = registered_by_palm()
+  expect contest.on(10, :registration("dune")) == :waiting("palm", 40)
+  expect contest.on(20, :activity("dune", "viewing")) == :waiting("palm", 65)
+  expect contest.holder_on(30) == ("palm", 30)
+  expect contest.holder_on(31) == ("dune", 65)
+}
+
+test "a broker who lapsed comes back at the end of the line" {
+  var contest = registered_by_palm()
+  _ = contest.on(10, :registration("dune"))
+  expect contest.on(31, :activity("palm", "viewing")) == :waiting("dune", 76)
+}
+
+test "one silence can outlast several brokers, and skips one whose period ended in line" {
+  var contest = registered_by_palm()
+  _ = contest.on(0, :registration("dune"))
+  _ = contest.on(1, :registration("creek"))
+  palm = Place { broker: "palm", last_day: 30 }
+  creek = Place { broker: "creek", last_day: 31 }
+  expect contest.advance_to(100)
+    == [Lapse { lost: palm, successor: creek }, Lapse { lost: creek, successor: none }]
+}
