@@ -18,12 +18,14 @@ pub type Outcome =
   | earned(last_day: Day)
   | extended(last_day: Day)
   | waiting(behind: Name, last_day: Day)
+  | switched(from: Name, last_day: Day)
   | no_effect(Reason)
 
 pub table Reason     | message: Str {
   already_registered | "the broker has registered this buyer before"
   not_registered     | "the broker hasn't registered this buyer"
   not_qualifying     | "it isn't a qualifying activity"
+  already_protected  | "that broker is already protected"
   already_covered    | "the broker's period already runs that long"
 }
 
@@ -76,23 +78,25 @@ fn lapses_before(day: Day, line: [Place]) -> List<Lapse> {
 pub fn Contest.apply(edit self, action: Action, policy: Policy) -> Outcome {
   claim @today == old @today
 
-  // Registering again changes nothing, even after a lapse.
-  claim if action is :registration(broker) {
-    @registered.has(broker)
-      and if (old @registered).has(broker) { identical(self, old self) } else { true }
+  // Registering again changes nothing, even after a lapse, since no registration is forgotten.
+  claim if action is :registration(broker) and (old @registered).has(broker) {
+    identical(self, old self)
   }
 
-  claim every broker: Name {
-    if (old @registered).has(broker) { @registered.has(broker) }
-  }
+  claim if action is :registration(broker) { @registered.has(broker) }
+  claim @registered.has_all(old @registered)
 
   // A first registration joins the end of the line, for the policy's period.
   claim if action is :registration(broker) and not (old @registered).has(broker) {
     @line == old @line + [Place { broker, last_day: @today + policy.registration_days }]
   }
 
-  // The protected broker stays protected, and only their own qualifying activity moves their date.
-  claim if (old self).holder() is some(before) {
+  // The buyer gets the broker whom they ask for.
+  claim if action is :switch(broker) { @holder() is some(after) and after.broker == broker }
+
+  // Unless the buyer asks for someone else, the protected broker stays protected, and only their
+  // own qualifying activity moves their date.
+  claim if (old self).holder() is some(before) and not asks_to_leave(before.broker, action) {
     @holder() is some(after)
       and after.broker == before.broker
       and after.last_day
@@ -105,7 +109,12 @@ pub fn Contest.apply(edit self, action: Action, policy: Policy) -> Outcome {
       days = policy.activity_days.get(kind) else return :no_effect(:not_qualifying)
       @extend(broker, days)
     }
+    :switch(broker) => @switch_to(broker, policy)
   }
+}
+
+spec fn asks_to_leave(broker: Name, action: Action) -> Bool {
+  action is :switch(to) and to != broker
 }
 
 // The period that `action` earns for `broker` as a qualifying activity, or 0 if it isn't one.
@@ -138,6 +147,27 @@ fn Contest.extend(edit self, broker: Name, days: Days) -> Outcome {
   if last_day <= @line[position].last_day { return :no_effect(:already_covered) }
   @line[position].last_day = last_day
   @outcome_at(position, :extended(last_day))
+}
+
+// The buyer's request counts as a registration at the head of the line. The broker whom it
+// displaces leaves the line, so the buyer isn't handed back to them later.
+fn Contest.switch_to(edit self, broker: Name, policy: Policy) -> Outcome {
+  displaced = @holder()
+  if displaced?.broker == broker { return :no_effect(:already_protected) }
+
+  var chosen = Place { broker, last_day: @today + policy.registration_days }
+  if @line.first_where(place => place.broker == broker) is some(waiting) {
+    chosen.last_day = max(chosen.last_day, waiting.last_day)
+  }
+
+  @registered.add(broker)
+  @line.retain(place => place.broker != broker and place.broker != displaced?.broker)
+  @line.insert(0, chosen)
+  if displaced is some(lost) {
+    :switched(lost.broker, chosen.last_day)
+  } else {
+    :earned(chosen.last_day)
+  }
 }
 
 fn Contest.outcome_at(self, position: Size, if_first: Outcome) -> Outcome {

@@ -75,3 +75,32 @@ test "one silence can outlast several brokers, and skips one whose period ended 
   expect contest.advance_to(100)
     == [Lapse { lost: palm, successor: creek }, Lapse { lost: creek, successor: none }]
 }
+
+test "a switch moves protection at once, and the buyer isn't handed back" {
+  var contest = registered_by_palm()
+  _ = contest.on(1, :activity("palm", "viewing"))
+  expect contest.on(2, :switch("dune")) == :switched("palm", 32)
+  expect contest.on(3, :registration("palm")) == :no_effect(:already_registered)
+  expect contest.on(30, :registration("dune")) == :no_effect(:already_registered)
+  expect contest.holder_on(33) is none
+}
+
+test "a switch passes those who are waiting, and keeps a longer period" {
+  var contest = registered_by_palm()
+  _ = contest.on(1, :registration("creek"))
+  _ = contest.on(2, :registration("dune"))
+  _ = contest.on(3, :activity("dune", "viewing"))
+  expect contest.on(4, :switch("dune")) == :switched("palm", 48)
+  expect contest.line.map(place => place.broker) == ["dune", "creek"]
+}
+
+test "asking for the protected broker extends nothing" {
+  var contest = registered_by_palm()
+  expect contest.on(30, :switch("palm")) == :no_effect(:already_protected)
+  expect contest.holder_on(31) is none
+}
+
+test "a buyer whom nobody holds may ask for any broker" {
+  var contest = registered_by_palm()
+  expect contest.on(40, :switch(each("palm", "dune"))) == :earned(70)
+}

@@ -15,6 +15,7 @@ fn is_name(text: Str) -> Bool {
 pub type Action =
   | registration(broker: Name)
   | activity(broker: Name, kind: Name)  // such as a viewing
+  | switch(to: Name)                    // the buyer asks for another broker
 
 pub data Event { at: Time, buyer: Name, project: Name, action: Action }
 
