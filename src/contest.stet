@@ -6,9 +6,15 @@
 import ./dubai { Day }
 import ./events { Action, Name }
 import ./policy { Days, Policy }
+import ./shares { Credit }
 
 // A broker's place in the line, which they keep through the end of `last_day`.
-pub data Place { broker: Name, last_day: Day }
+pub data Place {
+  broker: Name,
+  last_day: Day,
+  // whether they've had a qualifying activity since they took this place
+  has_activity: Bool = false,
+}
 
 // Silence ended a broker's protection, and the successor's began on the next day.
 pub data Lapse { lost: Place, successor: Place? }
@@ -19,6 +25,7 @@ pub type Outcome =
   | extended(last_day: Day)
   | waiting(behind: Name, last_day: Day)
   | switched(from: Name, last_day: Day)
+  | credited(Credit)
   | no_effect(Reason)
 
 pub table Reason     | message: Str {
@@ -34,6 +41,8 @@ pub type Contest {
   pub readonly line: List<Place> = [],
   // Everyone who has ever been in the line. Nobody is removed, or they could register afresh.
   registered: Set<Name> = Set(),
+  // For each former broker, the last day on which a reservation owes them a share.
+  pub readonly share_days: Map<Name, Day> = Map(),
 }
   // Nobody is protected, or waiting, past their last day.
   claim every place in @line { place.last_day >= @today and @registered.has(place.broker) }
@@ -47,8 +56,23 @@ pub fn Contest.new(today: Day) -> Contest { Contest { today } }
 // The protected broker.
 pub fn Contest.holder(self) -> Place? { @line.first() }
 
+// Who would get what for a reservation that was made now.
+pub fn Contest.credit(self, policy: Policy) -> Credit {
+  claim result.broker == @holder()?.broker
+
+  // Nobody is paid twice.
+  claim every i, share in result.former {
+    share.broker != result.broker and every j in 0..i { result.former[j].broker != share.broker }
+  }
+
+  holder = @holder()?.broker
+  terms = policy.former_share else return Credit.whole(holder)
+  owed = @share_days.keys().filter(broker => broker != holder and @share_days[broker] >= @today)
+  Credit.shared(holder, owed.sorted(), terms.percent)
+}
+
 // Lets time pass in silence, and returns the protections that ran out before `day`.
-pub fn Contest.advance_to(edit self, day: Day) -> List<Lapse> {
+pub fn Contest.advance_to(edit self, day: Day, policy: Policy) -> List<Lapse> {
   require day >= @today
 
   // Exactly those whose period has ended leave, and the rest keep their order and their dates.
@@ -56,9 +80,24 @@ pub fn Contest.advance_to(edit self, day: Day) -> List<Lapse> {
   claim identical(@registered, old @registered)
 
   lapses = lapses_before(day, @line)
+  if policy.former_share is some(terms) {
+    for lapse in lapses {
+      // A broker who only ever registered the name has earned nothing.
+      if lapse.lost.has_activity {
+        owe_share(edit @share_days, lapse.lost.broker, lapse.lost.last_day + terms.days_after_lapse)
+      }
+    }
+  }
+
   @line.retain(place => place.last_day >= day)
   @today = day
   lapses
+}
+
+// Losing the buyer a second time never cuts short what was owed for the first.
+fn owe_share(edit share_days: Map<Name, Day>, broker: Name, last_day: Day) {
+  edit owed_through = share_days.get_or_insert(broker, last_day)
+  owed_through = max(owed_through, last_day)
 }
 
 // Several brokers can hold protection in turn during one silence. One whose period ends while
@@ -94,6 +133,14 @@ pub fn Contest.apply(edit self, action: Action, policy: Policy) -> Outcome {
   // The buyer gets the broker whom they ask for.
   claim if action is :switch(broker) { @holder() is some(after) and after.broker == broker }
 
+  // A reservation is credited to whoever is protected, and changes nothing.
+  claim if action is :reservation(_) {
+    result is :credited(credit)
+      and credit.broker == (old self).holder()?.broker
+      and credit == (old self).credit(policy)
+      and identical(self, old self)
+  }
+
   // Unless the buyer asks for someone else, the protected broker stays protected, and only their
   // own qualifying activity moves their date.
   claim if (old self).holder() is some(before) and not asks_to_leave(before.broker, action) {
@@ -110,6 +157,7 @@ pub fn Contest.apply(edit self, action: Action, policy: Policy) -> Outcome {
       @extend(broker, days)
     }
     :switch(broker) => @switch_to(broker, policy)
+    :reservation(_) => :credited(@credit(policy))
   }
 }
 
@@ -140,10 +188,11 @@ fn Contest.extend(edit self, broker: Name, days: Days) -> Outcome {
 
   last_day: Day = @today + days
   position = @line.find_where(place => place.broker == broker) else {
-    @line.push(Place { broker, last_day })
+    @line.push(Place { broker, last_day, has_activity: true })
     return @outcome_at(@line.size - 1, :earned(last_day))
   }
 
+  @line[position].has_activity = true
   if last_day <= @line[position].last_day { return :no_effect(:already_covered) }
   @line[position].last_day = last_day
   @outcome_at(position, :extended(last_day))
@@ -157,17 +206,19 @@ fn Contest.switch_to(edit self, broker: Name, policy: Policy) -> Outcome {
 
   var chosen = Place { broker, last_day: @today + policy.registration_days }
   if @line.first_where(place => place.broker == broker) is some(waiting) {
-    chosen.last_day = max(chosen.last_day, waiting.last_day)
+    chosen = Place { ..waiting, last_day: max(chosen.last_day, waiting.last_day) }
   }
 
   @registered.add(broker)
   @line.retain(place => place.broker != broker and place.broker != displaced?.broker)
   @line.insert(0, chosen)
-  if displaced is some(lost) {
-    :switched(lost.broker, chosen.last_day)
-  } else {
-    :earned(chosen.last_day)
+
+  lost = displaced else return :earned(chosen.last_day)
+  if policy.former_share is some(terms) {
+    owe_share(edit @share_days, lost.broker, @today + terms.days_after_switch)
   }
+
+  :switched(lost.broker, chosen.last_day)
 }
 
 fn Contest.outcome_at(self, position: Size, if_first: Outcome) -> Outcome {

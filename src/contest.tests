@@ -2,18 +2,27 @@ const terms = Policy {
   registration_days: 30,
   activity_days: Map.of_pairs([("viewing", 45), ("meeting", 10)]),
   other_activities: ["call"],
+  former_share: policy.FormerShare { percent: 25, days_after_switch: 60, days_after_lapse: 15 },
 }
 
 fn Contest.on(edit self, day: Day, action: Action) -> Outcome {
-  _ = @advance_to(day)
+  _ = @advance_to(day, terms)
   @apply(action, terms)
 }
 
 // Who would be protected on `day` if nothing more happened, and through which day.
 fn Contest.holder_on(self, day: Day) -> (Text, Int)? {
   var later = copy self
-  _ = later.advance_to(day)
+  _ = later.advance_to(day, terms)
   later.holder().map(place => ("{place.broker}", Int(place.last_day)))
+}
+
+// Who would get what for a reservation on `day`, if nothing more happened.
+fn Contest.credit_on(self, day: Day) -> Text {
+  var later = copy self
+  :credited(credit) = later.on(day, :reservation("1204")) else return "not credited"
+  former = credit.former.map(share => ", {share.broker} {share.percent}").join("")
+  "{credit.broker else "direct"} {credit.percent}{former}"
 }
 
 // Palm is protected through day 30.
@@ -72,7 +81,7 @@ test "one silence can outlast several brokers, and skips one whose period ended 
   _ = contest.on(1, :registration("creek"))
   palm = Place { broker: "palm", last_day: 30 }
   creek = Place { broker: "creek", last_day: 31 }
-  expect contest.advance_to(100)
+  expect contest.advance_to(100, terms)
     == [Lapse { lost: palm, successor: creek }, Lapse { lost: creek, successor: none }]
 }
 
@@ -103,4 +112,57 @@ test "asking for the protected broker extends nothing" {
 test "a buyer whom nobody holds may ask for any broker" {
   var contest = registered_by_palm()
   expect contest.on(40, :switch(each("palm", "dune"))) == :earned(70)
+}
+
+test "a reservation goes to the protected broker, and not to one who is waiting" {
+  var contest = registered_by_palm()
+  _ = contest.on(1, :registration("dune"))
+  expect contest.credit_on(30) == "palm 100.00"
+  expect contest.credit_on(31) == "dune 100.00"
+  expect contest.credit_on(32) == "direct 100.00"
+}
+
+test "a broker whom the buyer left is owed a share for a time" {
+  var contest = registered_by_palm()
+  _ = contest.on(10, :switch("dune"))
+  expect contest.credit_on(10) == "dune 75.00, palm 25.00"
+  expect contest.credit_on(70) == "direct 75.00, palm 25.00"
+  expect contest.credit_on(71) == "direct 100.00"
+}
+
+test "a broker who lapsed is owed a share only after a qualifying activity" {
+  var contest = registered_by_palm()
+  _ = contest.on(1, :activity("palm", "call"))
+  expect contest.credit_on(31) == "direct 100.00"
+  _ = contest.on(1, :activity("palm", "meeting"))
+  expect contest.credit_on(45) == "direct 75.00, palm 25.00"
+  expect contest.credit_on(46) == "direct 100.00"
+}
+
+test "a broker who was never protected is owed nothing" {
+  var contest = registered_by_palm()
+  _ = contest.on(0, :registration("dune"))
+  _ = contest.on(0, :activity("dune", "meeting"))
+  expect contest.credit_on(31) == "direct 100.00"
+}
+
+test "a second switch doesn't wash out the first broker's share" {
+  var contest = registered_by_palm()
+  _ = contest.on(1, :switch("dune"))
+  _ = contest.on(2, :switch("creek"))
+  expect contest.credit_on(2) == "creek 75.00, dune 12.50, palm 12.50"
+}
+
+test "a broker who wins the buyer back isn't paid twice" {
+  var contest = registered_by_palm()
+  _ = contest.on(1, :switch("dune"))
+  _ = contest.on(2, :switch("palm"))
+  expect contest.credit_on(2) == "palm 75.00, dune 25.00"
+}
+
+test "a policy with no former share owes none" {
+  var contest = registered_by_palm()
+  no_shares = Policy { ..terms, former_share: none }
+  _ = contest.apply(:switch("dune"), no_shares)
+  expect contest.credit(no_shares) == Credit.whole("dune")
 }

@@ -16,6 +16,7 @@ pub type Action =
   | registration(broker: Name)
   | activity(broker: Name, kind: Name)  // such as a viewing
   | switch(to: Name)                    // the buyer asks for another broker
+  | reservation(unit: Name)
 
 pub data Event { at: Time, buyer: Name, project: Name, action: Action }
 

@@ -1,6 +1,7 @@
 // The sales office's terms.
 import json { Json }
 import ./events { Name }
+import ./shares { Pool }
 
 // The length of a period. It's counted from the day after the event that starts it.
 pub type Days = Size
@@ -11,9 +12,14 @@ pub data Policy {
   activity_days: Map<Name, Days>,
   // Activities that earn nothing. They're listed so that a misspelled activity can be refused.
   other_activities: List<Name> = [],
+  // Without this, former brokers are owed nothing.
+  former_share: FormerShare? = none,
 }
   where not other_activities.any(kind => activity_days.has(kind)),
     "an activity can't be in both activity_days and other_activities"
+
+// What former brokers get between them, and for how long after their last day of protection.
+pub data FormerShare { percent: Pool, days_after_switch: Days, days_after_lapse: Days }
 
 pub Policy is Json
 

@@ -12,6 +12,14 @@ test "a policy is read from JSON" {
   expect policy.lists("viewing") and policy.lists("call") and not policy.lists("veiwing")
 }
 
+test "former brokers get some of the credit, and never all of it" {
+  (percent, is_valid) =
+    each(("0", false), ("0.01", true), ("99.99", true), ("100", false), ("12.345", false))
+  source = `{"registration_days": 30, "activity_days": {}, "former_share":`
+    + `{"percent": P, "days_after_switch": 60, "days_after_lapse": 0}}`.replace("P", percent)
+  expect (refusal(source) == "accepted") == is_valid
+}
+
 test "a policy that is wrong or unclear is refused" {
   expect refusal(`{"registration_days": -1, "activity_days": {}}`).contains("registration_days")
   expect refusal(`{"registration_days": 30}`).contains("activity_days")
