@@ -18,6 +18,13 @@ pub type Action =
   | switch(to: Name)                    // the buyer asks for another broker
   | reservation(unit: Name)
 
+pub fn Action.broker(self) -> Name? {
+  match self {
+    :registration(broker) | :activity(broker, _) | :switch(broker) => broker
+    :reservation(_) => none
+  }
+}
+
 pub data Event { at: Time, buyer: Name, project: Name, action: Action }
 
 test "a name can't be mistaken for another by what doesn't show" {

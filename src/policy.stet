@@ -29,3 +29,12 @@ pub fn Policy.from_json(source: [u8]) -> Policy { json.decode_strict<Policy>(sou
 pub fn Policy.lists(self, activity: Str) -> Bool {
   @activity_days.has(activity) or @other_activities.any(kind => kind == activity)
 }
+
+// No period or share that an event leads to can end more than this many days after it.
+pub fn Policy.longest_reach(self) -> Int {
+  var longest_period = @registration_days
+  for _, days in @activity_days { longest_period = max(longest_period, days) }
+
+  terms = @former_share else return longest_period
+  longest_period + max(terms.days_after_switch, terms.days_after_lapse)
+}

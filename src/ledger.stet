@@ -1,0 +1,93 @@
+// The library's entry point. A Ledger takes events in any order, and answers for any moment.
+import unicode
+import ./dubai { Day, Time }
+import ./events { Event, Name }
+import ./policy { Policy }
+import ./standing { Standing }
+
+pub type Refusal =
+  | unknown_activity(Name)
+  | spelled_two_ways(earlier: Name, now: Name)
+  | past_the_calendar
+
+pub Refusal is Shown {
+  fn text(self) -> Text {
+    match self {
+      :unknown_activity(kind) => "the policy doesn't list the activity \"{kind}\""
+      :spelled_two_ways(earlier, now) => "\"{now}\" was spelled \"{earlier}\" earlier"
+      :past_the_calendar => "the policy's periods could run past the year 9999"
+    }
+  }
+}
+
+pub type Ledger {
+  policy: Policy,
+  events: List<Event> = [],
+  // For each buyer's record, where its events are in `events`.
+  positions: Map<Name, List<Size>> = Map(),
+  brokers: Spellings = Spellings {},
+  projects: Spellings = Spellings {},
+}
+
+pub fn Ledger.new(take policy: Policy) -> Ledger { Ledger { policy } }
+
+// Of two events at the same moment, the one that's recorded first counts as the earlier.
+pub fn Ledger.record(edit self, take event: Event) fails Refusal {
+  claim if fails { identical(self, old self) } else { @events == old @events + [old event] }
+
+  if event.action is :activity(_, kind) and not @policy.lists(kind) { fail :unknown_activity(kind) }
+  if Day.of(event.at.day + @policy.longest_reach()) is none { fail :past_the_calendar }
+
+  broker = event.action.broker()
+  @projects.check(event.project)
+  if broker is some(name) { @brokers.check(name) }
+
+  @projects.add(event.project)
+  if broker is some(name) { @brokers.add(name) }
+  @positions.get_or_insert(event.buyer, []).push(@events.size)
+  @events.push(event)
+}
+
+// Where the brokers stood at the moment `at`, counting the events up to and including it.
+pub fn Ledger.standing(self, buyer: Name, project: Name, at: Time) -> Standing {
+  person: List<Name> = [buyer]
+  history = @history_of(person, at).filter(event => event.project == project)
+  standing.replay(person, project, history, @policy, at)
+}
+
+// One standing for each buyer and project that had an event by `at`, in order of their names.
+pub fn Ledger.standings(self, at: Time) -> List<Standing> {
+  var all = List<Standing>()
+  for buyer in @positions.keys().sorted() {
+    person: List<Name> = [buyer]
+    for project, history in @history_of(person, at).group_by(event => event.project) {
+      all.push(standing.replay(person, project, history, @policy, at))
+    }
+  }
+
+  all.sort_by(each => (each.buyers[0][..], each.project[..]))
+  all
+}
+
+fn Ledger.history_of(self, person: [Name], at: Time) -> List<Event> {
+  var found = List<Size>()
+  for buyer in person {
+    if @positions.get(buyer) is some(positions) { found.extend(positions) }
+  }
+
+  found.retain(position => @events[position].at.moment <= at.moment)
+  found.sort_by(position => (@events[position].at.moment, position))
+  found.map(position => @events[position])
+}
+
+// If "Palm" and "PALM" were both accepted, one broker could register a buyer twice, or two brokers
+// could be protected in one project.
+type Spellings { by_key: Map<Text, Name> = Map() }
+
+fn Spellings.check(self, name: Name) fails Refusal {
+  if @by_key.get(unicode.name_key(name)) is some(earlier) and earlier != name {
+    fail :spelled_two_ways(earlier, name)
+  }
+}
+
+fn Spellings.add(edit self, name: Name) { @by_key[unicode.name_key(name)] = name }

@@ -1,0 +1,85 @@
+import ./events { Action }
+import ./policy { FormerShare }
+import ./shares { Credit }
+
+const terms = Policy {
+  registration_days: 30,
+  activity_days: Map.of_pairs([("viewing", 45)]),
+  former_share: FormerShare { percent: 25, days_after_switch: 60, days_after_lapse: 15 },
+}
+
+fn when(text: Str) -> Time { Time.read(text) else panic("a test's times are valid") }
+
+fn Ledger.add(edit self, at: Str, buyer: Name, action: Action, project: Name = "Marina") {
+  @record(Event { at: when(at), buyer, project, action })
+}
+
+fn Ledger.protected(self, at: Str, buyer: Name, project: Name = "Marina") -> Text {
+  period = @standing(buyer, project, when(at)).protected else return "nobody"
+  "{period.broker} {period.expires}"
+}
+
+test "protection ends at midnight in Dubai" {
+  var ledger = Ledger.new(terms)
+  ledger.add("2026-01-01 23:59", "ann", :registration("palm"))
+  expect ledger.protected("2026-01-01 23:58", "ann") == "nobody"
+  expect ledger.protected("2026-01-01 23:59", "ann") == "palm 2026-01-31"
+  expect ledger.protected("2026-01-31T19:59:59Z", "ann") == "palm 2026-01-31"
+  expect ledger.protected("2026-01-31T20:00:00Z", "ann") == "nobody"
+}
+
+test "each buyer and each project is separate" {
+  var ledger = Ledger.new(terms)
+  ledger.add("2026-01-01 10:00", "bo", :registration("creek"))
+  ledger.add("2026-01-02 10:00", "ann", :registration("palm"))
+  ledger.add("2026-01-03 10:00", "ann", :registration("dune"), "Hills")
+  ledger.add("2026-02-01 10:00", "cy", :registration("dune"))
+  expect ledger.protected("2026-01-04 10:00", "stranger") == "nobody"
+  expect ledger.standings(when("2026-01-04 10:00"))
+      .map(each => "{each.buyers[0]} {each.project} {each.protected?.broker else "nobody"}")
+    == ["ann Hills dune", "ann Marina palm", "bo Marina creek"]
+}
+
+test "events count in order of time, and a tie goes to the one that was recorded first" {
+  var ledger = Ledger.new(terms)
+  ledger.add("2026-01-02 10:00", "ann", :registration("creek"))
+  ledger.add("2026-01-01 10:00", "ann", :registration("palm"))
+  ledger.add("2026-01-01 10:00", "ann", :registration("dune"))
+  found = ledger.standing("ann", "Marina", when("2026-01-03 10:00"))
+  expect found.protected?.broker == "palm"
+  expect found.contesting.map(period => period.broker) == ["dune", "creek"]
+}
+
+test "a later switch doesn't take a reservation away" {
+  var ledger = Ledger.new(terms)
+  ledger.add("2026-01-01 10:00", "ann", :registration("palm"))
+  ledger.add("2026-01-05 10:00", "ann", :reservation("1204"))
+  ledger.add("2026-01-05 10:01", "ann", :switch("dune"))
+  ledger.add("2026-01-05 10:02", "ann", :reservation("1205"))
+  found = ledger.standing("ann", "Marina", when("2026-01-06 10:00"))
+  expect found.reservations.map(reservation => reservation.credit)
+    == [Credit.whole("palm"), Credit.shared("dune", ["palm"], 25)]
+  expect found.former.map(each => "{each.broker} {each.percent} {each.expires}")
+    == ["palm 25.00 2026-03-06"]
+}
+
+test "a misspelled activity, broker or project is refused" {
+  var ledger = Ledger.new(terms)
+  at = "2026-01-01 10:00"
+  ledger.add(at, "ann", :registration("palm"))
+  expect ledger.add(at, "ann", :activity("palm", "veiwing")) fails :unknown_activity("veiwing")
+  expect ledger.add(at, "ann", :registration("PALM")) fails :spelled_two_ways("palm", "PALM")
+  expect ledger.add(at, "ann", :switch("dune"), "marina") fails :spelled_two_ways(
+    "Marina",
+    "marina",
+  )
+}
+
+test "an event is refused if its dates might not fit the calendar" {
+  var ledger = Ledger.new(terms)
+  expect ledger.add("9999-09-18 10:00", "ann", :registration("palm")) fails :past_the_calendar
+  ledger.add("9999-09-17 10:00", "ann", :registration("palm"))
+  ledger.add("9999-09-17 10:00", "ann", :activity("palm", "viewing"))
+  expect ledger.protected("9999-11-01 10:00", "ann") == "palm 9999-11-01"
+  expect ledger.protected("9999-12-31 23:59", "ann") == "nobody"
+}
