@@ -2,6 +2,7 @@
 import unicode
 import ./dubai { Day, Time }
 import ./events { Event, Name }
+import ./people { People }
 import ./policy { Policy }
 import ./standing { Standing }
 
@@ -25,6 +26,7 @@ pub type Ledger {
   events: List<Event> = [],
   // For each buyer's record, where its events are in `events`.
   positions: Map<Name, List<Size>> = Map(),
+  people: People = People.new(),
   brokers: Spellings = Spellings {},
   projects: Spellings = Spellings {},
 }
@@ -48,18 +50,27 @@ pub fn Ledger.record(edit self, take event: Event) fails Refusal {
   @events.push(event)
 }
 
+// Records that two buyers were found, at the moment `at`, to be the same person. Any answer for
+// that moment or a later one replays their whole histories as one, in every project.
+pub fn Ledger.merge(edit self, buyer: Name, same_as: Name, at: Time) {
+  @people.link(buyer, same_as, at)
+}
+
 // Where the brokers stood at the moment `at`, counting the events up to and including it.
 pub fn Ledger.standing(self, buyer: Name, project: Name, at: Time) -> Standing {
-  person: List<Name> = [buyer]
+  person = @people.records_of(buyer, at)
   history = @history_of(person, at).filter(event => event.project == project)
   standing.replay(person, project, history, @policy, at)
 }
 
-// One standing for each buyer and project that had an event by `at`, in order of their names.
+// One standing for each person and project that had an event by `at`, in order of their names.
 pub fn Ledger.standings(self, at: Time) -> List<Standing> {
-  var all = List<Standing>()
-  for buyer in @positions.keys().sorted() {
-    person: List<Name> = [buyer]
+  var all = List<Standing>(), seen = Set<Name>()
+  for buyer, _ in @positions {
+    if seen.has(buyer) { continue }
+
+    person = @people.records_of(buyer, at)
+    seen.extend(person)
     for project, history in @history_of(person, at).group_by(event => event.project) {
       all.push(standing.replay(person, project, history, @policy, at))
     }

@@ -83,3 +83,40 @@ test "an event is refused if its dates might not fit the calendar" {
   expect ledger.protected("9999-11-01 10:00", "ann") == "palm 9999-11-01"
   expect ledger.protected("9999-12-31 23:59", "ann") == "nobody"
 }
+
+test "a merge shows who came first, from the moment that it's found" {
+  var ledger = Ledger.new(terms)
+  ledger.add("2026-01-01 10:00", "ann", :registration("palm"))
+  ledger.add("2026-01-10 10:00", "anne", :registration("dune"))
+  ledger.add("2026-01-15 10:00", "anne", :reservation("1204"))
+  ledger.merge("anne", "ann", when("2026-01-20 10:00"))
+
+  before = ledger.standing("anne", "Marina", when("2026-01-20 09:59"))
+  expect before.protected?.broker == "dune" and before.reservations[0].credit.broker == "dune"
+
+  after = ledger.standing(each("ann", "anne"), "Marina", when("2026-01-20 10:00"))
+  expect after.protected?.broker == "palm" and after.reservations[0].credit.broker == "palm"
+  expect ledger.standings(when("2026-01-20 10:00")) == [after]
+  expect ledger.protected("2026-02-01 10:00", "ann") == "dune 2026-02-09"
+}
+
+test "registering the same person under a second record extends nothing" {
+  var ledger = Ledger.new(terms)
+  ledger.add("2026-01-01 10:00", "ann", :registration("palm"))
+  ledger.add("2026-01-30 10:00", "anne", :registration("palm"))
+  ledger.merge("ann", "anne", when("2026-01-31 10:00"))
+  expect ledger.protected("2026-01-31 10:00", "anne") == "palm 2026-01-31"
+}
+
+test "merges chain, even through a record with no events, and may repeat or loop" {
+  var ledger = Ledger.new(terms)
+  at = when("2026-01-01 10:00")
+  ledger.add("2026-01-01 10:00", "c", :registration("palm"))
+  ledger.add("2026-01-01 10:00", "a", :registration("dune"))
+  ledger.merge("a", "b", at)
+  ledger.merge("c", "b", at)
+  (buyer, same_as) = each(("a", "a"), ("b", "a"), ("c", "a"))
+  ledger.merge(buyer, same_as, at)
+  expect ledger.standings(at).map(found => found.buyers.join(" ")) == ["a b c"]
+  expect ledger.protected("2026-01-01 10:00", "a") == "palm 2026-01-31"
+}
