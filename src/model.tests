@@ -1,0 +1,302 @@
+// Compares the ledger with a slow model, which walks the calendar a day at a time and keeps a row
+// for each broker. It's written from the rules in NOTES.md, and calls none of the library's.
+import arrays
+import random
+import time
+import ./dubai { Time }
+import ./events { Action, Event, Name }
+import ./ledger { Ledger }
+import ./policy { FormerShare, Policy }
+import ./standing { Standing }
+
+// The world is small, so that events often meet, tie and fall on a period's last day.
+type Few = Int where 0 <= it <= 2
+type Short = Int where 0 <= it <= 6
+type StoryDay = Int where 0 <= it <= 20
+
+type Kind = registration | viewing | meeting | call | switch | reservation
+data Step { day: StoryDay, is_late: Bool, buyer: Few, in_hills: Bool, broker: Few, kind: Kind }
+data Merge { day: StoryDay, buyer: Few, same_as: Few }
+
+data Terms {
+  registration: Short,
+  viewing: Short,
+  meeting: Short,
+  after_switch: Short,
+  after_lapse: Short,
+}
+
+const pool = 2501  // in hundredths of a percent, and odd so that it doesn't divide evenly
+
+data Row {
+  is_registered: Bool = false,
+  ticket: Int? = none,  // the lowest ticket is protected
+  last_day: Int = -1,
+  was_active: Bool = false,
+  owed_through: Int = -1,
+}
+
+data Model { terms: Terms, rows: List<Row>, tickets: Int = 0 }
+
+fn Model.line(self) -> List<Int> {
+  [0, 1, 2]
+    .filter(broker => @rows[broker].ticket is not none)
+    .sorted_by(broker => @rows[broker].ticket else 0)
+}
+
+fn Model.owe(edit self, broker: Int, through: Int) {
+  @rows[broker].owed_through = max(@rows[broker].owed_through, through)
+}
+
+fn Model.take_step(edit self, step: Step) {
+  holder = @line().first()
+  var row = @rows[step.broker]
+  @tickets += 1
+  match step.kind {
+    :registration => if not row.is_registered {
+      row = Row { is_registered: true, ticket: @tickets, last_day: step.day + @terms.registration }
+    }
+    :viewing | :meeting => if row.is_registered {
+      days = if step.kind is :viewing { @terms.viewing } else { @terms.meeting }
+      row = Row {
+        ..row,
+        ticket: row.ticket else @tickets,
+        last_day: max(row.last_day, step.day + days),
+        was_active: true,
+      }
+    }
+    :switch => if holder != step.broker {
+      if holder is some(left) {
+        @owe(left, step.day + @terms.after_switch)
+        @leave(left)
+      }
+
+      row = Row {
+        ..row,
+        is_registered: true,
+        ticket: -@tickets,
+        last_day: max(row.last_day, step.day + @terms.registration),
+      }
+    }
+    :call | :reservation => {}
+  }
+
+  @rows[step.broker] = row
+}
+
+fn Model.leave(edit self, broker: Int) {
+  @rows[broker] = Row { is_registered: true, owed_through: @rows[broker].owed_through }
+}
+
+fn Model.end_day(edit self, day: Int) {
+  for position, broker in @line() {
+    if @rows[broker].last_day != day { continue }
+    if position == 0 and @rows[broker].was_active { @owe(broker, day + @terms.after_lapse) }
+    @leave(broker)
+  }
+}
+
+// Each former broker, with their hundredths of a percent.
+fn Model.shares(self, day: Int) -> List<(Int, Int)> {
+  owed = [0, 1, 2].filter(broker => @line().first() != broker and @rows[broker].owed_through >= day)
+  List.filled_by(
+    owed.size,
+    i => (owed[i], pool / owed.size + if i < pool % owed.size { 1 } else { 0 }),
+  )
+}
+
+fn is_same_person(a: Int, b: Int, merges: [Merge], today: Int) -> Bool {
+  var labels = [0, 1, 2]
+  for merge in merges.filter(merge => merge.day <= today) {
+    (from, to) = (labels[merge.buyer], labels[merge.same_as])
+    labels = arrays.map(labels, label => if label == from { to } else { label })
+  }
+
+  labels[a] == labels[b]
+}
+
+// The standing at the end of `today`, for one person's steps in one project.
+fn expected(steps: [Step], terms: Terms, today: Int) -> List<Text> {
+  var model = Model { terms, rows: List.filled(3, Row {}) }, lines = List<Text>()
+  for day in 0..=today {
+    if day > 0 { model.end_day(day - 1) }
+    for is_late in [false, true] {
+      for step in steps.filter(step => step.day == day and step.is_late == is_late) {
+        model.take_step(step)
+        if step.kind is not :reservation { continue }
+
+        shares = model.shares(day)
+        seller = model.line().first().map(broker => "broker{broker}") else "direct"
+        lines.push("sale {seller} {if shares.is_empty() { 10_000 } else { 10_000 - pool }}")
+        for (broker, part) in shares { lines.push("share broker{broker} {part}") }
+      }
+    }
+  }
+
+  for position, broker in model.line() {
+    lines.push(
+      "{if position == 0 { "protected" } else { "contesting" }} broker{broker} {model.rows[broker].last_day}"
+    )
+  }
+
+  for (broker, part) in model.shares(today) {
+    lines.push("former broker{broker} {part} {model.rows[broker].owed_through}")
+  }
+
+  lines
+}
+
+// The same lines, from the library's answer.
+fn described(found: Standing) -> List<Text> {
+  var lines = List<Text>()
+  for reservation in found.reservations {
+    credit = reservation.credit
+    lines.push("sale {credit.broker else "direct"} {credit.percent.units}")
+    for share in credit.former { lines.push("share {share.broker} {share.percent.units}") }
+  }
+
+  if found.protected is some(period) {
+    lines.push("protected {period.broker} {period.expires.day_number()}")
+  }
+
+  for period in found.contesting {
+    lines.push("contesting {period.broker} {period.expires.day_number()}")
+  }
+
+  for each in found.former {
+    lines.push("former {each.broker} {each.percent.units} {each.expires.day_number()}")
+  }
+
+  lines
+}
+
+// A day's first or last second, counting days from January 1, 1970.
+fn time_on(day: Int, is_late: Bool) -> Time {
+  clock = if is_late { "23:59:59" } else { "00:00:00" }
+  Time.read("{time.Date.from_day_number(day)}T{clock}+04:00") else panic("that's a valid time")
+}
+
+fn project_name(in_hills: Bool) -> Name {
+  if in_hills { "Hills" } else { "Marina" }
+}
+
+fn ledger_of(steps: [Step], merges: [Merge], terms: Terms) -> Ledger {
+  var filled = Ledger.new(Policy {
+    registration_days: terms.registration,
+    activity_days: Map.of_pairs([("viewing", terms.viewing), ("meeting", terms.meeting)]),
+    other_activities: ["call"],
+    former_share: FormerShare {
+      percent: 25.01,
+      days_after_switch: terms.after_switch,
+      days_after_lapse: terms.after_lapse,
+    },
+  })
+
+  for step in steps {
+    broker: Name = "broker{step.broker}"
+    action: Action = match step.kind {
+      :registration => :registration(broker)
+      :viewing | :meeting | :call => :activity(broker, "{step.kind.name}")
+      :switch => :switch(broker)
+      :reservation => :reservation("1204")
+    }
+
+    filled.record(Event {
+      at: time_on(step.day, step.is_late),
+      buyer: "buyer{step.buyer}",
+      project: project_name(step.in_hills),
+      action,
+    })
+  }
+
+  for merge in merges {
+    filled.merge("buyer{merge.buyer}", "buyer{merge.same_as}", time_on(merge.day, true))
+  }
+
+  filled
+}
+
+fn expect_agreement(steps: [Step], merges: [Merge], terms: Terms, today: Int) {
+  filled = ledger_of(steps, merges, terms)
+  at = time_on(today, true)
+  all = filled.standings(at)
+  for buyer in 0..3 {
+    for in_hills in [false, true] {
+      own = steps.filter(
+        step => step.in_hills == in_hills and is_same_person(step.buyer, buyer, merges, today)
+      )
+      found = filled.standing("buyer{buyer}", project_name(in_hills), at)
+      expect described(found) == expected(own, terms, today)
+
+      // The full list has this person once in this project, or not at all before their first event.
+      expect all.filter(each => each.project == found.project and each.buyers.has("buyer{buyer}"))
+        == if own.any(step => step.day <= today) { [found] } else { List<Standing>() }
+    }
+  }
+}
+
+test "the ledger agrees with the model" (
+  steps: List<Step>,
+  merges: List<Merge>,
+  terms: Terms,
+  today: StoryDay,
+) {
+  expect_agreement(steps, merges, terms, today)
+}
+
+// Generated lists are mostly short, so these are longer.
+test "the ledger agrees with the model on busy histories" {
+  var rng = random.new(each(0..300))
+  terms = Terms {
+    registration: rng.below(7),
+    viewing: rng.below(7),
+    meeting: rng.below(3),
+    after_switch: rng.below(7),
+    after_lapse: rng.below(7),
+  }
+
+  var steps = List<Step>(), merges = List<Merge>()
+  for _ in 0..60 {
+    steps.push(Step {
+      day: rng.below(21),
+      is_late: rng.below(2) == 0,
+      buyer: rng.below(3),
+      in_hills: rng.below(8) == 0,
+      broker: rng.below(3),
+      kind: Kind.all[rng.below(Kind.all.size)],
+    })
+  }
+
+  for _ in 0..3 {
+    merges.push(Merge { day: rng.below(21), buyer: rng.below(3), same_as: rng.below(3) })
+  }
+
+  for today in [rng.below(21), 20, 21 + rng.below(13)] {
+    expect_agreement(steps, merges, terms, today)
+  }
+}
+
+test "a broker gains nothing by registering every day, under any of the buyer's records" (
+  steps: List<Step>,
+  terms: Terms,
+  first: StoryDay,
+  today: StoryDay,
+) {
+  merges = [Merge { day: 0, buyer: 0, same_as: 1 }, Merge { day: 0, buyer: 1, same_as: 2 }]
+  registration = Step {
+    day: first,
+    is_late: false,
+    buyer: 0,
+    in_hills: false,
+    broker: 0,
+    kind: :registration,
+  }
+
+  once = steps + [registration]
+  var daily = copy once
+  for day in first..=20 { daily.push(Step { ..registration, day, buyer: day % 3 }) }
+
+  at = time_on(today, true)
+  expect described(ledger_of(daily, merges, terms).standing("buyer0", "Marina", at))
+    == described(ledger_of(once, merges, terms).standing("buyer0", "Marina", at))
+}
