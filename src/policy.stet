@@ -16,7 +16,13 @@ pub data Policy {
   former_share: FormerShare? = none,
 }
   where not other_activities.any(kind => activity_days.has(kind)),
-    "an activity can't be in both activity_days and other_activities"
+    "an activity can't be in both activity_days and other_activities",
+    not other_events.any(
+      kind => activity_days.has(kind) or other_activities.any(other => other == kind)
+    ), "registration, switch, reservation and same_person aren't activities"
+
+// These have rules of their own, which a policy can't replace.
+const other_events: [Str; 4] = ["registration", "switch", "reservation", "same_person"]
 
 // What former brokers get between them, and for how long after their last day of protection.
 pub data FormerShare { percent: Pool, days_after_switch: Days, days_after_lapse: Days }

@@ -30,3 +30,8 @@ test "a policy that is wrong or unclear is refused" {
     `{"registration_days": 30, "activity_days": {"call": 1}, "other_activities": ["call"]}`
   ).contains("can't be in both")
 }
+
+test "a policy can't make registering again a qualifying activity" {
+  expect refusal(`{"registration_days": 30, "activity_days": {"registration": 30}}`)
+    .contains("aren't activities")
+}

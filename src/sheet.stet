@@ -1,0 +1,85 @@
+// Reads the sales office's events from CSV.
+import csv
+import unicode
+import ./dubai { Time }
+import ./events { Action, Event, Name }
+import ./ledger { Ledger }
+import ./policy { Policy }
+
+pub data Error { line: Int, problem: Problem }
+
+pub type Problem =
+  | malformed(csv.ErrorKind)
+  | no_column(Text)
+  | empty_cell(column: Text)
+  | not_a_name(column: Text)
+  | not_a_time(Text)
+  | stray_same_as
+  | refused(ledger.Refusal)
+
+pub Error is Shown {
+  fn text(self) -> Text {
+    message: Text = match @problem {
+      :malformed(kind) => "{kind.message()}"
+      :no_column(column) => "there's no column called {column}"
+      :empty_cell(column) => "this row needs a value for {column}"
+      :not_a_name(column) => "{column} has a control character in it"
+      :not_a_time(text) => "\"{text}\" isn't a date and time such as 2026-03-01 14:30"
+      :stray_same_as => "same_as is only for a same_person row"
+      :refused(refusal) => "{refusal}"
+    }
+
+    "line {@line}: {message}"
+  }
+}
+
+// The other columns are needed only by the kinds of row that use them.
+const required_columns: [Str; 3] = ["at", "event", "buyer"]
+
+// One bad row fails the whole sheet, since leaving it out could name the wrong broker.
+pub fn read_ledger(text: Str, take policy: Policy) -> Ledger fails Error {
+  var rows = csv.named_reader(text, ',') catch e { fail malformed(e) }
+  for column in required_columns {
+    if not rows.names.any(name => name == column) {
+      fail Error { line: 1, problem: :no_column(column) }
+    }
+  }
+
+  var filled = Ledger.new(policy)
+  while rows.next() catch e { fail malformed(e) } {
+    // A spreadsheet saves a blank row as commas.
+    if rows.row.all(cell => cell.is_blank()) { continue }
+
+    add_row(edit filled, rows) catch problem { fail Error { line: rows.line, problem } }
+  }
+
+  filled
+}
+
+fn malformed(e: csv.ParseError) -> Error { Error { line: e.line, problem: :malformed(e.kind) } }
+
+fn add_row(edit filled: Ledger, row: csv.Reader) fails Problem {
+  written = name_in(row, "at")
+  at = Time.read(written) else fail :not_a_time(written)
+  kind = name_in(row, "event")
+  buyer = name_in(row, "buyer")
+  if kind == "same_person" { return filled.merge(buyer, name_in(row, "same_as"), at) }
+  if row.get("same_as") is some(cell) and not cell.is_blank() { fail :stray_same_as }
+
+  action: Action = match kind {
+    "registration" => :registration(name_in(row, "broker"))
+    "switch" => :switch(name_in(row, "broker"))
+    "reservation" => :reservation(name_in(row, "unit"))
+    else => :activity(name_in(row, "broker"), kind)
+  }
+
+  event = Event { at, buyer, project: name_in(row, "project"), action }
+  filled.record(event) catch refusal { fail :refused(refusal) }
+}
+
+fn name_in(row: csv.Reader, column: Str) -> Name fails Problem {
+  cell = unicode.trim(row.get(column) else fail :no_column(column))
+  if cell.is_empty() { fail :empty_cell(column) }
+
+  Name.of(cell) else fail :not_a_name(column)
+}
