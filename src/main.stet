@@ -18,6 +18,7 @@ data Options {
   at: Text?,         // answer for this Dubai time, or the end of this date, and not for now
   buyer: Text?,      // show only this buyer
   project: Text?,    // show only this project
+  history: Bool,     // show what each event did
 }
 
 Options is cli.Cli {
@@ -74,7 +75,10 @@ fn run(options: Options) {
   io.with_stdout(add => {
     add("As of {at}, Dubai time\n")
     if standings.is_empty() { add("\nNo matching events by then.\n") }
-    for found in standings { add("\n{report.summary(found)}") }
+    for found in standings {
+      add("\n{report.summary(found)}")
+      if options.history { add(report.history(found)) }
+    }
   }) catch e {
     fail Failure.write_failed("the output is incomplete: {e}")
   }

@@ -50,6 +50,39 @@ test "a buyer is found by any of their records" with scenarios {
   })
 }
 
+test "the history explains each answer" with scenarios {
+  with_example(() => {
+    expect run_command("policy events --at 2026-04-02 --history") == printing("""
+      As of 2026-04-02 23:59:59, Dubai time
+
+      B-101 + B-207 in Marina Gate
+        Protected: nobody
+        Former: Dune Homes, owed 25% of a reservation made by 2026-04-26
+        Reserved: unit 1204 on 2026-03-03 14:00, 75% to Dune Homes, 25% to Palm Realty
+        History:
+          2026-01-05 10:00  registration by Palm Realty (B-101): protected through 2026-02-04
+          2026-01-12 16:30  viewing by Palm Realty (B-101): extended through 2026-02-26
+          2026-01-20 09:15  registration by Dune Homes (B-207): contesting Palm Realty through 2026-02-19
+          2026-02-10 11:00  viewing by Dune Homes (B-207): contesting Palm Realty through 2026-03-27
+          2026-02-20 12:00  registration by Palm Realty (B-101): no change, since the broker has registered this buyer before
+          2026-02-26 24:00  Palm Realty lapsed: Dune Homes takes over, protected through 2026-03-27
+          2026-03-03 14:00  reservation of unit 1204 (B-207): 75% to Dune Homes, 25% to Palm Realty
+          2026-03-27 24:00  Dune Homes lapsed
+
+      B-150 in Creek Views
+        Protected: nobody
+        Former: Dune Homes, owed 25% of a reservation made by 2026-04-26
+        History:
+          2026-02-01 10:00  registration by Dune Homes: protected through 2026-03-03
+          2026-02-15 13:00  call by Dune Homes: no change, since it isn't a qualifying activity
+          2026-02-25 17:45  request to switch to Oasis Estates: replaces Dune Homes, protected through 2026-03-27
+          2026-03-02 10:30  registration by Palm Realty: contesting Oasis Estates through 2026-04-01
+          2026-03-27 24:00  Oasis Estates lapsed: Palm Realty takes over, protected through 2026-04-01
+          2026-04-01 24:00  Palm Realty lapsed
+      """)
+  })
+}
+
 test "a reservation that nobody protected is a direct sale" with scenarios {
   with_example(() => {
     write_file("sale", "at,event,buyer,project,unit\n2026-01-01 10:00,reservation,Ann,Hills,7\n")

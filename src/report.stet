@@ -1,4 +1,7 @@
 // Words a standing for the sales office.
+import ./contest { Lapse, Outcome }
+import ./dubai
+import ./events { Action }
 import ./shares { Credit, Percent }
 import ./standing { Standing }
 
@@ -27,6 +30,50 @@ pub fn summary(found: Standing) -> Text {
   }
 
   text
+}
+
+// Gives each event and each lapse with its effect, to show to a broker who disputes the answer.
+pub fn history(found: Standing) -> Text {
+  var text = "  History:\n"
+  for entry in found.history {
+    line = match entry {
+      :event(event, outcome) => {
+        record = if found.buyers.size > 1 { " ({event.buyer})" } else { "" }
+        "{event.at}  {describe_action(event.action)}{record}: {describe_outcome(outcome)}"
+      }
+      :lapse(lapse) => describe_lapse(lapse)
+    }
+
+    text.add("    {line}\n")
+  }
+
+  text
+}
+
+fn describe_action(action: Action) -> Text {
+  match action {
+    :registration(broker) => "registration by {broker}"
+    :activity(broker, kind) => "{kind} by {broker}"
+    :switch(broker) => "request to switch to {broker}"
+    :reservation(unit) => "reservation of unit {unit}"
+  }
+}
+
+fn describe_outcome(outcome: Outcome) -> Text {
+  match outcome {
+    :earned(last_day) => "protected through {dubai.date(last_day)}"
+    :extended(last_day) => "extended through {dubai.date(last_day)}"
+    :waiting(holder, last_day) => "contesting {holder} through {dubai.date(last_day)}"
+    :switched(from, last_day) => "replaces {from}, protected through {dubai.date(last_day)}"
+    :credited(credit) => division(credit)
+    :no_effect(reason) => "no change, since {reason.message}"
+  }
+}
+
+fn describe_lapse(lapse: Lapse) -> Text {
+  ending = "{dubai.date(lapse.lost.last_day)} 24:00  {lapse.lost.broker} lapsed"
+  next = lapse.successor else return ending
+  "{ending}: {next.broker} takes over, protected through {dubai.date(next.last_day)}"
 }
 
 fn division(credit: Credit) -> Text {
