@@ -1,6 +1,5 @@
 // Compares the ledger with a slow model, which walks the calendar a day at a time and keeps a row
 // for each broker. It's written from the rules in NOTES.md, and calls none of the library's.
-import arrays
 import random
 import time
 import ./dubai { Time }
@@ -106,10 +105,10 @@ fn Model.shares(self, day: Int) -> List<(Int, Int)> {
 }
 
 fn is_same_person(a: Int, b: Int, merges: [Merge], today: Int) -> Bool {
-  var labels = [0, 1, 2]
+  var labels: List<Int> = [0, 1, 2]
   for merge in merges.filter(merge => merge.day <= today) {
     (from, to) = (labels[merge.buyer], labels[merge.same_as])
-    labels = arrays.map(labels, label => if label == from { to } else { label })
+    labels = labels.map(label => if label == from { to } else { label })
   }
 
   labels[a] == labels[b]
