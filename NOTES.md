@@ -25,3 +25,22 @@ The brief is silent on these. Each has the answer that the program gives today.
 4. A reservation is credited to whoever held protection at that moment.
 5. The shares of a reservation add up to exactly one hundred percent, and nobody is paid twice.
 6. Records that are the same person give the answer that one record would have given.
+
+## Other rules
+- Of two events at the same moment, the one that was recorded first counts as the earlier.
+- An activity's period is counted from its own day, so periods don't pile up, and there's no cap on
+  how long activities can keep protection going.
+- An activity from before the broker's registration earns nothing.
+- A broker who lapsed, or whom the buyer left, rejoins at the end of the line by a qualifying activity.
+- A switch counts as the new broker's registration, and they keep a longer period if they had one. A
+  request for the broker who is already protected changes nothing.
+- A broker whose period ends while they're still contesting is owed nothing.
+- The protected broker is never also paid as a former one.
+- Shares are in hundredths of a percent. Odd hundredths go to the former brokers who are first by name.
+- A reservation neither ends nor extends protection, and each is credited by itself, even if it's for
+  the same unit. There are no cancellations.
+- Names are compared exactly, once a cell's outer spaces are dropped. A broker or a project that
+  differs from an earlier one only in case is refused. Buyers that differ so are separate records.
+- One bad row fails the whole sheet. So does an event whose periods could run past the year 9999.
+- Extra columns are ignored, and so are cells that a row doesn't use, apart from `same_as`.
+- One policy covers all projects and all dates.
