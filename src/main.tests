@@ -83,6 +83,40 @@ test "the history explains each answer" with scenarios {
   })
 }
 
+test "every reservation is printed with every broker's exact share" with scenarios {
+  with_example(() => {
+    write_file(
+      "shared",
+      """
+        at,event,buyer,project,broker,unit
+        2026-01-01 10:00,registration,Ann,Hills,Palm,
+        2026-01-02 10:00,reservation,Ann,Hills,,7
+        2026-01-03 10:00,switch,Ann,Hills,Dune,
+        2026-01-04 10:00,switch,Ann,Hills,Creek,
+        2026-01-05 10:00,reservation,Ann,Hills,,8
+        2026-01-06 10:00,switch,Ann,Hills,Oasis,
+        2026-01-07 10:00,reservation,Ann,Hills,,9
+        2026-01-08 10:00,registration,Ann,Hills,Wadi,
+        2026-01-09 10:00,registration,Ann,Hills,Falcon,
+        """,
+    )
+    expect run_command("policy shared --at 2026-01-09") == printing("""
+      As of 2026-01-09 23:59:59, Dubai time
+
+      Ann in Hills
+        Protected: Oasis, through 2026-02-05
+        Contesting: Wadi, through 2026-02-07
+        Contesting: Falcon, through 2026-02-08
+        Former: Creek, owed 8.34% of a reservation made by 2026-03-07
+        Former: Dune, owed 8.33% of a reservation made by 2026-03-05
+        Former: Palm, owed 8.33% of a reservation made by 2026-03-04
+        Reserved: unit 7 on 2026-01-02 10:00, 100% to Palm
+        Reserved: unit 8 on 2026-01-05 10:00, 75% to Creek, 12.5% to Dune, 12.5% to Palm
+        Reserved: unit 9 on 2026-01-07 10:00, 75% to Oasis, 8.34% to Creek, 8.33% to Dune, 8.33% to Palm
+      """)
+  })
+}
+
 test "a reservation that nobody protected is a direct sale" with scenarios {
   with_example(() => {
     write_file("sale", "at,event,buyer,project,unit\n2026-01-01 10:00,reservation,Ann,Hills,7\n")
