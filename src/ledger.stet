@@ -1,7 +1,7 @@
 // The library's entry point. A Ledger takes events in any order, and answers for any moment.
 import unicode
 import ./dubai { Day, Time }
-import ./events { Event, Name }
+import ./events { Action, Event, Name }
 import ./people { People }
 import ./policy { Policy }
 import ./standing { Standing }
@@ -30,12 +30,33 @@ pub type Ledger {
   brokers: Spellings = Spellings {},
   projects: Spellings = Spellings {},
 }
+  // No broker and no project is in the ledger under two spellings.
+  claim every first in @events {
+    every second in @events { not spellings_clash(first, second) }
+  }
+  // The spellings are exactly those in the events.
+  claim every event in @events {
+    @projects.has(event.project)
+      and if broker_in(event.action) is some(broker) { @brokers.has(broker) }
+  }
+  claim every key, project in @projects.by_key {
+    key == unicode.name_key(project) and any event in @events { event.project == project }
+  }
+  claim every key, broker in @brokers.by_key {
+    key == unicode.name_key(broker) and any event in @events { broker_in(event.action) == broker }
+  }
 
 pub fn Ledger.new(take policy: Policy) -> Ledger { Ledger { policy } }
 
 // Of two events at the same moment, the one that's recorded first counts as the earlier.
 pub fn Ledger.record(edit self, take event: Event) fails Refusal {
   claim if fails { identical(self, old self) } else { @events == old @events + [old event] }
+
+  // An event is refused for these reasons, and no others.
+  claim fails
+    == ((old event).action is :activity(_, kind) and not (old @policy).lists(kind)
+      or Day.of((old event).at.day + (old @policy).longest_reach()) is none
+      or any earlier in old @events { spellings_clash(earlier, old event) })
 
   if event.action is :activity(_, kind) and not @policy.lists(kind) { fail :unknown_activity(kind) }
   if Day.of(event.at.day + @policy.longest_reach()) is none { fail :past_the_calendar }
@@ -95,6 +116,8 @@ fn Ledger.history_of(self, person: [Name], at: Time) -> List<Event> {
 // could be protected in one project.
 type Spellings { by_key: Map<Text, Name> = Map() }
 
+spec fn Spellings.has(self, name: Name) -> Bool { @by_key.get(unicode.name_key(name)) == name }
+
 fn Spellings.check(self, name: Name) fails Refusal {
   if @by_key.get(unicode.name_key(name)) is some(earlier) and earlier != name {
     fail :spelled_two_ways(earlier, name)
@@ -102,3 +125,24 @@ fn Spellings.check(self, name: Name) fails Refusal {
 }
 
 fn Spellings.add(edit self, name: Name) { @by_key[unicode.name_key(name)] = name }
+
+spec fn spellings_clash(first: Event, second: Event) -> Bool {
+  is_respelled(first.project, second.project)
+    or broker_in(first.action) is some(one)
+      and broker_in(second.action) is some(other)
+      and is_respelled(one, other)
+}
+
+spec fn is_respelled(one: Name, other: Name) -> Bool {
+  one != other and unicode.name_key(one) == unicode.name_key(other)
+}
+
+// The claims don't use `Action.broker`, or they'd overlook any broker that it does.
+spec fn broker_in(action: Action) -> Name? {
+  match action {
+    :registration(broker) => broker
+    :activity(broker, _) => broker
+    :switch(broker) => broker
+    :reservation(_) => none
+  }
+}

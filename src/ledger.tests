@@ -75,6 +75,43 @@ test "a misspelled activity, broker or project is refused" {
   )
 }
 
+fn each_action_by(broker: Name) -> Action {
+  each(Action.registration(broker), :activity(broker, "viewing"), :switch(broker))
+}
+
+test "a broker's second spelling is refused, whichever events the two are in" {
+  var ledger = Ledger.new(terms)
+  (first, second) = each(("Palm", "PALM"), ("Caf\u{e9}", "Cafe\u{301}"))
+  ledger.add("2026-01-01 10:00", "ann", each_action_by(first))
+
+  // It's refused for another buyer and in another project too, since records can be merged later.
+  (buyer, project) = each(("ann", "Marina"), ("bo", "Hills"))
+  expect ledger.add(
+    "2026-01-02 10:00",
+    buyer,
+    each_action_by(second),
+    project,
+  ) fails :spelled_two_ways(first, second)
+}
+
+test "a switch to another spelling neither renews protection nor pays the broker twice" {
+  var ledger = Ledger.new(terms)
+  ledger.add("2026-01-01 10:00", "ann", :registration("Palm"))
+  expect ledger.add("2026-01-30 10:00", "ann", :switch("PALM")) fails :spelled_two_ways(_, _)
+  ledger.add("2026-01-31 10:00", "ann", :reservation("1204"))
+  found = ledger.standing("ann", "Marina", when("2026-02-01 10:00"))
+  expect found.protected is none and found.reservations[0].credit == Credit.whole("Palm")
+}
+
+test "a refused event doesn't settle how its names are spelled" {
+  var ledger = Ledger.new(terms)
+  at = "2026-01-01 10:00"
+  ledger.add(at, "ann", :registration("palm"))
+  expect ledger.add(at, "ann", :switch("PALM"), "HILLS") fails :spelled_two_ways("palm", "PALM")
+  ledger.add(at, "ann", :switch("palm"), "Hills")
+  expect ledger.protected(at, "ann", "Hills") == "palm 2026-01-31"
+}
+
 test "an event is refused if its dates might not fit the calendar" {
   var ledger = Ledger.new(terms)
   expect ledger.add("9999-09-18 10:00", "ann", :registration("palm")) fails :past_the_calendar
