@@ -3,9 +3,12 @@
 // Brokers stand in a line, in the order in which they arrived, and the first one is protected. Each
 // has a period of their own, which runs whether they're first or waiting. They leave the line when
 // it ends.
+part proofs/contest
+
 import ./dubai { Day }
 import ./events { Action, Name }
 import ./policy { Days, Policy }
+import ./rules { Spot, Step }
 import ./shares { Credit }
 
 // A broker's place in the line, which they keep through the end of `last_day`.
@@ -78,6 +81,7 @@ pub fn Contest.advance_to(edit self, day: Day, policy: Policy) -> List<Lapse> {
   // Exactly those whose period has ended leave, and the rest keep their order and their dates.
   claim @today == day and @line == (old @line).filter(place => place.last_day >= day)
   claim identical(@registered, old @registered)
+  claim @is_after_silence(old self)
 
   lapses = lapses_before(day, @line)
   if policy.former_share is some(terms) {
@@ -116,6 +120,7 @@ fn lapses_before(day: Day, line: [Place]) -> List<Lapse> {
 // Applies something that happened today.
 pub fn Contest.apply(edit self, action: Action, policy: Policy) -> Outcome {
   claim @today == old @today
+  claim @is_after(old self, action, policy)
 
   // Registering again changes nothing, even after a lapse, since no registration is forgotten.
   claim if action is :registration(broker) and (old @registered).has(broker) {
@@ -184,6 +189,12 @@ fn Contest.register(edit self, broker: Name, days: Days) -> Outcome {
 
 // The period is counted from the activity, so a burst of them doesn't pile up days.
 fn Contest.extend(edit self, broker: Name, days: Days) -> Outcome {
+  claim if @registered.has(broker) {
+    spots_of(@line) == rules.after_activity(broker, @today + days, spots_of(old @line))
+  }
+
+  prove spots_of(@line).find_where(spot => spot.broker == broker)
+    == @line.find_where(place => place.broker == broker)
   if not @registered.has(broker) { return :no_effect(:not_registered) }
 
   last_day: Day = @today + days
@@ -201,6 +212,13 @@ fn Contest.extend(edit self, broker: Name, days: Days) -> Outcome {
 // The buyer's request counts as a registration at the head of the line. The broker whom it
 // displaces leaves the line, so the buyer isn't handed back to them later.
 fn Contest.switch_to(edit self, broker: Name, policy: Policy) -> Outcome {
+  claim if (old self).holder()?.broker != broker {
+    spots_of(@line)
+      == rules.after_switch(broker, @today + policy.registration_days, spots_of(old @line))
+  }
+
+  prove spots_of(@line).find_where(spot => spot.broker == broker)
+    == @line.find_where(place => place.broker == broker)
   displaced = @holder()
   if displaced?.broker == broker { return :no_effect(:already_protected) }
 
@@ -211,7 +229,11 @@ fn Contest.switch_to(edit self, broker: Name, policy: Policy) -> Outcome {
 
   @registered.add(broker)
   @line.retain(place => place.broker != broker and place.broker != displaced?.broker)
+  prove spots_of(@line) == spots_of(old @line)
+    .filter(spot => spot.broker != broker and spot.broker != displaced?.broker)
+  spec rest = @line
   @line.insert(0, chosen)
+  prove spots_of(@line) == spots_of([chosen]) + spots_of(rest)
 
   lost = displaced else return :earned(chosen.last_day)
   if policy.former_share is some(terms) {

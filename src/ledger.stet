@@ -1,9 +1,10 @@
 // The library's entry point. A Ledger takes events in any order, and answers for any moment.
 import unicode
 import ./dubai { Day, Time }
-import ./events { Action, Event, Name }
+import ./events { Event, Name }
 import ./people { People }
 import ./policy { Policy }
+import ./rules { broker_in }
 import ./standing { Standing }
 
 pub type Refusal =
@@ -135,14 +136,4 @@ spec fn spellings_clash(first: Event, second: Event) -> Bool {
 
 spec fn is_respelled(one: Name, other: Name) -> Bool {
   one != other and unicode.name_key(one) == unicode.name_key(other)
-}
-
-// The claims don't use `Action.broker`, or they'd overlook any broker that it does.
-spec fn broker_in(action: Action) -> Name? {
-  match action {
-    :registration(broker) => broker
-    :activity(broker, _) => broker
-    :switch(broker) => broker
-    :reservation(_) => none
-  }
 }

@@ -4,6 +4,7 @@ import ./contest { Contest, Lapse, Outcome, Place }
 import ./dubai { Time }
 import ./events { Event, Name }
 import ./policy { Policy }
+import ./rules { Step }
 import ./shares { Credit, Percent }
 
 pub data Standing {
@@ -26,6 +27,31 @@ pub data Reservation { at: Time, unit: Name, credit: Credit }
 
 pub type Entry = event(Event, Outcome) | lapse(Lapse)
 
+// True if this is the answer that the rules give for `steps`, on `day`.
+pub spec fn Standing.follows(self, steps: [Step], day: Int, policy: Policy) -> Bool {
+  line = rules.line_on(day, steps, policy)
+  periods = if @protected is some(period) { [period] + @contesting } else { @contesting }
+  (@protected is none) == line.is_empty()
+    and periods.size == line.size
+    and (every i, period in periods {
+      period.broker == line[i].broker and period.expires.day_number() == line[i].last_day
+    })
+    and are_credited(@reservations, steps, policy)
+}
+
+// Each reservation in `steps` is listed once, in order, and is credited to whoever was protected
+// then.
+pub spec fn are_credited(reservations: [Reservation], steps: [Step], policy: Policy) -> Bool {
+  last = steps.last() else return reservations.is_empty()
+  earlier = steps[..steps.size - 1]
+  :reservation(unit) = last.action else return are_credited(reservations, earlier, policy)
+  reservations.last() is some(reservation)
+    and reservation.at == last.at
+    and reservation.unit == unit
+    and reservation.credit.broker == rules.holder_on(last.at.day, earlier, policy)
+    and are_credited(reservations[..reservations.size - 1], earlier, policy)
+}
+
 // The events have to be in order of time, and none may be after `at`.
 internal fn replay(
   take buyers: List<Name>,
@@ -34,12 +60,25 @@ internal fn replay(
   policy: Policy,
   at: Time,
 ) -> Standing {
+  claim result.buyers == old buyers and result.project == project
+  claim result.follows(rules.steps_of(events), at.day, policy)
+
+  spec steps = rules.steps_of(events)
   var state = Contest.new(events.first()?.at.day else at.day)
   var history = List<Entry>(), reservations = List<Reservation>()
-  for event in events {
-    for lapse in state.advance_to(event.at.day, policy) { history.push(:lapse(lapse)) }
+  for done, event in events {
+    invariant state.follows(steps[..done], policy)
+    invariant are_credited(reservations, steps[..done], policy)
 
+    spec before_silence = state
+    for lapse in state.advance_to(event.at.day, policy) { history.push(:lapse(lapse)) }
+    proof contest.follows_silence(before_silence, state, steps[..done], policy)
+
+    spec before_event = state
     outcome = state.apply(event.action, policy)
+    proof contest.follows_step(before_event, state, steps[..done], steps[done], policy)
+    prove steps[..done + 1] == steps[..done] + [steps[done]]
+    prove before_event.holder()?.broker == rules.holder_on(event.at.day, steps[..done], policy)
     if event.action is :reservation(unit) and outcome is :credited(credit) {
       reservations.push(Reservation { at: event.at, unit, credit })
     }
@@ -47,7 +86,9 @@ internal fn replay(
     history.push(:event(event, outcome))
   }
 
+  spec before_silence = state
   for lapse in state.advance_to(at.day, policy) { history.push(:lapse(lapse)) }
+  proof contest.follows_silence(before_silence, state, steps, policy)
 
   Standing {
     buyers,
