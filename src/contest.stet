@@ -68,10 +68,28 @@ pub fn Contest.credit(self, policy: Policy) -> Credit {
     share.broker != result.broker and every j in 0..i { result.former[j].broker != share.broker }
   }
 
+  claim rules.divide_the_pool(result.former, policy)
+  claim every broker: Name {
+    result.former.any(share => share.broker == broker)
+      == (policy.former_share is not none
+        and broker != result.broker
+        and owes(@share_days, broker, @today))
+  }
+
   holder = @holder()?.broker
   terms = policy.former_share else return Credit.whole(holder)
   owed = @share_days.keys().filter(broker => broker != holder and @share_days[broker] >= @today)
-  Credit.shared(holder, owed.sorted(), terms.percent)
+  prove owed.all_distinct(broker => broker)
+  prove every broker: Name {
+    owed.has(broker) == (broker != holder and owes(@share_days, broker, @today))
+  }
+
+  spec unsorted = owed
+  in_order = owed.sorted()
+  proof permutation_distinct(in_order, unsorted, broker => broker)
+  prove in_order.strictly_sorted((first, second) => first < second)
+  prove every broker: Name { in_order.has(broker) == unsorted.has(broker) }
+  Credit.shared(holder, in_order, terms.percent)
 }
 
 // Lets time pass in silence, and returns the protections that ran out before `day`.
@@ -81,11 +99,29 @@ pub fn Contest.advance_to(edit self, day: Day, policy: Policy) -> List<Lapse> {
   // Exactly those whose period has ended leave, and the rest keep their order and their dates.
   claim @today == day and @line == (old @line).filter(place => place.last_day >= day)
   claim identical(@registered, old @registered)
-  claim @is_after_silence(old self)
+  claim @is_after_silence(old self, policy)
 
   lapses = lapses_before(day, @line)
+  prove every i, place in @line {
+    ends_protected(place, @line)
+      == (rules.protected_on(place.last_day, spots_of(@line)) == spots_of(@line)[i])
+  } by {
+    ends_protected_is(i, @line)
+  }
+
   if policy.former_share is some(terms) {
-    for lapse in lapses {
+    for done, lapse in lapses {
+      invariant every broker: Name {
+        every through: Int {
+          owes(@share_days, broker, through)
+            == (owes(old @share_days, broker, through) or any each in lapses[..done] {
+              each.lost.broker == broker
+                and each.lost.has_activity
+                and through <= each.lost.last_day + terms.days_after_lapse
+            })
+        }
+      }
+
       // A broker who only ever registered the name has earned nothing.
       if lapse.lost.has_activity {
         owe_share(edit @share_days, lapse.lost.broker, lapse.lost.last_day + terms.days_after_lapse)
@@ -107,8 +143,30 @@ fn owe_share(edit share_days: Map<Name, Day>, broker: Name, last_day: Day) {
 // Several brokers can hold protection in turn during one silence. One whose period ends while
 // they're still waiting never holds it.
 fn lapses_before(day: Day, line: [Place]) -> List<Lapse> {
+  claim every lapse in result {
+    line.has(lapse.lost) and lapse.lost.last_day < day and ends_protected(lapse.lost, line)
+  }
+
+  claim every place in line {
+    if place.last_day < day and ends_protected(place, line) {
+      any lapse in result { lapse.lost == place }
+    }
+  }
+
   var lapses = List<Lapse>(), holder = line.first()
   while holder is some(lost) and lost.last_day < day {
+    invariant if holder is some(next) { line.has(next) and ends_protected(next, line) }
+    invariant every lapse in lapses {
+      line.has(lapse.lost) and lapse.lost.last_day < day and ends_protected(lapse.lost, line)
+    }
+
+    invariant every place in line {
+      if ends_protected(place, line) {
+        (any lapse in lapses { lapse.lost == place })
+          or holder is some(next) and (next == place or next.last_day < place.last_day)
+      }
+    }
+
     successor = line.first_where(place => place.last_day > lost.last_day)
     lapses.push(Lapse { lost, successor })
     holder = successor

@@ -3,6 +3,7 @@
 import ./dubai { Time }
 import ./events { Action, Event, Name }
 import ./policy { Policy }
+import ./shares { Share }
 
 // An event in one person's history in one project. It doesn't say which record it was under, so no
 // rule can depend on that.
@@ -36,6 +37,8 @@ pub spec fn holder_on(day: Int, steps: [Step], policy: Policy) -> Name? {
 pub spec fn still_running(day: Int, line: [Spot]) -> [Spot] {
   line.filter(spot => spot.last_day >= day)
 }
+
+pub spec fn protected_on(day: Int, line: [Spot]) -> Spot? { still_running(day, line).first() }
 
 // `is_registered` says whether the action's broker had registered the buyer before.
 pub spec fn line_after(
@@ -78,6 +81,74 @@ pub spec fn after_switch(broker: Name, last_day: Int, line: [Spot]) -> [Spot] {
   [chosen] + line.filter(spot => spot.broker != broker and spot.broker != displaced)
 }
 
+// True if these are what former brokers get of a reservation on `day`.
+pub spec fn are_shares_on(day: Int, given: [Share], steps: [Step], policy: Policy) -> Bool {
+  opaque
+  divide_the_pool(given, policy) and every broker: Name {
+    given.any(share => share.broker == broker)
+      == (broker != holder_on(day, steps, policy) and has_share(broker, day, day, steps, policy))
+  }
+}
+
+// They're in order of name, and equal but for odd hundredths, which go to the first of them.
+pub spec fn divide_the_pool(given: [Share], policy: Policy) -> Bool {
+  terms = policy.former_share else return given.is_empty()
+  pool = terms.percent.units
+  given.strictly_sorted((first, second) => first.broker < second.broker)
+    and every i, share in given {
+      share.percent.units == pool / given.size + Int(i < pool % given.size)
+    }
+}
+
+// True if, by `today`, the broker has lost the buyer in a way that earns a share through `day`.
+pub spec fn has_share(broker: Name, day: Int, today: Int, steps: [Step], policy: Policy) -> Bool {
+  last = steps.last() else return false
+  earlier = steps[..steps.size - 1]
+  has_share(broker, day, last.at.day, earlier, policy)
+    or left_with_share(
+      broker,
+      day,
+      last.action,
+      last.at.day,
+      line_on(last.at.day, earlier, policy),
+      policy,
+    )
+    or lapsed_with_share(broker, day, today, line_at_end(steps, policy), policy)
+}
+
+// The buyer switched away from the broker today.
+pub spec fn left_with_share(
+  broker: Name,
+  day: Int,
+  action: Action,
+  today: Int,
+  line: [Spot],
+  policy: Policy,
+) -> Bool {
+  policy.former_share is some(terms)
+    and action is :switch(to)
+    and to != broker
+    and line.first()?.broker == broker
+    and day <= today + terms.days_after_switch
+}
+
+// The broker had a qualifying activity, and was protected on their last day, which has passed.
+pub spec fn lapsed_with_share(
+  broker: Name,
+  day: Int,
+  today: Int,
+  line: [Spot],
+  policy: Policy,
+) -> Bool {
+  policy.former_share is some(terms) and any spot in line {
+    spot.broker == broker
+      and spot.has_activity
+      and spot.last_day < today
+      and protected_on(spot.last_day, line) == spot
+      and day <= spot.last_day + terms.days_after_lapse
+  }
+}
+
 pub spec fn has_registered(broker: Name, steps: [Step]) -> Bool {
   steps.any(step => registers(broker, step.action))
 }
@@ -101,4 +172,33 @@ pub proof fn time_passes(from: Int, to: Int, line: [Spot]) {
   require from <= to
 
   claim still_running(to, still_running(from, line)) == still_running(to, line)
+}
+
+pub proof fn shares_need_terms(today: Int, steps: [Step], policy: Policy) {
+  claim every broker: Name {
+    if has_share(broker, today, today, steps, policy) { policy.former_share is not none }
+  }
+}
+
+pub proof fn shares_as_time_passes(
+  broker: Name,
+  day: Int,
+  from: Int,
+  to: Int,
+  line: [Spot],
+  policy: Policy,
+) {
+  require from <= to
+
+  claim lapsed_with_share(broker, day, to, line, policy)
+    == (lapsed_with_share(broker, day, from, line, policy)
+      or lapsed_with_share(broker, day, to, still_running(from, line), policy))
+
+  prove every spot in line {
+    if spot.last_day >= from {
+      protected_on(spot.last_day, still_running(from, line)) == protected_on(spot.last_day, line)
+    }
+  } by {
+    time_passes(from, spot.last_day, line)
+  }
 }

@@ -29,12 +29,24 @@ pub fn Credit.whole(take broker: Name?) -> Credit {
 pub fn Credit.shared(take broker: Name?, former: [Name], pool: Pool) -> Credit {
   claim result.broker == old broker and result.former.map(share => share.broker) == former
   claim former.is_empty() or result.percent == 100 - pool
+  claim every i, share in result.former {
+    share.percent.units == pool.units / former.size + Int(i < pool.units % former.size)
+  }
 
   if former.is_empty() { return Credit.whole(broker) }
 
-  whole: Percent = pool
-  parts = whole.split_by_weights(List.filled(former.size, 1)) else panic("every weight is positive")
-  shares = List.filled_by(former.size, i => Share { broker: former[i], percent: parts[i] })
+  (part, odd) = (pool.units / former.size, pool.units % former.size)
+  var shares = List<Share>()
+  for i, name in former {
+    invariant shares.sum(share => share.percent.units) == i * part + min(i, odd)
+    invariant shares.size == i
+    invariant every j, share in shares {
+      share.broker == former[j] and share.percent.units == part + Int(j < odd)
+    }
+
+    shares.push(Share { broker: name, percent: Percent.units(part + Int(i < odd)) })
+  }
+
   Credit { broker, percent: 100 - pool, former: shares }
 }
 

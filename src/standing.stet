@@ -5,7 +5,7 @@ import ./dubai { Time }
 import ./events { Event, Name }
 import ./policy { Policy }
 import ./rules { Step }
-import ./shares { Credit, Percent }
+import ./shares { Credit, Percent, Share }
 
 pub data Standing {
   buyers: List<Name>,  // the records that are this person, in order of name
@@ -36,7 +36,21 @@ pub spec fn Standing.follows(self, steps: [Step], day: Int, policy: Policy) -> B
     and (every i, period in periods {
       period.broker == line[i].broker and period.expires.day_number() == line[i].last_day
     })
+    and are_former(@former, steps, day, policy)
     and are_credited(@reservations, steps, policy)
+}
+
+// Each has the share that a reservation on `day` would give them, and the last day that they're
+// owed one.
+pub spec fn are_former(former: [FormerBroker], steps: [Step], day: Int, policy: Policy) -> Bool {
+  rules.are_shares_on(day, shares_of(former), steps, policy) and every each in former {
+    rules.has_share(each.broker, each.expires.day_number(), day, steps, policy)
+      and not rules.has_share(each.broker, each.expires.day_number() + 1, day, steps, policy)
+  }
+}
+
+pub spec fn shares_of(former: [FormerBroker]) -> [Share] {
+  former.map(each => Share { broker: each.broker, percent: each.percent })
 }
 
 // Each reservation in `steps` is listed once, in order, and is credited to whoever was protected
@@ -49,6 +63,7 @@ pub spec fn are_credited(reservations: [Reservation], steps: [Step], policy: Pol
     and reservation.at == last.at
     and reservation.unit == unit
     and reservation.credit.broker == rules.holder_on(last.at.day, earlier, policy)
+    and rules.are_shares_on(last.at.day, reservation.credit.former, earlier, policy)
     and are_credited(reservations[..reservations.size - 1], earlier, policy)
 }
 
@@ -78,7 +93,7 @@ internal fn replay(
     outcome = state.apply(event.action, policy)
     proof contest.follows_step(before_event, state, steps[..done], steps[done], policy)
     prove steps[..done + 1] == steps[..done] + [steps[done]]
-    prove before_event.holder()?.broker == rules.holder_on(event.at.day, steps[..done], policy)
+    proof contest.follows_credit(before_event, steps[..done], policy)
     if event.action is :reservation(unit) and outcome is :credited(credit) {
       reservations.push(Reservation { at: event.at, unit, credit })
     }
@@ -89,6 +104,7 @@ internal fn replay(
   spec before_silence = state
   for lapse in state.advance_to(at.day, policy) { history.push(:lapse(lapse)) }
   proof contest.follows_silence(before_silence, state, steps, policy)
+  proof contest.follows_credit(state, steps, policy)
 
   Standing {
     buyers,
@@ -106,6 +122,11 @@ fn period_of(place: Place) -> Period {
 }
 
 fn former_brokers(state: Contest, policy: Policy) -> List<FormerBroker> {
+  claim shares_of(result) == state.credit(policy).former
+  claim every each in result {
+    state.share_days.get(each.broker) == each.expires.day_number()
+  }
+
   state.credit(policy).former.map(share => FormerBroker {
     broker: share.broker,
     percent: share.percent,

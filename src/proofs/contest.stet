@@ -3,17 +3,35 @@ part of contest
 
 // True if this is where `steps` leave the brokers today.
 pub spec fn Contest.follows(self, steps: [Step], policy: Policy) -> Bool {
-  spots_of(@line) == rules.line_on(@today, steps, policy) and every broker: Name {
-    @registered.has(broker) == rules.has_registered(broker, steps)
-  }
+  opaque
+  spots_of(@line) == rules.line_on(@today, steps, policy)
+    and (every broker: Name {
+      @registered.has(broker) == rules.has_registered(broker, steps)
+    })
+    and every broker: Name {
+      every day: Int {
+        owes(@share_days, broker, day) == rules.has_share(broker, day, @today, steps, policy)
+      }
+    }
+}
+
+pub spec fn owes(share_days: Map<Name, Day>, broker: Name, day: Int) -> Bool {
+  share_days.get(broker) is some(last_day) and day <= last_day
 }
 
 // True if time has passed as the rules say, and nothing else has happened.
-pub spec fn Contest.is_after_silence(self, before: Contest) -> Bool {
+pub spec fn Contest.is_after_silence(self, before: Contest, policy: Policy) -> Bool {
   opaque
   @today >= before.today
     and spots_of(@line) == rules.still_running(@today, spots_of(before.line))
     and identical(@registered, before.registered)
+    and every broker: Name {
+      every day: Int {
+        owes(@share_days, broker, day)
+          == (owes(before.share_days, broker, day)
+            or rules.lapsed_with_share(broker, day, @today, spots_of(before.line), policy))
+      }
+    }
 }
 
 // True if `action` has changed `before` just as the rules say.
@@ -23,6 +41,13 @@ pub spec fn Contest.is_after(self, before: Contest, action: Action, policy: Poli
   @today == before.today
     and spots_of(@line)
       == rules.line_after(action, @today, spots_of(before.line), is_registered, policy)
+    and (every broker: Name {
+      every day: Int {
+        owes(@share_days, broker, day)
+          == (owes(before.share_days, broker, day)
+            or rules.left_with_share(broker, day, action, @today, spots_of(before.line), policy))
+      }
+    })
     and every broker: Name {
       @registered.has(broker) == (before.registered.has(broker) or rules.registers(broker, action))
     }
@@ -37,11 +62,26 @@ pub spec fn spots_of(line: [Place]) -> [Spot] {
 }
 
 pub proof fn follows_silence(before: Contest, after: Contest, steps: [Step], policy: Policy) {
-  require before.follows(steps, policy), after.is_after_silence(before)
+  require before.follows(steps, policy), after.is_after_silence(before, policy)
 
   claim after.follows(steps, policy)
 
   rules.time_passes(before.today, after.today, rules.line_at_end(steps, policy))
+  prove every broker: Name {
+    every day: Int {
+      owes(after.share_days, broker, day)
+        == rules.has_share(broker, day, after.today, steps, policy)
+    }
+  } by {
+    rules.shares_as_time_passes(
+      broker,
+      day,
+      before.today,
+      after.today,
+      rules.line_at_end(steps, policy),
+      policy,
+    )
+  }
 }
 
 pub proof fn follows_step(
@@ -61,4 +101,32 @@ pub proof fn follows_step(
   prove rules.still_running(after.today, spots_of(after.line)) == spots_of(after.line) by {
     filter_all(spots_of(after.line), spot => spot.last_day >= after.today)
   }
+}
+
+pub proof fn follows_credit(state: Contest, steps: [Step], policy: Policy) {
+  require state.follows(steps, policy)
+
+  claim if state.credit(policy) returns credit {
+    credit.broker == rules.holder_on(state.today, steps, policy)
+      and rules.are_shares_on(state.today, credit.former, steps, policy)
+  }
+
+  rules.shares_need_terms(state.today, steps, policy)
+}
+
+spec fn ends_protected(place: Place, line: [Place]) -> Bool {
+  line.first_where(each => each.last_day >= place.last_day) == place
+}
+
+proof fn ends_protected_is(i: Int, line: [Place]) {
+  require 0 <= i < line.size
+
+  claim ends_protected(line[i], line)
+    == (rules.protected_on(line[i].last_day, spots_of(line)) == spots_of(line)[i])
+
+  first_running(line[i].last_day, spots_of(line))
+}
+
+proof fn first_running(day: Int, line: [Spot]) {
+  claim rules.protected_on(day, line) == line.first_where(spot => spot.last_day >= day)
 }
