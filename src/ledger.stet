@@ -1,10 +1,12 @@
 // The library's entry point. A Ledger takes events in any order, and answers for any moment.
+part proofs/ledger
+
 import unicode
 import ./dubai { Day, Time }
 import ./events { Event, Name }
-import ./people { People }
+import ./people { Merge, People }
 import ./policy { Policy }
-import ./rules { broker_in }
+import ./rules { Step, broker_in }
 import ./standing { Standing }
 
 pub type Refusal =
@@ -31,6 +33,14 @@ pub type Ledger {
   brokers: Spellings = Spellings {},
   projects: Spellings = Spellings {},
 }
+  // Each event is listed once, under its own buyer.
+  claim every position, event in @events {
+    @positions.get(event.buyer) is some(own) and own.has(position)
+  }
+  claim every buyer, own in @positions {
+    own.all_distinct(position => position)
+      and every position in own { position < @events.size and @events[position].buyer == buyer }
+  }
   // No broker and no project is in the ledger under two spellings.
   claim every first in @events {
     every second in @events { not spellings_clash(first, second) }
@@ -47,11 +57,18 @@ pub type Ledger {
     key == unicode.name_key(broker) and any event in @events { broker_in(event.action) == broker }
   }
 
-pub fn Ledger.new(take policy: Policy) -> Ledger { Ledger { policy } }
+pub fn Ledger.new(take policy: Policy) -> Ledger {
+  claim identical(result.policy, old policy)
+    and result.events.is_empty()
+    and result.people.merges.is_empty()
+
+  Ledger { policy }
+}
 
 // Of two events at the same moment, the one that's recorded first counts as the earlier.
 pub fn Ledger.record(edit self, take event: Event) fails Refusal {
   claim if fails { identical(self, old self) } else { @events == old @events + [old event] }
+  claim identical(@policy, old @policy) and identical(@people, old @people)
 
   // An event is refused for these reasons, and no others.
   claim fails
@@ -75,11 +92,24 @@ pub fn Ledger.record(edit self, take event: Event) fails Refusal {
 // Records that two buyers were found, at the moment `at`, to be the same person. Any answer for
 // that moment or a later one replays their whole histories as one, in every project.
 pub fn Ledger.merge(edit self, buyer: Name, same_as: Name, at: Time) {
+  claim @people.merges
+    == old @people.merges + [Merge { first: buyer, second: same_as, found_at: at }]
+  claim identical(self, Ledger { ..old self, people: @people })
+
   @people.link(buyer, same_as, at)
+}
+
+// True if `found` is what the rules give for all of this buyer's records, in its project.
+pub spec fn Ledger.is_answer(self, found: Standing, buyer: Name, at: Time) -> Bool {
+  opaque
+  people.are_records_of(found.buyers, buyer, @people.merges, at)
+    and found.follows(rules.history_in(@events, found.buyers, found.project, at), at.day, @policy)
 }
 
 // Where the brokers stood at the moment `at`, counting the events up to and including it.
 pub fn Ledger.standing(self, buyer: Name, project: Name, at: Time) -> Standing {
+  claim result.project == project and @is_answer(result, buyer, at)
+
   person = @people.records_of(buyer, at)
   history = @history_of(person, at).filter(event => event.project == project)
   standing.replay(person, project, history, @policy, at)
@@ -103,14 +133,44 @@ pub fn Ledger.standings(self, at: Time) -> List<Standing> {
 }
 
 fn Ledger.history_of(self, person: [Name], at: Time) -> List<Event> {
+  proved require person.all_distinct(buyer => buyer)
+  claim every project: Name {
+    rules.steps_of(result.filter(event => event.project == project))
+      == rules.history_in(@events, person, project, at)
+  }
+
   var found = List<Size>()
-  for buyer in person {
+  for done, buyer in person {
+    invariant found.all_distinct(position => position)
+    invariant every position in found {
+      position < @events.size and person[..done].has(@events[position].buyer)
+    }
+
+    invariant every position, event in @events {
+      if person[..done].has(event.buyer) { found.has(position) }
+    }
+
     if @positions.get(buyer) is some(positions) { found.extend(positions) }
   }
 
   found.retain(position => @events[position].at.moment <= at.moment)
+  prove found.all_distinct(position => position)
+  prove are_positions_of(found, @events, person, at)
+  spec unsorted = found
   found.sort_by(position => (@events[position].at.moment, position))
-  found.map(position => @events[position])
+  proof permutation_distinct(found, unsorted, position => position)
+  prove are_positions_of(found, @events, person, at)
+  prove are_in_order(found, @events)
+  prove every project: Name {
+    rules.steps_of(events_at(found, @events).filter(event => event.project == project))
+      == rules.history_in(@events, person, project, at)
+  } by {
+    sorted_is_history(found, @events, person, project, at)
+  }
+
+  history = found.map(position => @events[position])
+  prove identical(history, events_at(found, @events))
+  history
 }
 
 // If "Palm" and "PALM" were both accepted, one broker could register a buyer twice, or two brokers

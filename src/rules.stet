@@ -9,8 +9,29 @@ import ./shares { Share }
 // rule can depend on that.
 pub spec data Step { at: Time, action: Action }
 
-pub spec fn steps_of(events: [Event]) -> [Step] {
-  events.map(event => Step { at: event.at, action: event.action })
+pub spec fn step_of(event: Event) -> Step { Step { at: event.at, action: event.action } }
+
+pub spec fn steps_of(events: [Event]) -> [Step] { events.map(step_of) }
+
+// What had happened by `at` to any of a person's records in one project, in order of time. Of two
+// events at the same moment, the one that was recorded first counts as the earlier.
+pub spec fn history_in(events: [Event], person: [Name], project: Name, at: Time) -> [Step] {
+  last = events.last() else return []
+  earlier = history_in(events[..events.size - 1], person, project, at)
+  if concerns(last, person, at) and last.project == project {
+    inserted(step_of(last), earlier)
+  } else {
+    earlier
+  }
+}
+
+pub spec fn inserted(step: Step, steps: [Step]) -> [Step] {
+  position = steps.find_where(each => each.at.moment > step.at.moment) else steps.size
+  steps[..position] + [step] + steps[position..]
+}
+
+pub spec fn concerns(event: Event, person: [Name], at: Time) -> Bool {
+  person.has(event.buyer) and event.at.moment <= at.moment
 }
 
 // A broker's place in the line.

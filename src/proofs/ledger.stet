@@ -1,0 +1,82 @@
+// Shows that sorting a person's positions gives the history that rules.stet describes.
+part of ledger
+
+spec fn are_positions_of(positions: [Size], events: [Event], person: [Name], at: Time) -> Bool {
+  (every position in positions {
+    position < events.size and rules.concerns(events[position], person, at)
+  })
+    and every position, event in events {
+      if rules.concerns(event, person, at) { positions.has(position) }
+    }
+}
+
+spec fn are_in_order(positions: [Size], events: [Event]) -> Bool {
+  (every position in positions { position < events.size }) and every j, later in positions {
+    every i in 0..j {
+      (events[positions[i]].at.moment, positions[i]) < (events[later].at.moment, later)
+    }
+  }
+}
+
+spec fn events_at(positions: [Size], events: [Event]) -> [Event] {
+  require every position in positions { position < events.size }
+
+  positions.map(position => events[position])
+}
+
+spec fn steps_in(project: Name, events: [Event]) -> [Step] {
+  rules.steps_of(events.filter(event => event.project == project))
+}
+
+proof fn sorted_is_history(
+  positions: [Size],
+  events: [Event],
+  person: [Name],
+  project: Name,
+  at: Time,
+) {
+  require are_positions_of(positions, events, person, at), are_in_order(positions, events)
+
+  claim steps_in(project, events_at(positions, events))
+    == rules.history_in(events, person, project, at)
+  decreases events.size
+
+  last = events.last() else return
+  earlier = events[..events.size - 1]
+  i = positions.find_where(position => position == earlier.size) else {
+    sorted_is_history(positions, earlier, person, project, at)
+    prove events_at(positions, events) == events_at(positions, earlier)
+    return
+  }
+
+  rest = positions.without(i)
+  prove are_positions_of(rest, earlier, person, at)
+  prove are_in_order(rest, earlier)
+  sorted_is_history(rest, earlier, person, project, at)
+
+  (before, after) = (events_at(positions[..i], events), events_at(positions[i + 1..], events))
+  prove events_at(rest, earlier) == before + after
+  prove events_at(positions, events) == before + [last] + after
+  goes_between(before, last, after, project)
+}
+
+proof fn goes_between(before: [Event], event: Event, after: [Event], project: Name) {
+  require every each in before { each.at.moment <= event.at.moment }
+  require every each in after { each.at.moment > event.at.moment }
+
+  claim steps_in(project, before + [event] + after)
+    == if event.project == project {
+      rules.inserted(rules.step_of(event), steps_in(project, before + after))
+    } else {
+      steps_in(project, before + after)
+    }
+
+  (early, late) = (steps_in(project, before), steps_in(project, after))
+  prove steps_in(project, before + after) == early + late
+  prove steps_in(project, before + [event] + after) == early + steps_in(project, [event]) + late
+  prove every step in early { step.at.moment <= event.at.moment }
+  prove every step in late { step.at.moment > event.at.moment }
+  prove ((early + late).find_where(step => step.at.moment > event.at.moment)
+      else (early + late).size)
+    == early.size
+}
