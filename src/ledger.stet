@@ -117,23 +117,111 @@ pub fn Ledger.standing(self, buyer: Name, project: Name, at: Time) -> Standing {
 
 // One standing for each person and project that had an event by `at`, in order of their names.
 pub fn Ledger.standings(self, at: Time) -> List<Standing> {
-  var all = List<Standing>(), seen = Set<Name>()
-  for buyer, _ in @positions {
-    if seen.has(buyer) { continue }
+  claim every found in result { @is_listed_rightly(found, at) }
 
-    person = @people.records_of(buyer, at)
-    seen.extend(person)
-    for project, history in @history_of(person, at).group_by(event => event.project) {
-      all.push(standing.replay(person, project, history, @policy, at))
+  // A buyer has at most one standing in a project, and so at most one protected broker.
+  claim are_apart(result)
+
+  // Nobody is left out.
+  claim every event in @events {
+    if event.at.moment <= at.moment {
+      any found in result { covers(found, event) }
     }
   }
 
+  var all = List<Standing>(), seen = Set<Name>()
+  for buyer, _ in @positions {
+    invariant every found in all { @is_listed_rightly(found, at) }
+    invariant are_apart(all)
+    invariant every found in all {
+      every record in found.buyers { seen.has(record) }
+    }
+
+    invariant every event in @events {
+      if event.at.moment <= at.moment and seen.has(event.buyer) {
+        any found in all { covers(found, event) }
+      }
+    }
+
+    invariant every record, _ in @positions { _rest.has(record) or seen.has(record) }
+    invariant are_whole_people(seen, @people.merges, at)
+
+    if seen.has(buyer) { continue }
+
+    person = @people.records_of(buyer, at)
+    prove person.has(buyer)
+    prove every record in person { not seen.has(record) }
+    prove every record in person { people.are_records_of(person, record, @people.merges, at) }
+    seen.extend(person)
+    all.append(@standings_of(person, at))
+  }
+
+  spec unsorted = all
   all.sort_by(each => (each.buyers[0][..], each.project[..]))
+  proof permutation_all_pairs(all, unsorted, (first, second) => not overlap(first, second))
   all
+}
+
+// True if `found` is the answer for each of its records, and one of them has an event in it.
+pub spec fn Ledger.is_listed_rightly(self, found: Standing, at: Time) -> Bool {
+  opaque
+  (every buyer in found.buyers { @is_answer(found, buyer, at) })
+    and any event in @events { event.at.moment <= at.moment and covers(found, event) }
+}
+
+pub spec fn covers(found: Standing, event: Event) -> Bool {
+  found.project == event.project and found.buyers.has(event.buyer)
+}
+
+pub spec fn are_apart(all: [Standing]) -> Bool {
+  every j, second in all {
+    every i in 0..j { not overlap(all[i], second) }
+  }
+}
+
+pub spec fn overlap(first: Standing, second: Standing) -> Bool {
+  first.project == second.project and first.buyers.any(buyer => second.buyers.has(buyer))
+}
+
+fn Ledger.standings_of(self, person: [Name], at: Time) -> List<Standing> {
+  proved require person.all_distinct(buyer => buyer)
+  proved require every record in person {
+    people.are_records_of(person, record, @people.merges, at)
+  }
+
+  claim every found in result { found.buyers == person and @is_listed_rightly(found, at) }
+  claim result.all_distinct(found => found.project)
+  claim every event in @events {
+    if rules.concerns(event, person, at) {
+      any found in result { found.project == event.project }
+    }
+  }
+
+  var own = List<Standing>()
+  by_project = @history_of(person, at).group_by(event => event.project)
+  for project, history in by_project {
+    invariant every found in own { found.buyers == person and @is_listed_rightly(found, at) }
+    invariant every found in own { not _rest.has(found.project) }
+    invariant own.all_distinct(found => found.project)
+    invariant every event in @events {
+      if rules.concerns(event, person, at) {
+        _rest.has(event.project) or any found in own { found.project == event.project }
+      }
+    }
+
+    own.push(standing.replay(person, project, history, @policy, at))
+  }
+
+  own
 }
 
 fn Ledger.history_of(self, person: [Name], at: Time) -> List<Event> {
   proved require person.all_distinct(buyer => buyer)
+  claim every event in result { @events.has(event) and rules.concerns(event, person, at) }
+  claim every event in @events {
+    if rules.concerns(event, person, at) { result.has(event) }
+  }
+
   claim every project: Name {
     rules.steps_of(result.filter(event => event.project == project))
       == rules.history_in(@events, person, project, at)

@@ -80,3 +80,14 @@ proof fn goes_between(before: [Event], event: Event, after: [Event], project: Na
       else (early + late).size)
     == early.size
 }
+
+// True if `records` has all of a person's records, or none of them.
+spec fn are_whole_people(records: Set<Name>, merges: [Merge], at: Time) -> Bool {
+  every record in records {
+    every other: Name {
+      if people.person_of(other, merges, at) == people.person_of(record, merges, at) {
+        records.has(other)
+      }
+    }
+  }
+}
