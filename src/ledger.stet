@@ -1,5 +1,5 @@
 // The library's entry point. A Ledger takes events in any order, and answers for any moment.
-part proofs/ledger
+part guarantees, proofs/ledger, proofs/histories
 
 import unicode
 import ./dubai { Day, Time }
@@ -7,7 +7,8 @@ import ./events { Event, Name }
 import ./people { Merge, People }
 import ./policy { Policy }
 import ./rules { Step, broker_in }
-import ./standing { Standing }
+import ./shares { Share }
+import ./standing { FormerBroker, Reservation, Standing }
 
 pub type Refusal =
   | unknown_activity(Name)

@@ -1,0 +1,122 @@
+// Lemmas for guarantees.stet.
+part of ledger
+
+spec fn Ledger.history_for(self, found: Standing, at: Time) -> [Step] {
+  rules.history_in(@events, found.buyers, found.project, at)
+}
+
+// A history doesn't depend on which of the person's records an event is under.
+proof fn same_history(
+  events: [Event],
+  person: [Name],
+  renamed: [Event],
+  records: [Name],
+  project: Name,
+  at: Time,
+) {
+  require events.size == renamed.size
+  require every i, event in events {
+    renamed[i] == Event { ..event, buyer: renamed[i].buyer }
+      and records.has(renamed[i].buyer) == person.has(event.buyer)
+  }
+
+  claim rules.history_in(events, person, project, at)
+    == rules.history_in(renamed, records, project, at)
+
+  if not events.is_empty() {
+    same_history(
+      events[..events.size - 1],
+      person,
+      renamed[..events.size - 1],
+      records,
+      project,
+      at,
+    )
+  }
+}
+
+// The rules leave nothing open.
+proof fn one_answer(first: Standing, second: Standing, steps: [Step], day: Int, policy: Policy) {
+  require first.follows(steps, day, policy), second.follows(steps, day, policy)
+
+  claim give_same_answer(first, second)
+
+  prove first.protected == second.protected
+  prove every i, period in first.contesting { period == second.contesting[i] }
+
+  one_list_of_former(first.former, second.former, steps, day, policy)
+  one_list_of_reservations(first.reservations, second.reservations, steps, policy)
+}
+
+proof fn one_division(first: [Share], second: [Share], steps: [Step], day: Int, policy: Policy) {
+  require rules.are_shares_on(day, first, steps, policy),
+    rules.are_shares_on(day, second, steps, policy)
+
+  claim first == second
+
+  (names, others) = (first.map(share => share.broker), second.map(share => share.broker))
+  prove every broker: Name { names.has(broker) == others.has(broker) }
+  same_members_sorted(names, others, (one, another) => one < another)
+  prove every i, share in first { share == second[i] }
+}
+
+proof fn one_list_of_former(
+  first: [FormerBroker],
+  second: [FormerBroker],
+  steps: [Step],
+  day: Int,
+  policy: Policy,
+) {
+  require standing.are_former(first, steps, day, policy),
+    standing.are_former(second, steps, day, policy)
+
+  claim first == second
+
+  one_division(standing.shares_of(first), standing.shares_of(second), steps, day, policy)
+  prove every i, each in first { each == second[i] } by {
+    prove standing.shares_of(first)[i] == standing.shares_of(second)[i]
+    (one, other) = (each.expires.day_number(), second[i].expires.day_number())
+    shares_have_no_gaps(each.broker, min(one, other) + 1, max(one, other), day, steps, policy)
+    prove one == other
+  }
+}
+
+proof fn shares_have_no_gaps(
+  broker: Name,
+  early: Int,
+  late: Int,
+  today: Int,
+  steps: [Step],
+  policy: Policy,
+) {
+  claim if early <= late and rules.has_share(broker, late, today, steps, policy) {
+    rules.has_share(broker, early, today, steps, policy)
+  }
+
+  if steps.last() is some(last) {
+    shares_have_no_gaps(broker, early, late, last.at.day, steps[..steps.size - 1], policy)
+  }
+}
+
+proof fn one_list_of_reservations(
+  first: [Reservation],
+  second: [Reservation],
+  steps: [Step],
+  policy: Policy,
+) {
+  require standing.are_credited(first, steps, policy), standing.are_credited(second, steps, policy)
+
+  claim first == second
+  decreases steps.size
+
+  last = steps.last() else return
+  earlier = steps[..steps.size - 1]
+  if last.action is :reservation(_) {
+    end = first.size - 1
+    one_list_of_reservations(first[..end], second[..second.size - 1], earlier, policy)
+    one_division(first[end].credit.former, second[end].credit.former, earlier, last.at.day, policy)
+    prove first[end] == second[end]
+  } else {
+    one_list_of_reservations(first, second, earlier, policy)
+  }
+}
