@@ -10,6 +10,8 @@ pub type Day = time.DayNumber
 
 // A moment that falls on a Day, which is to say in the years 0 to 9999.
 pub type Time { pub readonly moment: Moment, pub readonly day: Day }
+  // Midnight in Dubai is 20:00 UTC on the day before.
+  claim (@day * 24 - 4) * 1h.micros() <= @moment.micros() < (@day * 24 + 20) * 1h.micros()
 
 pub fn Time.of(moment: Moment) -> Time? {
   day = try Day.of((moment + utc_offset).seconds().floor_div(24h.seconds()))

@@ -52,6 +52,49 @@ pub proof fn one_standing_for_each_person(
   one_answer(first, second, ledger.history_for(first, at), at.day, ledger.policy)
 }
 
+// Registering again changes no answer, at any moment. The event at `again` is a registration by a
+// broker who had already registered this person, under any record, by the event at `first`.
+pub proof fn registering_again_changes_nothing(
+  ledger: Ledger,
+  found: Standing,
+  without_it: Ledger,
+  plain: Standing,
+  buyer: Name,
+  at: Time,
+  first: Size,
+  again: Size,
+) {
+  require ledger.is_answer(found, buyer, at), without_it.is_answer(plain, buyer, at)
+  require found.project == plain.project, identical(ledger.policy, without_it.policy)
+  require ledger.people.merges == without_it.people.merges
+  require is_repeat(ledger.events, first, again, found),
+    without_it.events == ledger.events.without(again)
+
+  claim give_same_answer(found, plain)
+
+  same_records(found.buyers, plain.buyers, buyer, ledger.people.merges, at)
+  (steps, fewer) = (ledger.history_for(found, at), without_it.history_for(found, at))
+  in_order(ledger.events, found.buyers, found.project, at)
+  history_without(ledger.events, again, found.buyers, found.project, at)
+  position = place_in_history(ledger.events, again, found.buyers, found.project, at)
+  if ledger.events[again].at.moment <= at.moment {
+    prove steps[..position].has(rules.step_of(ledger.events[first]))
+    standing_ignores_repeat(found, steps, position, at.day, ledger.policy)
+  }
+
+  one_answer(found, plain, fewer, at.day, ledger.policy)
+}
+
+pub spec fn is_repeat(events: [Event], first: Size, again: Size, found: Standing) -> Bool {
+  first < events.size
+    and again < events.size
+    and covers(found, events[first])
+    and covers(found, events[again])
+    and (events[first].at.moment, first) < (events[again].at.moment, again)
+    and events[again].action is :registration(broker)
+    and rules.registers(broker, events[first].action)
+}
+
 // All that decides who is protected and who is paid.
 pub spec fn give_same_answer(first: Standing, second: Standing) -> Bool {
   first.protected == second.protected

@@ -1,6 +1,7 @@
 // The library's entry point. A Ledger takes events in any order, and answers for any moment.
-part guarantees, proofs/ledger, proofs/histories
+part guarantees, proofs/ledger, proofs/histories, proofs/repeats
 
+import time { epoch_day }
 import unicode
 import ./dubai { Day, Time }
 import ./events { Event, Name }

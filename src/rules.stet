@@ -26,8 +26,12 @@ pub spec fn history_in(events: [Event], person: [Name], project: Name, at: Time)
 }
 
 pub spec fn inserted(step: Step, steps: [Step]) -> [Step] {
-  position = steps.find_where(each => each.at.moment > step.at.moment) else steps.size
+  position = place_for(step.at, steps)
   steps[..position] + [step] + steps[position..]
+}
+
+pub spec fn place_for(at: Time, steps: [Step]) -> Int {
+  steps.find_where(step => step.at.moment > at.moment) else steps.size
 }
 
 pub spec fn concerns(event: Event, person: [Name], at: Time) -> Bool {

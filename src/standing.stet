@@ -1,5 +1,5 @@
 // Replays one buyer's history in one project, to find where the brokers stand.
-import time { Date }
+import time { Date, epoch_day }
 import ./contest { Contest, Lapse, Outcome, Place }
 import ./dubai { Time }
 import ./events { Event, Name }
@@ -34,7 +34,7 @@ pub spec fn Standing.follows(self, steps: [Step], day: Int, policy: Policy) -> B
   (@protected is none) == line.is_empty()
     and periods.size == line.size
     and (every i, period in periods {
-      period.broker == line[i].broker and period.expires.day_number() == line[i].last_day
+      period.broker == line[i].broker and epoch_day(period.expires) == line[i].last_day
     })
     and are_former(@former, steps, day, policy)
     and are_credited(@reservations, steps, policy)
@@ -44,8 +44,8 @@ pub spec fn Standing.follows(self, steps: [Step], day: Int, policy: Policy) -> B
 // owed one.
 pub spec fn are_former(former: [FormerBroker], steps: [Step], day: Int, policy: Policy) -> Bool {
   rules.are_shares_on(day, shares_of(former), steps, policy) and every each in former {
-    rules.has_share(each.broker, each.expires.day_number(), day, steps, policy)
-      and not rules.has_share(each.broker, each.expires.day_number() + 1, day, steps, policy)
+    rules.has_share(each.broker, epoch_day(each.expires), day, steps, policy)
+      and not rules.has_share(each.broker, epoch_day(each.expires) + 1, day, steps, policy)
   }
 }
 
@@ -123,9 +123,7 @@ fn period_of(place: Place) -> Period {
 
 fn former_brokers(state: Contest, policy: Policy) -> List<FormerBroker> {
   claim shares_of(result) == state.credit(policy).former
-  claim every each in result {
-    state.share_days.get(each.broker) == each.expires.day_number()
-  }
+  claim every each in result { state.share_days.get(each.broker) == epoch_day(each.expires) }
 
   state.credit(policy).former.map(share => FormerBroker {
     broker: share.broker,

@@ -75,7 +75,7 @@ proof fn one_list_of_former(
   one_division(standing.shares_of(first), standing.shares_of(second), steps, day, policy)
   prove every i, each in first { each == second[i] } by {
     prove standing.shares_of(first)[i] == standing.shares_of(second)[i]
-    (one, other) = (each.expires.day_number(), second[i].expires.day_number())
+    (one, other) = (epoch_day(each.expires), epoch_day(second[i].expires))
     shares_have_no_gaps(each.broker, min(one, other) + 1, max(one, other), day, steps, policy)
     prove one == other
   }
@@ -119,4 +119,28 @@ proof fn one_list_of_reservations(
   } else {
     one_list_of_reservations(first, second, earlier, policy)
   }
+}
+
+proof fn same_records(first: [Name], second: [Name], buyer: Name, merges: [Merge], at: Time) {
+  require people.are_records_of(first, buyer, merges, at),
+    people.are_records_of(second, buyer, merges, at)
+
+  claim first == second
+
+  prove every each: Name { first.has(each) == second.has(each) }
+
+  same_members_sorted(first, second, (one, another) => one < another)
+}
+
+spec fn is_in_order(steps: [Step]) -> Bool {
+  every j, later in steps {
+    every i in 0..j { steps[i].at.moment <= later.at.moment }
+  }
+}
+
+proof fn in_order(events: [Event], person: [Name], project: Name, at: Time) {
+  claim is_in_order(rules.history_in(events, person, project, at))
+  claim every step in rules.history_in(events, person, project, at) { step.at.moment <= at.moment }
+
+  if not events.is_empty() { in_order(events[..events.size - 1], person, project, at) }
 }

@@ -1,0 +1,203 @@
+// Shows that a repeated registration can be taken out of a history.
+part of ledger
+
+// Where the event at `index` comes in its history.
+spec fn place_in_history(
+  events: [Event],
+  index: Int,
+  person: [Name],
+  project: Name,
+  at: Time,
+) -> Int {
+  if not (0 <= index < events.size) { return 0 }
+
+  (earlier, last) = (events[..events.size - 1], events[events.size - 1])
+  if index == earlier.size {
+    return rules.place_for(last.at, rules.history_in(earlier, person, project, at))
+  }
+
+  goes_before = rules.concerns(last, person, at)
+    and last.project == project
+    and last.at.moment < events[index].at.moment
+  place_in_history(earlier, index, person, project, at) + Int(goes_before)
+}
+
+proof fn history_without(events: [Event], index: Int, person: [Name], project: Name, at: Time) {
+  require 0 <= index < events.size
+
+  spec steps = rules.history_in(events, person, project, at)
+  spec fewer = rules.history_in(events.without(index), person, project, at)
+  spec position = place_in_history(events, index, person, project, at)
+  spec is_in_history =
+    rules.concerns(events[index], person, at) and events[index].project == project
+
+  claim is_in_history or fewer == steps
+  claim if is_in_history {
+    0 <= position < steps.size
+      and steps[position] == rules.step_of(events[index])
+      and fewer == steps.without(position)
+  }
+
+  claim if is_in_history {
+    every i, event in events {
+      if rules.concerns(event, person, at)
+          and event.project == project
+          and (event.at.moment, i) < (events[index].at.moment, index) {
+        steps[..position].has(rules.step_of(event))
+      }
+    }
+  }
+
+  decreases events.size
+
+  (earlier, last) = (events[..events.size - 1], events[events.size - 1])
+  before = rules.history_in(earlier, person, project, at)
+  in_order(earlier, person, project, at)
+  if index == earlier.size {
+    has_every_event(earlier, person, project, at)
+    prove events.without(index) == earlier
+    return
+  }
+
+  history_without(earlier, index, person, project, at)
+  prove events.without(index)[..events.size - 2] == earlier.without(index)
+  prove events.without(index).last() == last
+  if is_in_history and rules.concerns(last, person, at) and last.project == project {
+    inserted_without(
+      rules.step_of(last),
+      before,
+      place_in_history(earlier, index, person, project, at),
+    )
+  }
+}
+
+proof fn has_every_event(events: [Event], person: [Name], project: Name, at: Time) {
+  claim every event in events {
+    if rules.concerns(event, person, at) and event.project == project {
+      rules.history_in(events, person, project, at).has(rules.step_of(event))
+    }
+  }
+
+  if not events.is_empty() {
+    has_every_event(events[..events.size - 1], person, project, at)
+  }
+}
+
+proof fn inserted_without(step: Step, steps: [Step], position: Int) {
+  require is_in_order(steps), 0 <= position < steps.size
+
+  spec moved = position + Int(step.at.moment < steps[position].at.moment)
+  spec longer = rules.inserted(step, steps)
+
+  claim longer[moved] == steps[position]
+    and longer.without(moved) == rules.inserted(step, steps.without(position))
+  claim every each in steps[..position] { longer[..moved].has(each) }
+  claim moved == position or longer[..moved].has(step)
+
+  place = rules.place_for(step.at, steps)
+  prove (place <= position) == (moved > position)
+  prove rules.place_for(step.at, steps.without(position)) == place - Int(place > position)
+}
+
+spec fn is_repeat_at(steps: [Step], position: Int) -> Bool {
+  0 <= position < steps.size
+    and is_in_order(steps)
+    and steps[position].action is :registration(broker)
+    and rules.has_registered(broker, steps[..position])
+}
+
+proof fn standing_ignores_repeat(
+  found: Standing,
+  steps: [Step],
+  position: Int,
+  today: Day,
+  policy: Policy,
+) {
+  require is_repeat_at(steps, position), steps[position].at.day <= today
+  require found.follows(steps, today, policy)
+
+  claim found.follows(steps.without(position), today, policy)
+
+  rules_ignore_repeat(steps, position, today, policy)
+  reservations_ignore_repeat(found.reservations, steps, position, policy)
+  prove rules.are_shares_on(
+    today,
+    standing.shares_of(found.former),
+    steps.without(position),
+    policy,
+  )
+  prove every each in found.former { epoch_day(each.expires) == each.expires.day_number() }
+  prove standing.are_former(found.former, steps.without(position), today, policy)
+}
+
+proof fn rules_ignore_repeat(steps: [Step], position: Int, today: Day, policy: Policy) {
+  require is_repeat_at(steps, position), steps[position].at.day <= today
+
+  spec fewer = steps.without(position)
+
+  claim rules.line_on(today, steps, policy) == rules.line_on(today, fewer, policy)
+  claim every broker: Name {
+    every day: Int {
+      rules.has_share(broker, day, today, steps, policy)
+        == rules.has_share(broker, day, today, fewer, policy)
+    }
+  }
+
+  decreases steps.size
+
+  (earlier, last) = (steps[..steps.size - 1], steps[steps.size - 1])
+  if position == earlier.size {
+    prove fewer == earlier
+    line = rules.line_at_end(earlier, policy)
+    prove rules.line_at_end(steps, policy) == rules.still_running(last.at.day, line)
+    rules.time_passes(last.at.day, today, line)
+    prove every broker: Name {
+      every day: Int {
+        rules.has_share(broker, day, today, steps, policy)
+          == rules.has_share(broker, day, today, earlier, policy)
+      }
+    } by {
+      rules.shares_as_time_passes(broker, day, last.at.day, today, line, policy)
+    }
+  } else {
+    rules_ignore_repeat(earlier, position, last.at.day, policy)
+    prove fewer[..fewer.size - 1] == earlier.without(position) and fewer.last() == last
+    prove every broker: Name {
+      rules.has_registered(broker, earlier)
+        == rules.has_registered(broker, earlier.without(position))
+    }
+
+    prove rules.line_at_end(steps, policy) == rules.line_at_end(fewer, policy)
+  }
+}
+
+proof fn reservations_ignore_repeat(
+  reservations: [Reservation],
+  steps: [Step],
+  position: Int,
+  policy: Policy,
+) {
+  require is_repeat_at(steps, position), standing.are_credited(reservations, steps, policy)
+
+  spec fewer = steps.without(position)
+
+  claim standing.are_credited(reservations, fewer, policy)
+
+  decreases steps.size
+
+  (earlier, last) = (steps[..steps.size - 1], steps[steps.size - 1])
+  if position == earlier.size {
+    prove fewer == earlier
+    return
+  }
+
+  prove fewer[..fewer.size - 1] == earlier.without(position) and fewer.last() == last
+  rules_ignore_repeat(earlier, position, last.at.day, policy)
+  before = if last.action is :reservation(_) {
+    reservations[..reservations.size - 1]
+  } else {
+    reservations
+  }
+
+  reservations_ignore_repeat(before, earlier, position, policy)
+}
