@@ -95,6 +95,145 @@ pub spec fn is_repeat(events: [Event], first: Size, again: Size, found: Standing
     and rules.registers(broker, events[first].action)
 }
 
+// Nobody is protected on an expired period, or on one that they didn't earn for this person in this
+// project.
+pub proof fn protection_is_earned(
+  ledger: Ledger,
+  found: Standing,
+  buyer: Name,
+  at: Time,
+  period: Period,
+) {
+  require ledger.is_answer(found, buyer, at),
+    found.protected == period or found.contesting.has(period)
+
+  claim epoch_day(period.expires) >= at.day
+  claim any event in ledger.events {
+    covers(found, event) and event.at.moment <= at.moment and ledger.earns(event, period, found)
+  }
+
+  steps = ledger.history_for(found, at)
+  line = rules.line_on(at.day, steps, ledger.policy)
+  prove any spot in line {
+    spot.broker == period.broker and spot.last_day == epoch_day(period.expires)
+  }
+
+  prove any spot in rules.line_at_end(steps, ledger.policy) {
+    spot.broker == period.broker and spot.last_day == epoch_day(period.expires)
+  }
+
+  in_order(ledger.events, found.buyers, found.project, at)
+  spots_are_earned(steps, ledger.policy)
+  has_every_event(ledger.events, found.buyers, found.project, at)
+  has_only_events(ledger.events, found.buyers, found.project, at)
+}
+
+// A period ends a fixed time after a qualifying activity, a switch or the broker's first
+// registration.
+pub spec fn Ledger.earns(self, event: Event, period: Period, found: Standing) -> Bool {
+  days = epoch_day(period.expires) - event.at.day
+  broker_in(event.action) == period.broker and match event.action {
+    :activity(_, kind) => @policy.activity_days.get(kind) is some(earned) and days == earned
+    :switch(_) => days == @policy.registration_days
+    :registration(_) => days == @policy.registration_days and not any other in @events {
+      covers(found, other) and other.action == event.action and other.at.moment < event.at.moment
+    }
+    :reservation(_) => false
+  }
+}
+
+// Unless the buyer asks for another broker, or a merge brings in another record, the protected
+// broker is still protected on their expiration date, and it hasn't moved to an earlier one.
+pub proof fn protection_is_kept(
+  ledger: Ledger,
+  before: Standing,
+  then: Time,
+  after: Standing,
+  now: Time,
+  buyer: Name,
+  period: Period,
+) {
+  require ledger.is_later_answer(before, then, after, now, buyer)
+  require before.protected == period, now.day <= epoch_day(period.expires)
+  require every event in ledger.events {
+    if covers(before, event)
+        and then.moment < event.at.moment <= now.moment
+        and event.action is :switch(to) {
+      to == period.broker
+    }
+  }
+
+  claim after.protected is some(kept)
+    and kept.broker == period.broker
+    and epoch_day(kept.expires) >= epoch_day(period.expires)
+
+  (early, steps) = (ledger.history_for(before, then), ledger.history_for(after, now))
+  history_grows(ledger.events, before.buyers, before.project, then, now)
+  has_only_events(ledger.events, before.buyers, before.project, now)
+  holder_stays(
+    steps,
+    early.size,
+    then.day,
+    now.day,
+    period.broker,
+    epoch_day(period.expires),
+    ledger.policy,
+  )
+}
+
+// Unless a merge brings in another record, nothing that happens later changes a reservation's
+// credit.
+pub proof fn credit_is_kept(
+  ledger: Ledger,
+  before: Standing,
+  then: Time,
+  after: Standing,
+  now: Time,
+  buyer: Name,
+) {
+  require ledger.is_later_answer(before, then, after, now, buyer)
+
+  claim before.reservations.is_prefix_of(after.reservations)
+
+  history_grows(ledger.events, before.buyers, before.project, then, now)
+  reservations_grow(
+    before.reservations,
+    ledger.history_for(before, then),
+    after.reservations,
+    ledger.history_for(after, now),
+    ledger.policy,
+  )
+}
+
+pub spec fn Ledger.is_later_answer(
+  self,
+  before: Standing,
+  then: Time,
+  after: Standing,
+  now: Time,
+  buyer: Name,
+) -> Bool {
+  @is_answer(before, buyer, then)
+    and @is_answer(after, buyer, now)
+    and then.moment <= now.moment
+    and before.buyers == after.buyers
+    and before.project == after.project
+}
+
+// No broker is in a reservation twice. That its shares add up to 100% is a claim on `Credit`.
+pub proof fn nobody_is_paid_twice(ledger: Ledger, found: Standing, buyer: Name, at: Time) {
+  require ledger.is_answer(found, buyer, at)
+
+  claim every reservation in found.reservations { pays_each_once(reservation.credit) }
+
+  credits_pay_once(found.reservations, ledger.history_for(found, at), ledger.policy)
+}
+
+pub spec fn pays_each_once(credit: Credit) -> Bool {
+  credit.former.all_distinct(share => share.broker)
+    and credit.former.all(share => share.broker != credit.broker)
+}
+
 // All that decides who is protected and who is paid.
 pub spec fn give_same_answer(first: Standing, second: Standing) -> Bool {
   first.protected == second.protected

@@ -1,5 +1,5 @@
 // The library's entry point. A Ledger takes events in any order, and answers for any moment.
-part guarantees, proofs/ledger, proofs/histories, proofs/repeats
+part guarantees, proofs/ledger, proofs/histories, proofs/protection, proofs/repeats
 
 import time { epoch_day }
 import unicode
@@ -7,9 +7,9 @@ import ./dubai { Day, Time }
 import ./events { Event, Name }
 import ./people { Merge, People }
 import ./policy { Policy }
-import ./rules { Step, broker_in }
-import ./shares { Share }
-import ./standing { FormerBroker, Reservation, Standing }
+import ./rules { Spot, Step, broker_in }
+import ./shares { Credit, Share }
+import ./standing { FormerBroker, Period, Reservation, Standing }
 
 pub type Refusal =
   | unknown_activity(Name)

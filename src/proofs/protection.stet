@@ -1,0 +1,151 @@
+// Shows that protection is earned, and that what was earned is kept as a history grows.
+part of ledger
+
+proof fn has_only_events(events: [Event], person: [Name], project: Name, at: Time) {
+  claim every step in rules.history_in(events, person, project, at) {
+    any event in events {
+      rules.concerns(event, person, at)
+        and event.project == project
+        and step == rules.step_of(event)
+    }
+  }
+
+  if not events.is_empty() {
+    has_only_events(events[..events.size - 1], person, project, at)
+  }
+}
+
+spec fn step_earns(steps: [Step], i: Int, spot: Spot, policy: Policy) -> Bool {
+  0 <= i < steps.size and broker_in(steps[i].action) == spot.broker and match steps[i].action {
+    :activity(_, kind) =>
+      policy.activity_days.get(kind) is some(days) and spot.last_day == steps[i].at.day + days
+    :switch(_) => spot.last_day == steps[i].at.day + policy.registration_days
+    :registration(_) => spot.last_day == steps[i].at.day + policy.registration_days
+      and every j in 0..i { steps[j].action != steps[i].action }
+    :reservation(_) => false
+  }
+}
+
+proof fn spots_are_earned(steps: [Step], policy: Policy) {
+  claim every spot in rules.line_at_end(steps, policy) {
+    any i in 0..steps.size { step_earns(steps, i, spot, policy) }
+  }
+
+  if steps.is_empty() { return }
+  earlier = steps[..steps.size - 1]
+  spots_are_earned(earlier, policy)
+  prove every spot in rules.line_at_end(steps, policy) {
+    step_earns(steps, earlier.size, spot, policy) or any was in rules.line_at_end(earlier, policy) {
+      was.broker == spot.broker and was.last_day == spot.last_day
+    }
+  }
+}
+
+proof fn history_grows(events: [Event], person: [Name], project: Name, then: Time, now: Time) {
+  require then.moment <= now.moment
+
+  spec early = rules.history_in(events, person, project, then)
+  spec steps = rules.history_in(events, person, project, now)
+
+  claim early.is_prefix_of(steps)
+  claim every i in early.size..steps.size { steps[i].at.moment > then.moment }
+
+  last = events.last() else return
+  earlier = events[..events.size - 1]
+  history_grows(earlier, person, project, then, now)
+  in_order(earlier, person, project, then)
+  (short, long) = (
+    rules.history_in(earlier, person, project, then),
+    rules.history_in(earlier, person, project, now),
+  )
+  prove if last.at.moment <= then.moment {
+    rules.place_for(last.at, long) == rules.place_for(last.at, short)
+  } else {
+    rules.place_for(last.at, long) >= short.size
+  }
+}
+
+spec fn leads(line: [Spot], broker: Name, last_day: Int) -> Bool {
+  line.first() is some(spot) and spot.broker == broker and spot.last_day >= last_day
+}
+
+proof fn holder_stays(
+  steps: [Step],
+  count: Int,
+  then: Int,
+  today: Int,
+  broker: Name,
+  last_day: Int,
+  policy: Policy,
+) {
+  require 0 <= count <= steps.size, then <= today <= last_day
+  require leads(rules.line_on(then, steps[..count], policy), broker, last_day)
+  require every i in count..steps.size {
+    then <= steps[i].at.day <= last_day and if steps[i].action is :switch(to) { to == broker }
+  }
+
+  claim leads(rules.line_on(today, steps, policy), broker, last_day)
+  decreases steps.size
+
+  if count == steps.size {
+    prove steps[..count] == steps
+    rules.time_passes(then, today, rules.line_at_end(steps, policy))
+    still_leads(rules.line_on(then, steps, policy), today, broker, last_day)
+    return
+  }
+
+  (earlier, last) = (steps[..steps.size - 1], steps[steps.size - 1])
+  prove earlier[..count] == steps[..count]
+  holder_stays(earlier, count, then, last.at.day, broker, last_day, policy)
+  still_leads(rules.line_at_end(steps, policy), today, broker, last_day)
+}
+
+proof fn still_leads(line: [Spot], day: Int, broker: Name, last_day: Int) {
+  require leads(line, broker, last_day), day <= last_day
+
+  claim leads(rules.still_running(day, line), broker, last_day)
+}
+
+proof fn reservations_grow(
+  before: [Reservation],
+  early: [Step],
+  after: [Reservation],
+  steps: [Step],
+  policy: Policy,
+) {
+  require early.is_prefix_of(steps)
+  require standing.are_credited(before, early, policy), standing.are_credited(after, steps, policy)
+
+  claim before.is_prefix_of(after)
+  decreases steps.size
+
+  if early.size == steps.size {
+    prove early == steps
+    one_list_of_reservations(before, after, steps, policy)
+    return
+  }
+
+  fewer = if steps[steps.size - 1].action is :reservation(_) {
+    after[..after.size - 1]
+  } else {
+    after
+  }
+
+  reservations_grow(before, early, fewer, steps[..steps.size - 1], policy)
+}
+
+proof fn credits_pay_once(reservations: [Reservation], steps: [Step], policy: Policy) {
+  require standing.are_credited(reservations, steps, policy)
+
+  claim every reservation in reservations { pays_each_once(reservation.credit) }
+  decreases steps.size
+
+  last = steps.last() else return
+  fewer = if last.action is :reservation(_) {
+    reservations[..reservations.size - 1]
+  } else {
+    reservations
+  }
+
+  credits_pay_once(fewer, steps[..steps.size - 1], policy)
+}
