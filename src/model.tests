@@ -6,6 +6,9 @@ import ./dubai { Time }
 import ./events { Action, Event, Name }
 import ./ledger { Ledger }
 import ./policy { FormerShare, Policy }
+import ./printed { hundredths_in, payments_in }
+import ./report
+import ./sheet
 import ./standing { Standing }
 
 // The world is small, so that events often meet, tie and fall on a period's last day.
@@ -169,6 +172,32 @@ fn described(found: Standing) -> List<Text> {
   lines
 }
 
+// The same lines again, from the printed report.
+fn read_back(summary: Str) -> List<Text> {
+  var sales = List<Text>(), brokers = List<Text>()
+  for line in summary.lines()[1..] {
+    match line.replace(",", "").words().list() {
+      ["Protected:", "nobody"] => {}
+      ["Protected:", broker, "through", date] => brokers.push("protected {broker} {day_in(date)}")
+      ["Contesting:", broker, "through", date] => brokers.push("contesting {broker} {day_in(date)}")
+      ["Former:", broker, "owed", percent, "of", "a", "reservation", "made", "by", date] => {
+        brokers.push("former {broker} {hundredths_in(percent)} {day_in(date)}")
+      }
+      ["Reserved:", ..] => for i, (payee, part) in payments_in(line.cut_text(", ").1 else "") {
+        name = payee.replace("the developer (direct sale)", "direct")
+        sales.push("{if i == 0 { "sale" } else { "share" }} {name} {part}")
+      }
+      else => panic("the report has an unknown line: {line}")
+    }
+  }
+
+  sales + brokers
+}
+
+fn day_in(date: Str) -> Int {
+  (time.Date.parse(date) else panic("{date} isn't a date")).day_number()
+}
+
 // A day's first or last second, counting days from January 1, 1970.
 fn time_on(day: Int, is_late: Bool) -> Time {
   clock = if is_late { "23:59:59" } else { "00:00:00" }
@@ -179,8 +208,8 @@ fn project_name(in_hills: Bool) -> Name {
   if in_hills { "Hills" } else { "Marina" }
 }
 
-fn ledger_of(steps: [Step], merges: [Merge], terms: Terms) -> Ledger {
-  var filled = Ledger.new(Policy {
+fn policy_of(terms: Terms) -> Policy {
+  Policy {
     registration_days: terms.registration,
     activity_days: Map.of_pairs([("viewing", terms.viewing), ("meeting", terms.meeting)]),
     other_activities: ["call"],
@@ -189,8 +218,11 @@ fn ledger_of(steps: [Step], merges: [Merge], terms: Terms) -> Ledger {
       days_after_switch: terms.after_switch,
       days_after_lapse: terms.after_lapse,
     },
-  })
+  }
+}
 
+fn ledger_of(steps: [Step], merges: [Merge], terms: Terms) -> Ledger {
+  var filled = Ledger.new(policy_of(terms))
   for step in steps {
     broker: Name = "broker{step.broker}"
     action: Action = match step.kind {
@@ -215,17 +247,36 @@ fn ledger_of(steps: [Step], merges: [Merge], terms: Terms) -> Ledger {
   filled
 }
 
+// The same events as the sales office would write them.
+fn sheet_of(steps: [Step], merges: [Merge]) -> Text {
+  var text = "at,event,buyer,project,broker,unit,same_as\n"
+  for merge in merges {
+    text.add("{time_on(merge.day, true)},same_person,buyer{merge.buyer},,,,buyer{merge.same_as}\n")
+  }
+
+  for step in steps {
+    text.add("{time_on(step.day, step.is_late)},{step.kind.name},buyer{step.buyer},")
+    text.add("{project_name(step.in_hills)},broker{step.broker},1204,\n")
+  }
+
+  text
+}
+
 fn expect_agreement(steps: [Step], merges: [Merge], terms: Terms, today: Int) {
   filled = ledger_of(steps, merges, terms)
   at = time_on(today, true)
   all = filled.standings(at)
+  expect sheet.read_ledger(sheet_of(steps, merges), policy_of(terms)).standings(at) == all
+  expect all.map(each => (each.buyers[0], each.project)).is_sorted()
   for buyer in 0..3 {
     for in_hills in [false, true] {
       own = steps.filter(
         step => step.in_hills == in_hills and is_same_person(step.buyer, buyer, merges, today)
       )
       found = filled.standing("buyer{buyer}", project_name(in_hills), at)
-      expect described(found) == expected(own, terms, today)
+      lines = expected(own, terms, today)
+      expect described(found) == lines
+      expect read_back(report.summary(found)) == lines
 
       // The full list has this person once in this project, or not at all before their first event.
       expect all.filter(each => each.project == found.project and each.buyers.has("buyer{buyer}"))

@@ -1,22 +1,9 @@
 // The office pays from the printed report, so these tests read the amounts back from its text.
 import ./dubai { Time }
 import ./events { Event, Name }
+import ./printed { hundredths_in, payments_in }
 import ./shares { Pool }
 import ./standing { Reservation }
-
-// Reads "8.3%" as 830.
-fn hundredths_in(text: Str) -> Int {
-  (whole, fraction) = (text.strip_suffix("%") else panic("{text} has no percent sign")).cut('.')
-  "{whole}{(fraction else "").pad_end(2, '0')}".to_int() else panic("{text} isn't a number")
-}
-
-// Reads "75% to Dune, 25% to Palm" as each payee, with their hundredths of a percent.
-fn payments_in(text: Str) -> List<(Text, Int)> {
-  text.split_text(", ").map(payment => {
-    (amount, some(payee)) = payment.cut_text(" to ") else panic("{payment} has no payee")
-    ("{payee}", hundredths_in(amount))
-  })
-}
 
 test percentage {
   100  => "100%"
