@@ -121,6 +121,30 @@ test "an event is refused if its dates might not fit the calendar" {
   expect ledger.protected("9999-12-31 23:59", "ann") == "nobody"
 }
 
+test "the last event that's accepted still has room for its period and its share" {
+  (registration, viewing) = each((3, 9), (9, 3))
+  (after_switch, after_lapse) = each((2, 7), (7, 2))
+  var ledger = Ledger.new(Policy {
+    registration_days: registration,
+    activity_days: Map.of_pairs([("viewing", viewing), ("meeting", 1)]),
+    former_share: FormerShare {
+      percent: 25,
+      days_after_switch: after_switch,
+      days_after_lapse: after_lapse,
+    },
+  })
+
+  expect ledger.add("9999-12-16 00:00", "ann", :registration("palm")) fails :past_the_calendar
+  at = "9999-12-15 23:59"
+  for action in [Action.registration("palm"), :switch("dune"), :activity("dune", "viewing")] {
+    ledger.add(at, "ann", action)
+  }
+
+  expect ledger.protected("9999-12-24 23:59", "ann") == "dune 9999-12-24"
+  former = ledger.standing("ann", "Marina", when("9999-12-25 00:00")).former
+  expect former.map(each => "{each.broker} {each.expires}") == ["dune 9999-12-{24 + after_lapse}"]
+}
+
 test "a merge shows who came first, from the moment that it's found" {
   var ledger = Ledger.new(terms)
   ledger.add("2026-01-01 10:00", "ann", :registration("palm"))

@@ -29,6 +29,8 @@ test "a policy that is wrong or unclear is refused" {
   expect refusal(
     `{"registration_days": 30, "activity_days": {"call": 1}, "other_activities": ["call"]}`
   ).contains("can't be in both")
+  expect refusal(`{"registration_days": 30, "activity_days": {"call": 1, "call": 45}}`)
+    .contains("appears twice")
 }
 
 test "a policy can't make registering again a qualifying activity" {

@@ -66,3 +66,15 @@ test "a sheet of the wrong shape is refused" {
     problem: :malformed(:wrong_cell_count),
   }
 }
+
+test "an unclosed quote fails the sheet, and doesn't swallow the rows after it" {
+  row = "2026-01-01 10:00,registration,ann,Marina,palm,,\n"
+  expect refusal("\"{header}{row}") == "line 1: a quote isn't closed"
+  expect refusal("{header}{row}\"{row}{row}") == "line 3: a quote isn't closed"
+}
+
+test "a column that appears twice is refused, since either could name the broker" {
+  expect refusal(
+    "at,event,buyer,project,broker,broker\n2026-01-01 10:00,registration,ann,Marina,palm,dune\n"
+  ) == "line 1: two columns have the same name"
+}

@@ -43,5 +43,11 @@ expect_text err events.csv
 expect_exit 2 "$PROGRAM" policy.json missing
 expect_text err 'no such file or folder'
 
+# A report that was cut short mustn't pass for a whole one.
+if [ -c /dev/full ]; then
+  expect_exit 3 sh -c '"$PROGRAM" policy.json events.csv --at 2026-02-01 > /dev/full'
+  expect_text err 'the output is incomplete'
+fi
+
 expect_exit 0 "$PROGRAM" --help
 expect_text out usage
