@@ -87,7 +87,6 @@ pub fn Contest.credit(self, policy: Policy) -> Credit {
   spec unsorted = owed
   in_order = owed.sorted()
   proof permutation_distinct(in_order, unsorted, broker => broker)
-  prove in_order.strictly_sorted((first, second) => first < second)
   prove every broker: Name { in_order.has(broker) == unsorted.has(broker) }
   Credit.shared(holder, in_order, terms.percent)
 }
@@ -156,9 +155,6 @@ fn lapses_before(day: Day, line: [Place]) -> List<Lapse> {
   var lapses = List<Lapse>(), holder = line.first()
   while holder is some(lost) and lost.last_day < day {
     invariant if holder is some(next) { line.has(next) and ends_protected(next, line) }
-    invariant every lapse in lapses {
-      line.has(lapse.lost) and lapse.lost.last_day < day and ends_protected(lapse.lost, line)
-    }
 
     invariant every place in line {
       if ends_protected(place, line) {
@@ -251,8 +247,6 @@ fn Contest.extend(edit self, broker: Name, days: Days) -> Outcome {
     spots_of(@line) == rules.after_activity(broker, @today + days, spots_of(old @line))
   }
 
-  prove spots_of(@line).find_where(spot => spot.broker == broker)
-    == @line.find_where(place => place.broker == broker)
   if not @registered.has(broker) { return :no_effect(:not_registered) }
 
   last_day: Day = @today + days

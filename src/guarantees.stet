@@ -1,7 +1,6 @@
 // The rules in NOTES.md that compare two answers, or say what must never happen. Each is about any
 // standing that `Ledger.standing` or `Ledger.standings` returns, since both claim `is_answer`.
-//
-// A slip in both rules.stet and the code would leave their claims true, but not these.
+// They're stated on the recorded events, so they test the rules in rules.stet as well as the code.
 part of ledger
 
 // Records that are the same person give the answer that one record would have given. `single` has
@@ -78,7 +77,6 @@ pub proof fn registering_again_changes_nothing(
   history_without(ledger.events, again, found.buyers, found.project, at)
   position = place_in_history(ledger.events, again, found.buyers, found.project, at)
   if ledger.events[again].at.moment <= at.moment {
-    prove steps[..position].has(rules.step_of(ledger.events[first]))
     standing_ignores_repeat(found, steps, position, at.day, ledger.policy)
   }
 

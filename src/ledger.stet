@@ -244,13 +244,10 @@ fn Ledger.history_of(self, person: [Name], at: Time) -> List<Event> {
   }
 
   found.retain(position => @events[position].at.moment <= at.moment)
-  prove found.all_distinct(position => position)
-  prove are_positions_of(found, @events, person, at)
-  spec unsorted = found
   found.sort_by(position => (@events[position].at.moment, position))
-  proof permutation_distinct(found, unsorted, position => position)
-  prove are_positions_of(found, @events, person, at)
-  prove are_in_order(found, @events)
+
+  // Only one list has just these positions in this order.
+  prove are_positions_of(found, @events, person, at) and are_in_order(found, @events)
   prove every project: Name {
     rules.steps_of(events_at(found, @events).filter(event => event.project == project))
       == rules.history_in(@events, person, project, at)

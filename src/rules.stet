@@ -1,5 +1,5 @@
-// What a whole history should come to, written from NOTES.md for claims to use. None of it is
-// built, and it mustn't share code with contest.stet, which is proved against it.
+// What a whole history should come to, by the rules in NOTES.md. It's only for claims, so it's
+// never built, and it mustn't share code with contest.stet, which is proved against it.
 import ./dubai { Time }
 import ./events { Action, Event, Name }
 import ./policy { Policy }
@@ -63,6 +63,7 @@ pub spec fn still_running(day: Int, line: [Spot]) -> [Spot] {
   line.filter(spot => spot.last_day >= day)
 }
 
+// Who heads `line` on `day`, if nothing more happens.
 pub spec fn protected_on(day: Int, line: [Spot]) -> Spot? { still_running(day, line).first() }
 
 // `is_registered` says whether the action's broker had registered the buyer before.
@@ -199,12 +200,7 @@ pub proof fn time_passes(from: Int, to: Int, line: [Spot]) {
   claim still_running(to, still_running(from, line)) == still_running(to, line)
 }
 
-pub proof fn shares_need_terms(today: Int, steps: [Step], policy: Policy) {
-  claim every broker: Name {
-    if has_share(broker, today, today, steps, policy) { policy.former_share is not none }
-  }
-}
-
+// So do the shares that its lapses earn.
 pub proof fn shares_as_time_passes(
   broker: Name,
   day: Int,
@@ -225,5 +221,11 @@ pub proof fn shares_as_time_passes(
     }
   } by {
     time_passes(from, spot.last_day, line)
+  }
+}
+
+pub proof fn shares_need_terms(today: Int, steps: [Step], policy: Policy) {
+  claim every broker: Name {
+    if has_share(broker, today, today, steps, policy) { policy.former_share is not none }
   }
 }

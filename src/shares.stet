@@ -38,12 +38,6 @@ pub fn Credit.shared(take broker: Name?, former: [Name], pool: Pool) -> Credit {
   (part, odd) = (pool.units / former.size, pool.units % former.size)
   var shares = List<Share>()
   for i, name in former {
-    invariant shares.sum(share => share.percent.units) == i * part + min(i, odd)
-    invariant shares.size == i
-    invariant every j, share in shares {
-      share.broker == former[j] and share.percent.units == part + Int(j < odd)
-    }
-
     shares.push(Share { broker: name, percent: Percent.units(part + Int(i < odd)) })
   }
 

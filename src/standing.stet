@@ -82,6 +82,7 @@ internal fn replay(
   var state = Contest.new(events.first()?.at.day else at.day)
   var history = List<Entry>(), reservations = List<Reservation>()
   for done, event in events {
+    // The state and the reservations are what the rules give for the events so far.
     invariant state.follows(steps[..done], policy)
     invariant are_credited(reservations, steps[..done], policy)
 
@@ -92,8 +93,6 @@ internal fn replay(
     spec before_event = state
     outcome = state.apply(event.action, policy)
     proof contest.follows_step(before_event, state, steps[..done], steps[done], policy)
-    prove steps[..done + 1] == steps[..done] + [steps[done]]
-    proof contest.follows_credit(before_event, steps[..done], policy)
     if event.action is :reservation(unit) and outcome is :credited(credit) {
       reservations.push(Reservation { at: event.at, unit, credit })
     }
@@ -101,9 +100,7 @@ internal fn replay(
     history.push(:event(event, outcome))
   }
 
-  spec before_silence = state
   for lapse in state.advance_to(at.day, policy) { history.push(:lapse(lapse)) }
-  proof contest.follows_silence(before_silence, state, steps, policy)
   proof contest.follows_credit(state, steps, policy)
 
   Standing {

@@ -15,6 +15,7 @@ pub spec fn Contest.follows(self, steps: [Step], policy: Policy) -> Bool {
     }
 }
 
+// True if the broker's share lasts through `day`.
 pub spec fn owes(share_days: Map<Name, Day>, broker: Name, day: Int) -> Bool {
   share_days.get(broker) is some(last_day) and day <= last_day
 }
@@ -114,6 +115,7 @@ pub proof fn follows_credit(state: Contest, steps: [Step], policy: Policy) {
   rules.shares_need_terms(state.today, steps, policy)
 }
 
+// True if this broker is first in line on their own last day, once those ahead have lapsed.
 spec fn ends_protected(place: Place, line: [Place]) -> Bool {
   line.first_where(each => each.last_day >= place.last_day) == place
 }

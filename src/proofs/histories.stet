@@ -1,4 +1,4 @@
-// Lemmas for guarantees.stet.
+// Shows that a history is in order of time, and that it has only one answer.
 part of ledger
 
 spec fn Ledger.history_for(self, found: Standing, at: Time) -> [Step] {
@@ -41,9 +41,6 @@ proof fn one_answer(first: Standing, second: Standing, steps: [Step], day: Int, 
 
   claim give_same_answer(first, second)
 
-  prove first.protected == second.protected
-  prove every i, period in first.contesting { period == second.contesting[i] }
-
   one_list_of_former(first.former, second.former, steps, day, policy)
   one_list_of_reservations(first.reservations, second.reservations, steps, policy)
 }
@@ -55,9 +52,7 @@ proof fn one_division(first: [Share], second: [Share], steps: [Step], day: Int, 
   claim first == second
 
   (names, others) = (first.map(share => share.broker), second.map(share => share.broker))
-  prove every broker: Name { names.has(broker) == others.has(broker) }
   same_members_sorted(names, others, (one, another) => one < another)
-  prove every i, share in first { share == second[i] }
 }
 
 proof fn one_list_of_former(
@@ -74,10 +69,8 @@ proof fn one_list_of_former(
 
   one_division(standing.shares_of(first), standing.shares_of(second), steps, day, policy)
   prove every i, each in first { each == second[i] } by {
-    prove standing.shares_of(first)[i] == standing.shares_of(second)[i]
     (one, other) = (epoch_day(each.expires), epoch_day(second[i].expires))
     shares_have_no_gaps(each.broker, min(one, other) + 1, max(one, other), day, steps, policy)
-    prove one == other
   }
 }
 
@@ -115,7 +108,6 @@ proof fn one_list_of_reservations(
     end = first.size - 1
     one_list_of_reservations(first[..end], second[..second.size - 1], earlier, policy)
     one_division(first[end].credit.former, second[end].credit.former, earlier, last.at.day, policy)
-    prove first[end] == second[end]
   } else {
     one_list_of_reservations(first, second, earlier, policy)
   }
@@ -126,8 +118,6 @@ proof fn same_records(first: [Name], second: [Name], buyer: Name, merges: [Merge
     people.are_records_of(second, buyer, merges, at)
 
   claim first == second
-
-  prove every each: Name { first.has(each) == second.has(each) }
 
   same_members_sorted(first, second, (one, another) => one < another)
 }

@@ -50,8 +50,6 @@ proof fn sorted_is_history(
   }
 
   rest = positions.without(i)
-  prove are_positions_of(rest, earlier, person, at)
-  prove are_in_order(rest, earlier)
   sorted_is_history(rest, earlier, person, project, at)
 
   (before, after) = (events_at(positions[..i], events), events_at(positions[i + 1..], events))
@@ -76,9 +74,6 @@ proof fn goes_between(before: [Event], event: Event, after: [Event], project: Na
   prove steps_in(project, before + [event] + after) == early + steps_in(project, [event]) + late
   prove every step in early { step.at.moment <= event.at.moment }
   prove every step in late { step.at.moment > event.at.moment }
-  prove ((early + late).find_where(step => step.at.moment > event.at.moment)
-      else (early + late).size)
-    == early.size
 }
 
 // True if `records` has all of a person's records, or none of them.

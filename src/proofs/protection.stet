@@ -41,6 +41,7 @@ proof fn spots_are_earned(steps: [Step], policy: Policy) {
   }
 }
 
+// A later history only adds to the end of an earlier one.
 proof fn history_grows(events: [Event], person: [Name], project: Name, then: Time, now: Time) {
   require then.moment <= now.moment
 
@@ -69,6 +70,7 @@ spec fn leads(line: [Spot], broker: Name, last_day: Int) -> Bool {
   line.first() is some(spot) and spot.broker == broker and spot.last_day >= last_day
 }
 
+// The broker who leads after the first `count` steps still does after the rest.
 proof fn holder_stays(
   steps: [Step],
   count: Int,
@@ -88,16 +90,13 @@ proof fn holder_stays(
   decreases steps.size
 
   if count == steps.size {
-    prove steps[..count] == steps
     rules.time_passes(then, today, rules.line_at_end(steps, policy))
     still_leads(rules.line_on(then, steps, policy), today, broker, last_day)
     return
   }
 
   (earlier, last) = (steps[..steps.size - 1], steps[steps.size - 1])
-  prove earlier[..count] == steps[..count]
   holder_stays(earlier, count, then, last.at.day, broker, last_day, policy)
-  still_leads(rules.line_at_end(steps, policy), today, broker, last_day)
 }
 
 proof fn still_leads(line: [Spot], day: Int, broker: Name, last_day: Int) {
@@ -120,7 +119,6 @@ proof fn reservations_grow(
   decreases steps.size
 
   if early.size == steps.size {
-    prove early == steps
     one_list_of_reservations(before, after, steps, policy)
     return
   }

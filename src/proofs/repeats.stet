@@ -22,6 +22,7 @@ spec fn place_in_history(
   place_in_history(earlier, index, person, project, at) + Int(goes_before)
 }
 
+// Taking out an event takes out just its step, and the events before it come before that step.
 proof fn history_without(events: [Event], index: Int, person: [Name], project: Name, at: Time) {
   require 0 <= index < events.size
 
@@ -55,13 +56,10 @@ proof fn history_without(events: [Event], index: Int, person: [Name], project: N
   in_order(earlier, person, project, at)
   if index == earlier.size {
     has_every_event(earlier, person, project, at)
-    prove events.without(index) == earlier
     return
   }
 
   history_without(earlier, index, person, project, at)
-  prove events.without(index)[..events.size - 2] == earlier.without(index)
-  prove events.without(index).last() == last
   if is_in_history and rules.concerns(last, person, at) and last.project == project {
     inserted_without(
       rules.step_of(last),
@@ -93,10 +91,6 @@ proof fn inserted_without(step: Step, steps: [Step], position: Int) {
     and longer.without(moved) == rules.inserted(step, steps.without(position))
   claim every each in steps[..position] { longer[..moved].has(each) }
   claim moved == position or longer[..moved].has(step)
-
-  place = rules.place_for(step.at, steps)
-  prove (place <= position) == (moved > position)
-  prove rules.place_for(step.at, steps.without(position)) == place - Int(place > position)
 }
 
 spec fn is_repeat_at(steps: [Step], position: Int) -> Bool {
@@ -120,14 +114,7 @@ proof fn standing_ignores_repeat(
 
   rules_ignore_repeat(steps, position, today, policy)
   reservations_ignore_repeat(found.reservations, steps, position, policy)
-  prove rules.are_shares_on(
-    today,
-    standing.shares_of(found.former),
-    steps.without(position),
-    policy,
-  )
   prove every each in found.former { epoch_day(each.expires) == each.expires.day_number() }
-  prove standing.are_former(found.former, steps.without(position), today, policy)
 }
 
 proof fn rules_ignore_repeat(steps: [Step], position: Int, today: Day, policy: Policy) {
@@ -147,9 +134,7 @@ proof fn rules_ignore_repeat(steps: [Step], position: Int, today: Day, policy: P
 
   (earlier, last) = (steps[..steps.size - 1], steps[steps.size - 1])
   if position == earlier.size {
-    prove fewer == earlier
     line = rules.line_at_end(earlier, policy)
-    prove rules.line_at_end(steps, policy) == rules.still_running(last.at.day, line)
     rules.time_passes(last.at.day, today, line)
     prove every broker: Name {
       every day: Int {
@@ -161,13 +146,10 @@ proof fn rules_ignore_repeat(steps: [Step], position: Int, today: Day, policy: P
     }
   } else {
     rules_ignore_repeat(earlier, position, last.at.day, policy)
-    prove fewer[..fewer.size - 1] == earlier.without(position) and fewer.last() == last
     prove every broker: Name {
       rules.has_registered(broker, earlier)
         == rules.has_registered(broker, earlier.without(position))
     }
-
-    prove rules.line_at_end(steps, policy) == rules.line_at_end(fewer, policy)
   }
 }
 
@@ -186,10 +168,7 @@ proof fn reservations_ignore_repeat(
   decreases steps.size
 
   (earlier, last) = (steps[..steps.size - 1], steps[steps.size - 1])
-  if position == earlier.size {
-    prove fewer == earlier
-    return
-  }
+  if position == earlier.size { return }
 
   prove fewer[..fewer.size - 1] == earlier.without(position) and fewer.last() == last
   rules_ignore_repeat(earlier, position, last.at.day, policy)
