@@ -40,7 +40,9 @@ The brief is silent on these. Each has the answer that the program gives today.
 - A reservation neither ends nor extends protection, and each is credited by itself, even if it's for
   the same unit. There are no cancellations.
 - Names are compared exactly, once a cell's outer spaces are dropped. A broker or a project that
-  differs from an earlier one only in case is refused. Buyers that differ so are separate records.
+  differs from an earlier one only in case, in the spaces between its words or in how an accent was
+  typed is refused. Any other difference makes another broker or project. Buyers that differ in any
+  way are separate records.
 - One bad row fails the whole sheet. So does an event whose periods could run past the year 9999.
 - Extra columns are ignored, and so are cells that a row doesn't use, apart from `same_as`.
 - One policy covers all projects and all dates.

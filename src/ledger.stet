@@ -53,10 +53,10 @@ pub type Ledger {
       and if broker_in(event.action) is some(broker) { @brokers.has(broker) }
   }
   claim every key, project in @projects.by_key {
-    key == unicode.name_key(project) and any event in @events { event.project == project }
+    key == spelling_key(project) and any event in @events { event.project == project }
   }
   claim every key, broker in @brokers.by_key {
-    key == unicode.name_key(broker) and any event in @events { broker_in(event.action) == broker }
+    key == spelling_key(broker) and any event in @events { broker_in(event.action) == broker }
   }
 
 pub fn Ledger.new(take policy: Policy) -> Ledger {
@@ -264,15 +264,24 @@ fn Ledger.history_of(self, person: [Name], at: Time) -> List<Event> {
 // could be protected in one project.
 type Spellings { by_key: Map<Text, Name> = Map() }
 
-spec fn Spellings.has(self, name: Name) -> Bool { @by_key.get(unicode.name_key(name)) == name }
+// Two names have the same key if they differ only in case, in the spaces between their words, or in
+// how an accent was typed.
+fn spelling_key(name: Name) -> Text {
+  // Most names have only single, plain spaces, and needn't be split.
+  if name.is_ascii() and not name.contains("  ") { return unicode.name_key(name) }
+
+  unicode.name_key(unicode.words(name).join(" "))
+}
+
+spec fn Spellings.has(self, name: Name) -> Bool { @by_key.get(spelling_key(name)) == name }
 
 fn Spellings.check(self, name: Name) fails Refusal {
-  if @by_key.get(unicode.name_key(name)) is some(earlier) and earlier != name {
+  if @by_key.get(spelling_key(name)) is some(earlier) and earlier != name {
     fail :spelled_two_ways(earlier, name)
   }
 }
 
-fn Spellings.add(edit self, name: Name) { @by_key[unicode.name_key(name)] = name }
+fn Spellings.add(edit self, name: Name) { @by_key[spelling_key(name)] = name }
 
 spec fn spellings_clash(first: Event, second: Event) -> Bool {
   is_respelled(first.project, second.project)
@@ -282,5 +291,5 @@ spec fn spellings_clash(first: Event, second: Event) -> Bool {
 }
 
 spec fn is_respelled(one: Name, other: Name) -> Bool {
-  one != other and unicode.name_key(one) == unicode.name_key(other)
+  one != other and spelling_key(one) == spelling_key(other)
 }

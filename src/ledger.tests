@@ -81,7 +81,13 @@ fn each_action_by(broker: Name) -> Action {
 
 test "a broker's second spelling is refused, whichever events the two are in" {
   var ledger = Ledger.new(terms)
-  (first, second) = each(("Palm", "PALM"), ("Caf\u{e9}", "Cafe\u{301}"))
+  (first, second) = each(
+    ("Palm", "PALM"),
+    ("Caf\u{e9}", "Cafe\u{301}"),
+    ("Palm Realty", "Palm  Realty"),
+    ("Palm Realty", "Palm\u{a0}Realty"),
+  )
+
   ledger.add("2026-01-01 10:00", "ann", each_action_by(first))
 
   // It's refused for another buyer and in another project too, since records can be merged later.
@@ -101,6 +107,21 @@ test "a switch to another spelling neither renews protection nor pays the broker
   ledger.add("2026-01-31 10:00", "ann", :reservation("1204"))
   found = ledger.standing("ann", "Marina", when("2026-02-01 10:00"))
   expect found.protected is none and found.reservations[0].credit == Credit.whole("Palm")
+}
+
+test "a project with a stray space isn't a second project, but other names are kept apart" {
+  var ledger = Ledger.new(terms)
+  at = "2026-01-01 10:00"
+  ledger.add(at, "ann", :registration("Al Noor"), "Marina Gate")
+  expect ledger.add(at, "ann", :registration("dune"), "Marina  Gate") fails :spelled_two_ways(
+    "Marina Gate",
+    "Marina  Gate",
+  )
+  for broker in ["Alnoor", "Al Noor 2", "Al N\u{f3}or"] {
+    ledger.add(at, "ann", :registration(broker), "Marina Gate")
+  }
+
+  expect ledger.standing("ann", "Marina Gate", when(at)).contesting.size == 3
 }
 
 test "a refused event doesn't settle how its names are spelled" {
