@@ -5,7 +5,8 @@ The brief is silent on these. Each has the answer that the program gives today.
 
 1. **Can a merge change who is credited with an earlier reservation?** Yes. The two records are
    replayed as one from the start, so the broker who really came first is credited. Asking about a
-   moment before the merge was recorded gives the answer that was known then.
+   moment before the merge was recorded gives the answer that was known then. For the same reason a
+   merge can show that the protected broker came second, so here rule 6 below overrides rule 3.
 2. **May a broker whose protection lapsed get a new period by registering again?** No, however long
    they wait, or they could keep a buyer forever by paperwork. It takes a qualifying activity, or the
    buyer's request.
@@ -17,6 +18,8 @@ The brief is silent on these. Each has the answer that the program gives today.
    divide the policy's percentage equally. They're owed it on a direct sale too.
 5. **Does a switch need notice or approval?** No. It takes effect at the moment it's recorded for,
    so the office should record only the requests that it has accepted.
+6. **Should the office supply a list of its brokers?** It doesn't today, so "Palm Realty" and "Palm
+   Realty LLC" are two brokers. A switch from one to the other starts a new period, and both are paid.
 
 ## Rules that must always hold
 1. A buyer has at most one protected broker per project at any moment.

@@ -57,18 +57,42 @@ Make a `Ledger` ([src/ledger.stet](src/ledger.stet)) from a `Policy`, give it ev
 and no clock. [example/demo.stet](example/demo.stet) is a whole program that uses it.
 
 ## What's proved
-These are proved for each step of one buyer's history in one project, under any policy.
-- Registering again changes nothing, before or after a lapse.
-- A protected broker stays protected through the expiration date and no longer, unless the buyer
-  asks for another, who then gets protection. Only the broker's own qualifying activity moves that
-  date, and never to an earlier one.
-- A reservation is credited to the broker who is protected then, or to no broker if none is.
-- Its shares add up to exactly 100%, none is negative, and no broker is in it twice.
+These are proved of what `Ledger.standing` and `Ledger.standings` return, for any policy, any events
+and merges in any order, and any moment. "The answer" is who is protected and contesting and until
+when, which former brokers are owed how much and until when, and each reservation with its shares.
 
-A standing's type has room for only one protected broker.
+- **The answer is the one that the rules give** for that person's events in that project up to that
+  moment, in order of time. [src/rules.stet](src/rules.stet) states those rules exactly.
+- **One protected broker.** A standing has room for only one. The list has exactly one standing for
+  each person and project with an event by then, and asking by any of their records gives that answer.
+- **Registering again changes no answer,** before or after a lapse, under any of the person's records.
+- **Protection is earned.** Nobody is protected or contesting past their date, and that date is the
+  policy's period after their first registration, a qualifying activity of theirs or a switch to them.
+- **Protection is kept** through its date, which never moves earlier, unless the buyer asks for
+  another broker or a merge brings in another record.
+- **Each reservation is credited** to the broker who was protected then, or to no broker if none was.
+  Later events don't change that, unless a merge brings in another record.
+- **Its shares add up to exactly 100%,** none is negative, and no broker is in it twice.
+- **Merged records give the answer that one record would have.** A person is exactly the records that
+  the merges found by then connect.
+- **A broker or a project has one spelling.** An event of any kind is refused if it would add a
+  second. The only other reasons are an unlisted activity and the end of the calendar, and a refused
+  event changes nothing.
+- **A day ends at midnight in Dubai.**
 
-The replay that feeds those steps is only tested, against an independent day-by-day model. That covers
-putting events in order, combining records so that a person has one standing per project, the dates
-of brokers who contest, come back or are switched to, and which former brokers are owed how much.
-Reading the files, Dubai's calendar and the printed report are tested with examples. That dates fit
-the calendar is checked at run time.
+"Kept" and "later events" compare two moments in one ledger. An event that's recorded late, for an
+earlier moment, can change what the answer was then. Most of these claims are in
+[src/guarantees.stet](src/guarantees.stet) and [src/ledger.stet](src/ledger.stet). They cover the calls
+that return, and don't rule out a panic.
+
+## What's only tested
+The proofs start at `Ledger.record` and `Ledger.merge`, and stop at a `Standing`.
+
+- **Reading the sheet and printing the summary** are compared with an independent day-by-day model,
+  which also checks the rules themselves and the order of the list. The printed shares are read back
+  and added up, and every percentage from 0 to 100 is tried.
+- **Examples** cover which names count as two spellings of one, which activities a policy lists, how
+  near the calendar's end an event may be, reading the policy, reading and printing times, the
+  command's options and exit codes, and a standing's `history` with its wording.
+
+**Checked at run time:** that names and policies are valid, and that dates fit the calendar.
