@@ -78,3 +78,15 @@ test "a column that appears twice is refused, since either could name the broker
     "at,event,buyer,project,broker,broker\n2026-01-01 10:00,registration,ann,Marina,palm,dune\n"
   ) == "line 1: two columns have the same name"
 }
+
+test "a pasted name's invisible character doesn't make another broker, buyer or project" {
+  (row, column) = each(
+    ("ann,Marina,palm\u{200b}", "broker"),
+    ("\u{feff}ann,Marina,dune", "buyer"),
+    ("ann,Ma\u{ad}rina,dune", "project"),
+  )
+
+  first = "2026-01-01 10:00,registration,ann,Marina,palm,,\n"
+  expect refusal("{header}{first}2026-01-30 10:00,registration,{row},,\n")
+    .starts_with("line 3: {column} has ")
+}
