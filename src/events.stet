@@ -31,3 +31,7 @@ test "a name can't be mistaken for another by what doesn't show" {
   expect Name.of(each("Palm Realty", "عقارات النخيل", "B-1001")) is not none
   expect Name.of(each("", " Palm", "Palm\u{a0}", "Palm\nRealty", "Palm\u{200f}")) is none
 }
+
+test "a name may have the invisible characters that shape its letters" {
+  expect Name.of(each("علی\u{200c}رضا", "ශ්\u{200d}රී", "Palm \u{2600}\u{fe0f}")) is not none
+}

@@ -124,6 +124,50 @@ test "a project with a stray space isn't a second project, but other names are k
   expect ledger.standing("ann", "Marina Gate", when(at)).contesting.size == 3
 }
 
+fn all_chars() -> List<Char> {
+  var chars = List<Char>()
+  for code in 0..=0x10ffff {
+    if Char.of(u32(code)) is some(char) { chars.push(char) }
+  }
+
+  chars
+}
+
+// True if one ledger takes the two for different brokers, or for different projects.
+fn are_told_apart(first: Name, second: Str) -> Bool {
+  other = Name.of(second) else return false
+  var ledger = Ledger.new(terms)
+  at = "2026-01-01 10:00"
+  ledger.add(at, "ann", :registration(first), first)
+  other != first and [(first, other), (other, first)].any(((broker, project)) => {
+    var tried = copy ledger
+    tried.add(at, "ann", :registration(broker), project) catch :spelled_two_ways(_, _) {
+      return false
+    }
+
+    true
+  })
+}
+
+test "no invisible character makes a second broker or project, wherever it is" {
+  name: Name = each("Al Noor", "Caf\u{e9} 2", "دار النور")
+  letters = name.char_list().map(char => "{char}")
+  expect are_told_apart(name, "{name}x")
+  for char in all_chars().filter(unicode.is_default_ignorable) {
+    for i in 0..=letters.size {
+      expect not are_told_apart(name, "{letters[..i].join("")}{char}{letters[i..].join("")}")
+    }
+  }
+}
+
+test "no invisible character makes a second record of a buyer whose name is plain" {
+  for char in all_chars().filter(unicode.is_default_ignorable) {
+    expect ["{char}B-101", "B-{char}101", "B-101{char}", "{char}"].all(
+      text => Name.of(text) is none
+    )
+  }
+}
+
 test "a refused event doesn't settle how its names are spelled" {
   var ledger = Ledger.new(terms)
   at = "2026-01-01 10:00"
