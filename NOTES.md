@@ -42,10 +42,12 @@ The brief is silent on these. Each has the answer that the program gives today.
 - Shares are in hundredths of a percent. Odd hundredths go to the former brokers who are first by name.
 - A reservation neither ends nor extends protection, and each is credited by itself, even if it's for
   the same unit. There are no cancellations.
+- A name with an invisible character is refused. The exception is a joiner or a variation selector
+  after a character that isn't ASCII, since Persian, Indic scripts and emoji need those.
 - Names are compared exactly, once a cell's outer spaces are dropped. A broker or a project that
-  differs from an earlier one only in case, in the spaces between its words or in how an accent was
-  typed is refused. Any other difference makes another broker or project. Buyers that differ in any
-  way are separate records.
+  differs from an earlier one only in case, in the spaces between its words, in how an accent was
+  typed or in those joiners and selectors is refused. Any other difference makes another broker or
+  project. Buyers that differ in any way are separate records.
 - One bad row fails the whole sheet. So does an event whose periods could run past the year 9999.
 - Extra columns are ignored, and so are cells that a row doesn't use, apart from `same_as`.
 - One policy covers all projects and all dates.

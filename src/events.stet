@@ -4,12 +4,27 @@ import ./dubai { Time }
 
 // Identifies a buyer's record, a broker, a project, a unit or a kind of activity. Names are
 // compared exactly, so a stray space or a hidden character would silently make one broker into two.
-pub type Name = Text where is_name(it), "must be a name with no outer spaces or control characters"
+pub type Name = Text
+  where is_name(it), "must be a name with no outer spaces or invisible characters"
 
 fn is_name(text: Str) -> Bool {
-  not text.is_empty()
-    and unicode.trim(text) == text
-    and not text.char_list().any(char => char.is_unsafe_to_print())
+  not text.is_empty() and unicode.trim(text) == text and not has_hidden_char(text)
+}
+
+// Persian, Indic scripts and emoji need joiners and variation selectors to take the right shape, so
+// those may follow a character that isn't ASCII.
+fn has_hidden_char(text: Str) -> Bool {
+  var follows_ascii = true
+  for char in text.chars {
+    is_shaping = not follows_ascii and char is '\u{200c}' | '\u{200d}' | '\u{fe00}'..='\u{fe0f}'
+    if char.is_unsafe_to_print() or unicode.is_default_ignorable(char) and not is_shaping {
+      return true
+    }
+
+    follows_ascii = char.utf8_size() == 1
+  }
+
+  false
 }
 
 pub type Action =

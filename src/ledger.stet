@@ -264,13 +264,18 @@ fn Ledger.history_of(self, person: [Name], at: Time) -> List<Event> {
 // could be protected in one project.
 type Spellings { by_key: Map<Text, Name> = Map() }
 
-// Two names have the same key if they differ only in case, in the spaces between their words, or in
-// how an accent was typed.
+// Two names have the same key if they differ only in case, in the spaces between their words, in
+// how an accent was typed, or in the invisible characters that shape their letters.
 fn spelling_key(name: Name) -> Text {
   // Most names have only single, plain spaces, and needn't be split.
   if name.is_ascii() and not name.contains("  ") { return unicode.name_key(name) }
 
-  unicode.name_key(unicode.words(name).join(" "))
+  var visible = ""
+  for char in name.chars {
+    if not unicode.is_default_ignorable(char) { visible.push_char(char) }
+  }
+
+  unicode.name_key(unicode.words(visible).join(" "))
 }
 
 spec fn Spellings.has(self, name: Name) -> Bool { @by_key.get(spelling_key(name)) == name }

@@ -23,7 +23,7 @@ pub Error is Shown {
       :malformed(kind) => "{kind.message()}"
       :no_column(column) => "there's no column called {column}"
       :empty_cell(column) => "this row needs a value for {column}"
-      :not_a_name(column) => "{column} has a control character in it"
+      :not_a_name(column) => "{column} has an invisible or control character in it"
       :not_a_time(text) => "\"{text}\" isn't a date and time such as 2026-03-01 14:30"
       :stray_same_as => "same_as is only for a same_person row"
       :refused(refusal) => "{refusal}"

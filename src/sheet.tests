@@ -46,7 +46,10 @@ test "a bad row is refused, with its line" {
     ("2026-01-01 10:00,reservation,ann,Marina,,,", "this row needs a value for unit"),
     ("2026-01-01 10:00,same_person,ann,,,,", "this row needs a value for same_as"),
     ("2026-01-01 10:00,viewing,ann,Marina,palm,,anne", "same_as is only for a same_person row"),
-    ("2026-01-01 10:00,viewing,a\u{1b}nn,Marina,palm,,", "buyer has a control character in it"),
+    (
+      "2026-01-01 10:00,viewing,a\u{1b}nn,Marina,palm,,",
+      "buyer has an invisible or control character in it",
+    ),
     (
       "9999-12-31 10:00,viewing,ann,Marina,palm,,",
       "the policy's periods could run past the year 9999",
@@ -88,5 +91,5 @@ test "a pasted name's invisible character doesn't make another broker, buyer or 
 
   first = "2026-01-01 10:00,registration,ann,Marina,palm,,\n"
   expect refusal("{header}{first}2026-01-30 10:00,registration,{row},,\n")
-    .starts_with("line 3: {column} has ")
+    == "line 3: {column} has an invisible or control character in it"
 }
