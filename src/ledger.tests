@@ -83,6 +83,8 @@ test "a broker's second spelling is refused, whichever events the two are in" {
   var ledger = Ledger.new(terms)
   (first, second) = each(
     ("Palm", "PALM"),
+    ("Işık Emlak", "IŞIK EMLAK"),
+    ("İpek", "ipek"),
     ("Caf\u{e9}", "Cafe\u{301}"),
     ("Palm Realty", "Palm  Realty"),
     ("Palm Realty", "Palm\u{a0}Realty"),
