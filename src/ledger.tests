@@ -162,6 +162,15 @@ test "no invisible character makes a second broker or project, wherever it is" {
   }
 }
 
+test "no letter's other case makes a second broker or project" {
+  for char in all_chars().filter(char => unicode.is_upper(char) or unicode.is_lower(char)) {
+    name: Name = "a{char}b"
+    for other in [unicode.upper(name), unicode.lower(name), unicode.lower_simple(name)] {
+      expect not are_told_apart(name, other)
+    }
+  }
+}
+
 test "no invisible character makes a second record of a buyer whose name is plain" {
   for char in all_chars().filter(unicode.is_default_ignorable) {
     expect ["{char}B-101", "B-{char}101", "B-101{char}", "{char}"].all(
