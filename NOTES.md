@@ -47,7 +47,8 @@ The brief is silent on these. Each has the answer that the program gives today.
 - Names are compared exactly, once a cell's outer spaces are dropped. A broker or a project that
   differs from an earlier one only in case, in the spaces between its words, in how an accent was
   typed or in those joiners and selectors is refused. Any other difference makes another broker or
-  project. Buyers that differ in any way are separate records.
+  project, but I, i and the Turkish İ and ı count as one letter. Buyers that differ in any way are
+  separate records.
 - One bad row fails the whole sheet. So does an event whose periods could run past the year 9999.
 - Extra columns are ignored, and so are cells that a row doesn't use, apart from `same_as`.
 - One policy covers all projects and all dates.

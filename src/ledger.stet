@@ -275,7 +275,9 @@ fn spelling_key(name: Name) -> Text {
     if not unicode.is_default_ignorable(char) { visible.push_char(char) }
   }
 
-  unicode.name_key(unicode.words(visible).join(" "))
+  // In Turkish the capitals of ı and i are I and İ, which name_key doesn't know, so all four are i.
+  spaced = unicode.words(visible).join(" ")
+  unicode.name_key(spaced.replace("ı", "i")).replace("i\u{307}", "i")
 }
 
 spec fn Spellings.has(self, name: Name) -> Bool { @by_key.get(spelling_key(name)) == name }

@@ -85,6 +85,7 @@ test "a broker's second spelling is refused, whichever events the two are in" {
     ("Palm", "PALM"),
     ("Işık Emlak", "IŞIK EMLAK"),
     ("İpek", "ipek"),
+    ("İpek", "I\u{307}pek"),
     ("Caf\u{e9}", "Cafe\u{301}"),
     ("Palm Realty", "Palm  Realty"),
     ("Palm Realty", "Palm\u{a0}Realty"),
