@@ -37,3 +37,10 @@ test "a policy can't make registering again a qualifying activity" {
   expect refusal(`{"registration_days": 30, "activity_days": {"registration": 30}}`)
     .contains("aren't activities")
 }
+
+test "a built-in event is not an activity, even with capitals" {
+  kind = each("Registration", "SWITCH", "Reservation", "Same_Person")
+  lists = each(`{"KIND": 30}`, `{}, "other_activities": ["KIND"]`).replace("KIND", kind)
+  expect refusal("\{\"registration_days\": 30, \"activity_days\": {lists}}")
+    .contains("aren't activities")
+}
