@@ -51,4 +51,6 @@ The brief is silent on these. Each has the answer that the program gives today.
   separate records.
 - One bad row fails the whole sheet. So does an event whose periods could run past the year 9999.
 - Extra columns are ignored, and so are cells that a row doesn't use, apart from `same_as`.
+- An event's kind is matched exactly, so `Registration` is refused. A policy can't list a built-in
+  event as an activity, with or without capitals.
 - One policy covers all projects and all dates.

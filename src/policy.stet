@@ -17,12 +17,15 @@ pub data Policy {
 }
   where not other_activities.any(kind => activity_days.has(kind)),
     "an activity can't be in both activity_days and other_activities",
-    not other_events.any(
-      kind => activity_days.has(kind) or other_activities.any(other => other == kind)
-    ), "registration, switch, reservation and same_person aren't activities"
+    not activity_days.any((kind, _) => is_built_in(kind)) and not other_activities.any(is_built_in),
+    "registration, switch, reservation and same_person aren't activities"
 
-// These have rules of their own, which a policy can't replace.
-const other_events: [Str; 4] = ["registration", "switch", "reservation", "same_person"]
+// These events have rules of their own, which a policy can't replace.
+fn is_built_in(kind: Name) -> Bool {
+  ["registration", "switch", "reservation", "same_person"].any(
+    name => kind.equals_no_case_ascii(name)
+  )
+}
 
 // What former brokers get between them, and for how long after their last day of protection.
 pub data FormerShare { percent: Pool, days_after_switch: Days, days_after_lapse: Days }
