@@ -117,6 +117,18 @@ test "every reservation is printed with every broker's exact share" with scenari
   })
 }
 
+test "a former broker isn't promised a percentage that a later lapse will divide" with scenarios {
+  with_example(() => {
+    write_file("later", concat([
+      example_events,
+      "2026-03-28 10:00,reservation,B-101,Marina Gate,,9,\n",
+    ]))
+    expect run_command("policy later --at 2026-03-28").stdout.contains("12.5% to Palm Realty")
+    expect run_command("policy later --at 2026-03-05").stdout
+      .contains("Palm Realty, owed 25% of a reservation made now, and a share through 2026-03-28")
+  })
+}
+
 test "a reservation that nobody protected is a direct sale" with scenarios {
   with_example(() => {
     write_file("sale", "at,event,buyer,project,unit\n2026-01-01 10:00,reservation,Ann,Hills,7\n")
