@@ -194,6 +194,24 @@ fn read_back(summary: Str) -> List<Text> {
   sales + brokers
 }
 
+// If nothing else happens, a reservation on the last day that the report names pays as it says.
+fn expect_promises_kept(summary: Str, steps: [Step], terms: Terms, today: Int) {
+  past = steps.filter(step => step.day <= today)
+  for line in summary.lines().filter(line => line.starts_with("  Former:")) {
+    words = line.replace(",", "").words().map(word => "{word}")
+    (broker, part, last_day) = (words[1], hundredths_in(words[3]), day_in(words[words.size - 1]))
+
+    // Unless the line keeps its percentage for now, that's promised through its date as well.
+    kept = if line.contains("made now") {
+      ["former {broker} ", "protected {broker} "]
+    } else {
+      ["former {broker} {part} ", "protected {broker} "]
+    }
+
+    expect expected(past, terms, last_day).any(fact => kept.any(start => fact.starts_with(start)))
+  }
+}
+
 fn day_in(date: Str) -> Int {
   (time.Date.parse(date) else panic("{date} isn't a date")).day_number()
 }
@@ -277,6 +295,7 @@ fn expect_agreement(steps: [Step], merges: [Merge], terms: Terms, today: Int) {
       lines = expected(own, terms, today)
       expect described(found) == lines
       expect read_back(report.summary(found)) == lines
+      expect_promises_kept(report.summary(found), own, terms, today)
 
       // The full list has this person once in this project, or not at all before their first event.
       expect all.filter(each => each.project == found.project and each.buyers.has("buyer{buyer}"))
