@@ -38,6 +38,8 @@ The brief is silent on these. Each has the answer that the program gives today.
 - A switch counts as the new broker's registration, and they keep a longer period if they had one. A
   request for the broker who is already protected changes nothing.
 - A broker whose period ends while they're still contesting is owed nothing.
+- A former broker's percentage is for the moment asked about. It changes as others become former
+  brokers or stop being owed, even in silence.
 - The protected broker is never also paid as a former one.
 - Shares are in hundredths of a percent. Odd hundredths go to the former brokers who are first by name.
 - A reservation neither ends nor extends protection, and each is credited by itself, even if it's for

@@ -11,13 +11,13 @@ owed a share. It's a library, with a small command that drives it.
 
     B-101 + B-207 in Marina Gate
       Protected: Dune Homes, through 2026-03-27
-      Former: Palm Realty, owed 25% of a reservation made by 2026-03-28
+      Former: Palm Realty, owed 25% of a reservation made now, and a share through 2026-03-28
       Reserved: unit 1204 on 2026-03-03 14:00, 75% to Dune Homes, 25% to Palm Realty
 
     B-150 in Creek Views
       Protected: Oasis Estates, through 2026-03-27
       Contesting: Palm Realty, through 2026-04-01
-      Former: Dune Homes, owed 25% of a reservation made by 2026-04-26
+      Former: Dune Homes, owed 25% of a reservation made now, and a share through 2026-04-26
 
 `--at` takes a time, or a date for the end of that day. It defaults to now, and later events are
 left out. `--buyer` and `--project` narrow the list, and `--history` says what each event did and

@@ -25,13 +25,13 @@ test "every buyer's standing is printed" with scenarios {
 
       B-101 + B-207 in Marina Gate
         Protected: Dune Homes, through 2026-03-27
-        Former: Palm Realty, owed 25% of a reservation made by 2026-03-28
+        Former: Palm Realty, owed 25% of a reservation made now, and a share through 2026-03-28
         Reserved: unit 1204 on 2026-03-03 14:00, 75% to Dune Homes, 25% to Palm Realty
 
       B-150 in Creek Views
         Protected: Oasis Estates, through 2026-03-27
         Contesting: Palm Realty, through 2026-04-01
-        Former: Dune Homes, owed 25% of a reservation made by 2026-04-26
+        Former: Dune Homes, owed 25% of a reservation made now, and a share through 2026-04-26
       """)
   })
 }
@@ -57,7 +57,7 @@ test "the history explains each answer" with scenarios {
 
       B-101 + B-207 in Marina Gate
         Protected: nobody
-        Former: Dune Homes, owed 25% of a reservation made by 2026-04-26
+        Former: Dune Homes, owed 25% of a reservation made now, and a share through 2026-04-26
         Reserved: unit 1204 on 2026-03-03 14:00, 75% to Dune Homes, 25% to Palm Realty
         History:
           2026-01-05 10:00  registration by Palm Realty (B-101): protected through 2026-02-04
@@ -71,7 +71,7 @@ test "the history explains each answer" with scenarios {
 
       B-150 in Creek Views
         Protected: nobody
-        Former: Dune Homes, owed 25% of a reservation made by 2026-04-26
+        Former: Dune Homes, owed 25% of a reservation made now, and a share through 2026-04-26
         History:
           2026-02-01 10:00  registration by Dune Homes: protected through 2026-03-03
           2026-02-15 13:00  call by Dune Homes: no change, since it isn't a qualifying activity
@@ -107,9 +107,9 @@ test "every reservation is printed with every broker's exact share" with scenari
         Protected: Oasis, through 2026-02-05
         Contesting: Wadi, through 2026-02-07
         Contesting: Falcon, through 2026-02-08
-        Former: Creek, owed 8.34% of a reservation made by 2026-03-07
-        Former: Dune, owed 8.33% of a reservation made by 2026-03-05
-        Former: Palm, owed 8.33% of a reservation made by 2026-03-04
+        Former: Creek, owed 8.34% of a reservation made now, and a share through 2026-03-07
+        Former: Dune, owed 8.33% of a reservation made now, and a share through 2026-03-05
+        Former: Palm, owed 8.33% of a reservation made now, and a share through 2026-03-04
         Reserved: unit 7 on 2026-01-02 10:00, 100% to Palm
         Reserved: unit 8 on 2026-01-05 10:00, 75% to Creek, 12.5% to Dune, 12.5% to Palm
         Reserved: unit 9 on 2026-01-07 10:00, 75% to Oasis, 8.34% to Creek, 8.33% to Dune, 8.33% to Palm

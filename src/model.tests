@@ -176,11 +176,15 @@ fn described(found: Standing) -> List<Text> {
 fn read_back(summary: Str) -> List<Text> {
   var sales = List<Text>(), brokers = List<Text>()
   for line in summary.lines()[1..] {
-    match line.replace(",", "").words().list() {
+    match line
+        .replace(" of a reservation made now, and a share", "")
+        .replace(",", "")
+        .words()
+        .list() {
       ["Protected:", "nobody"] => {}
       ["Protected:", broker, "through", date] => brokers.push("protected {broker} {day_in(date)}")
       ["Contesting:", broker, "through", date] => brokers.push("contesting {broker} {day_in(date)}")
-      ["Former:", broker, "owed", percent, "of", "a", "reservation", "made", "by", date] => {
+      ["Former:", broker, "owed", percent, "through", date] => {
         brokers.push("former {broker} {hundredths_in(percent)} {day_in(date)}")
       }
       ["Reserved:", ..] => for i, (payee, part) in payments_in(line.cut_text(", ").1 else "") {
@@ -194,21 +198,14 @@ fn read_back(summary: Str) -> List<Text> {
   sales + brokers
 }
 
-// If nothing else happens, a reservation on the last day that the report names pays as it says.
+// If nothing else happens, a reservation on the last day that the report names pays that broker.
 fn expect_promises_kept(summary: Str, steps: [Step], terms: Terms, today: Int) {
   past = steps.filter(step => step.day <= today)
   for line in summary.lines().filter(line => line.starts_with("  Former:")) {
     words = line.replace(",", "").words().map(word => "{word}")
-    (broker, part, last_day) = (words[1], hundredths_in(words[3]), day_in(words[words.size - 1]))
-
-    // Unless the line keeps its percentage for now, that's promised through its date as well.
-    kept = if line.contains("made now") {
-      ["former {broker} ", "protected {broker} "]
-    } else {
-      ["former {broker} {part} ", "protected {broker} "]
-    }
-
-    expect expected(past, terms, last_day).any(fact => kept.any(start => fact.starts_with(start)))
+    (broker, last_day) = (words[1], day_in(words[words.size - 1]))
+    expect expected(past, terms, last_day)
+      .any(fact => fact.starts_with("former {broker} ") or fact.starts_with("protected {broker} "))
   }
 }
 

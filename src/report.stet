@@ -19,7 +19,7 @@ pub fn summary(found: Standing) -> Text {
 
   for former in found.former {
     text.add(
-      "  Former: {former.broker}, owed {percentage(former.percent)} of a reservation made by {former.expires}\n"
+      "  Former: {former.broker}, owed {percentage(former.percent)} of a reservation made now, and a share through {former.expires}\n"
     )
   }
 

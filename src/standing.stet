@@ -20,7 +20,8 @@ pub data Standing {
 // A period lasts through the end of the day on which it `expires`.
 pub data Period { broker: Name, expires: Date }
 
-// `percent` is what they'd get of a reservation that was made now.
+// `percent` is what they'd get of a reservation that was made now. They have a share through
+// `expires`, but its size changes as other former brokers come and go.
 pub data FormerBroker { broker: Name, percent: Percent, expires: Date }
 
 pub data Reservation { at: Time, unit: Name, credit: Credit }
