@@ -83,6 +83,31 @@ test "the history explains each answer" with scenarios {
   })
 }
 
+test "the history doesn't say that the activity which earned a share changed nothing"
+    with scenarios {
+  with_example(() => {
+    write_file(
+      "met",
+      """
+        at,event,buyer,project,broker
+        2026-01-01 10:00,registration,Ann,Hills,Palm
+        2026-01-02 10:00,meeting,Ann,Hills,Palm
+        """,
+    )
+    expect run_command("policy met --at 2026-02-05 --history") == printing("""
+      As of 2026-02-05 23:59:59, Dubai time
+
+      Ann in Hills
+        Protected: nobody
+        Former: Palm, owed 25% of a reservation made now, and a share through 2026-03-02
+        History:
+          2026-01-01 10:00  registration by Palm: protected through 2026-01-31
+          2026-01-02 10:00  meeting by Palm: qualifies, but the period already runs through 2026-01-31
+          2026-01-31 24:00  Palm lapsed
+      """)
+  })
+}
+
 test "every reservation is printed with every broker's exact share" with scenarios {
   with_example(() => {
     write_file(
