@@ -176,6 +176,9 @@ pub fn Contest.apply(edit self, action: Action, policy: Policy) -> Outcome {
   claim @today == old @today
   claim @is_after(old self, action, policy)
 
+  // An event that's said to have had no effect really had none.
+  claim if result is :no_effect(_) { identical(self, old self) }
+
   // Registering again changes nothing, even after a lapse, since no registration is forgotten.
   claim if action is :registration(broker) and (old @registered).has(broker) {
     identical(self, old self)
