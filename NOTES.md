@@ -33,6 +33,7 @@ The brief is silent on these. Each has the answer that the program gives today.
 - Of two events at the same moment, the one that was recorded first counts as the earlier.
 - An activity's period is counted from its own day, so periods don't pile up, and there's no cap on
   how long activities can keep protection going.
+- A qualifying activity that adds no days still counts toward a share after a lapse.
 - An activity from before the broker's registration earns nothing.
 - A broker who lapsed, or whom the buyer left, rejoins at the end of the line by a qualifying activity.
 - A switch counts as the new broker's registration, and they keep a longer period if they had one. A

@@ -26,6 +26,7 @@ pub data Lapse { lost: Place, successor: Place? }
 pub type Outcome =
   | earned(last_day: Day)
   | extended(last_day: Day)
+  | already_covered(last_day: Day)  // an activity that adds no days, but counts toward a share
   | waiting(behind: Name, last_day: Day)
   | switched(from: Name, last_day: Day)
   | credited(Credit)
@@ -36,7 +37,6 @@ pub table Reason     | message: Str {
   not_registered     | "the broker hasn't registered this buyer"
   not_qualifying     | "it isn't a qualifying activity"
   already_protected  | "that broker is already protected"
-  already_covered    | "the broker's period already runs that long"
 }
 
 pub type Contest {
@@ -259,7 +259,7 @@ fn Contest.extend(edit self, broker: Name, days: Days) -> Outcome {
   }
 
   @line[position].has_activity = true
-  if last_day <= @line[position].last_day { return :no_effect(:already_covered) }
+  if last_day <= @line[position].last_day { return :already_covered(@line[position].last_day) }
   @line[position].last_day = last_day
   @outcome_at(position, :extended(last_day))
 }

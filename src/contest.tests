@@ -47,9 +47,9 @@ test "registering again earns nothing, before or after a lapse" {
 
 test "a qualifying activity extends protection from its own day, and never shortens it" {
   var contest = registered_by_palm()
-  expect contest.on(5, :activity("palm", "meeting")) == :no_effect(:already_covered)
+  expect contest.on(5, :activity("palm", "meeting")) == :already_covered(30)
   expect contest.on(30, :activity("palm", "viewing")) == :extended(75)
-  expect contest.on(30, :activity("palm", "viewing")) == :no_effect(:already_covered)
+  expect contest.on(30, :activity("palm", "viewing")) == :already_covered(75)
   expect contest.on(70, :activity("palm", "call")) == :no_effect(:not_qualifying)
   expect contest.holder_on(75) == ("palm", 75)
 }

@@ -63,6 +63,8 @@ fn describe_outcome(outcome: Outcome) -> Text {
   match outcome {
     :earned(last_day) => "protected through {dubai.date(last_day)}"
     :extended(last_day) => "extended through {dubai.date(last_day)}"
+    :already_covered(last_day) =>
+      "qualifies, but the period already runs through {dubai.date(last_day)}"
     :waiting(holder, last_day) => "contesting {holder} through {dubai.date(last_day)}"
     :switched(from, last_day) => "replaces {from}, protected through {dubai.date(last_day)}"
     :credited(credit) => division(credit)
