@@ -6,6 +6,12 @@ test "a time with no offset is on Dubai's clock" {
   expect shown(written) == "2026-03-01 14:30"
 }
 
+test "a fraction of a second is read alike, with or without an offset" {
+  fraction = each("5", "123", "000900", "999999", "1234567")
+  expect Time.read("2026-03-01 14:30:00.{fraction}")?.moment
+    == time.parse("2026-03-01T10:30:00.{fraction}Z")
+}
+
 test "the day changes at midnight in Dubai, and not in UTC" {
   expect shown("2026-03-01T19:59:59.999999Z") == "2026-03-01 23:59:59"
   expect shown("2026-03-01T20:00:00Z") == "2026-03-02 00:00"
