@@ -30,7 +30,8 @@ The brief is silent on these. Each has the answer that the program gives today.
 6. Records that are the same person give the answer that one record would have given.
 
 ## Other rules
-- Of two events at the same moment, the one that was recorded first counts as the earlier.
+- Times are kept to the microsecond. Of two events at the same moment, the one that was recorded
+  first counts as the earlier.
 - An activity's period is counted from its own day, so periods don't pile up, and there's no cap on
   how long activities can keep protection going.
 - A qualifying activity that adds no days still counts toward a share after a lapse.

@@ -27,9 +27,9 @@ pub fn Time.end_of(date: time.Date) -> Time {
 pub fn Time.read(text: Str) -> Time? {
   if time.parse(text) is some(moment) { return Time.of(moment) }
 
-  (date, clock) = text.cut(if text.has('T') { 'T' } else { ' ' })
-  local = (try time.Date.parse(date)).at(try time.TimeOfDay.parse(try clock))
-  Time.of(local - utc_offset)
+  // Dubai's clock is read as if it were UTC, with its seconds or without.
+  local = time.parse("{text}Z") else time.parse("{text}:00Z")
+  Time.of((try local) - utc_offset)
 }
 
 // Prints the time on Dubai's clock, to the second.

@@ -20,7 +20,17 @@ test "the day changes at midnight in Dubai, and not in UTC" {
 
 test "what isn't a date with a time of day is refused" {
   expect Time.read(
-    each("", "2026-03-01", "2026-02-30 10:00", "01/03/2026 10:00", "2026-03-01 24:00")
+    each(
+      "",
+      "2026-03-01",
+      "2026-02-30 10:00",
+      "01/03/2026 10:00",
+      "2026-03-01 24:00",
+      "2026-03-01 14",
+      "2026-03-01 14:",
+      "2026-03-01 14:30+04",
+      "2026-03-01 14:30.5",
+    )
   ) is none
 }
 
