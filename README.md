@@ -51,6 +51,9 @@ takes over. Periods end at midnight in Dubai, so 30 days from January 1 lasts th
 [NOTES.md](NOTES.md) has the finer rules, and the open questions.
 
 ## The library
+Add this folder to a project with `stet add DIR office/protection`, and `import office/protection`,
+which has the types in [protection.stet](protection.stet).
+
 Make a `Ledger` ([src/ledger.stet](src/ledger.stet)) from a `Policy`, give it events with `record` and
 `merge`, and ask for `standing(buyer, project, at)` or `standings(at)`. A `Standing`
 ([src/standing.stet](src/standing.stet)) has all that the command prints. The library reads no files

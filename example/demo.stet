@@ -1,8 +1,5 @@
 // Calls the library directly. It prints "Palm Realty, through 2026-02-04".
-import /src/dubai { Time }
-import /src/events { Event }
-import /src/ledger { Ledger }
-import /src/policy { Policy }
+import protection { Event, Ledger, Policy, Time }
 
 fn at(text: Str) -> Time { Time.read(text) else panic("that's a valid time") }
 

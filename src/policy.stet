@@ -33,7 +33,9 @@ pub data FormerShare { percent: Pool, days_after_switch: Days, days_after_lapse:
 pub Policy is Json
 
 // Refuses an unknown field, since a misspelled one would silently change someone's commission.
-pub fn Policy.from_json(source: [u8]) -> Policy { json.decode_strict<Policy>(source) }
+pub fn Policy.from_json(source: [u8]) -> Policy fails json.Error {
+  json.decode_strict<Policy>(source)
+}
 
 pub fn Policy.lists(self, activity: Str) -> Bool {
   @activity_days.has(activity) or @other_activities.any(kind => kind == activity)

@@ -29,7 +29,7 @@ pub data Reservation { at: Time, unit: Name, credit: Credit }
 pub type Entry = event(Event, Outcome) | lapse(Lapse)
 
 // True if this is the answer that the rules give for `steps`, on `day`.
-pub spec fn Standing.follows(self, steps: [Step], day: Int, policy: Policy) -> Bool {
+internal spec fn Standing.follows(self, steps: [Step], day: Int, policy: Policy) -> Bool {
   line = rules.line_on(day, steps, policy)
   periods = if @protected is some(period) { [period] + @contesting } else { @contesting }
   (@protected is none) == line.is_empty()
