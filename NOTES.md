@@ -14,12 +14,32 @@ The brief is silent on these. Each has the answer that the program gives today.
    meanwhile. If it's still running when those ahead lapse, that broker takes over. Throwing it away
    would punish a broker who only turns out to be second when two records are merged.
 4. **Which former brokers are owed a share?** One whom the buyer switched away from, and one who
-   lapsed after at least one qualifying activity, each for as many days as the policy says. Several
-   divide the policy's percentage equally. They're owed it on a direct sale too.
+   lapsed after at least one qualifying activity since they last joined the line, each for as many
+   days as the policy says. Several divide the policy's percentage equally. They're owed it on a
+   direct sale too. The alternative is to count an activity from an earlier period as well.
 5. **Does a switch need notice or approval?** No. It takes effect at the moment it's recorded for,
    so the office should record only the requests that it has accepted.
-6. **Should the office supply a list of its brokers?** It doesn't today, so "Palm Realty" and "Palm
-   Realty LLC" are two brokers. A switch from one to the other starts a new period, and both are paid.
+6. **Should the office supply a list of its brokers and projects?** It doesn't today, so "Palm Realty"
+   and "Palm Realty LLC" are two brokers, as are names that differ by a curly apostrophe or a letter
+   that looks like another. Registering or switching under the second name starts a new period, and
+   after a switch both are paid. Likewise "Marina Gate" and "Marina-Gate" each have a protected broker.
+7. **Should asking for the broker who is already protected count?** It changes nothing, so if that
+   broker lapses two days later, a contesting one takes over and gets the whole sale. After a merge,
+   that can be the very broker whom the buyer asked to leave. The alternative is to renew the chosen
+   broker's period or to drop their rivals.
+8. **Is the same reservation entered twice one sale or two?** Two, and each is credited in full, even
+   for one unit at one moment, as when it's under both of two merged records. The alternative is to
+   refuse the second or count it once, and to add an event for a cancellation.
+9. **Are "B-101" and "b-101" one buyer?** No, since some systems' ids differ only in case. So a
+   reservation under a mistyped buyer is a direct sale, and a mistyped `same_as` joins an empty record
+   and leaves two brokers protected, with no warning. The alternative is to refuse a second spelling,
+   as for brokers, and a merge with a record that appears nowhere else.
+10. **Should asking about "marina gate" find "Marina Gate"?** It doesn't. `Ledger.standing` says that
+    nobody is protected, as for any unknown buyer or project, and `--project` lists nothing. The
+    alternative is to answer for the recorded spelling, or to refuse the question.
+11. **Does a viewing count if it has the same time as its registration?** Only if its row is below the
+    registration's, so a sheet that's sorted newest first loses it. The alternative is to put
+    registrations first in a tie.
 
 ## Rules that must always hold
 1. A buyer has at most one protected broker per project at any moment.

@@ -33,8 +33,9 @@ output was lost.
 | `other_activities` | Optional. Activities that earn nothing. One that's in neither list is refused |
 | `former_share` | Optional. The `percent` that former brokers divide, and for how many `days_after_switch` and `days_after_lapse` |
 
-**The events** are CSV, in any order, as in [example/events.csv](example/events.csv). Every row has
-`at`, `event` and `buyer`. A time is Dubai's, as in `2026-03-01 14:30`, unless it has an offset, as in
+**The events** are CSV, as in [example/events.csv](example/events.csv). Rows may be in any order, but
+of two with the same time, the higher counts as the earlier. Every row has `at`, `event` and `buyer`.
+A time is Dubai's, as in `2026-03-01 14:30`, unless it has seconds and an offset, as in
 `2026-03-01T10:30:00Z`.
 
 | `event` | Other columns | What it does |
@@ -62,7 +63,8 @@ and no clock. [example/demo.stet](example/demo.stet) is a whole program that use
 ## What's proved
 These are proved of what `Ledger.standing` and `Ledger.standings` return, for any policy, any events
 and merges in any order, and any moment. "The answer" is who is protected and contesting and until
-when, which former brokers are owed how much and until when, and each reservation with its shares.
+when, what each former broker would get at that moment and until when they have a share, and each
+reservation with its shares.
 
 - **The answer is the one that the rules give** for that person's events in that project up to that
   moment, in order of time. [src/rules.stet](src/rules.stet) states those rules exactly.
@@ -83,6 +85,8 @@ when, which former brokers are owed how much and until when, and each reservatio
   event changes nothing.
 - **A day ends at midnight in Dubai.**
 
+The proofs take the names and events as they're given. A broker or a project under two names that
+don't count as one spelling is two, and a reservation that's recorded twice is credited twice.
 "Kept" and "later events" compare two moments in one ledger. An event that's recorded late, for an
 earlier moment, can change what the answer was then. Most of these claims are in
 [src/guarantees.stet](src/guarantees.stet) and [src/ledger.stet](src/ledger.stet). They cover the calls
@@ -94,8 +98,11 @@ The proofs start at `Ledger.record` and `Ledger.merge`, and stop at a `Standing`
 - **Reading the sheet and printing the summary** are compared with an independent day-by-day model,
   which also checks the rules themselves and the order of the list. The printed shares are read back
   and added up, and every percentage from 0 to 100 is tried.
-- **Examples** cover which names count as two spellings of one, which activities a policy lists, how
-  near the calendar's end an event may be, reading the policy, reading and printing times, the
-  command's options and exit codes, and a standing's `history` with its wording.
+- **Which names count as two spellings of one** is tried with every invisible character and every
+  letter's other case, and with examples of spaces and accents.
+- **Examples** cover which activities a policy lists, how near the calendar's end an event may be,
+  reading the policy, reading and printing times, the command's options and exit codes, and a
+  standing's `history` with its wording. Of that history, it's proved that the rules call an event
+  "no change" only if it changed nothing.
 
 **Checked at run time:** that names and policies are valid, and that dates fit the calendar.
