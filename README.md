@@ -102,7 +102,7 @@ The proofs start at `Ledger.record` and `Ledger.merge`, and stop at a `Standing`
   letter's other case, and with examples of spaces and accents.
 - **Examples** cover which activities a policy lists, how near the calendar's end an event may be,
   reading the policy, reading and printing times, the command's options and exit codes, and a
-  standing's `history` with its wording. Of that history, it's proved that the rules call an event
-  "no change" only if it changed nothing.
+  standing's `history` with its wording. An event whose outcome is "no change" is proved to have
+  changed nothing, but listing the outcomes is only tested.
 
 **Checked at run time:** that names and policies are valid, and that dates fit the calendar.
