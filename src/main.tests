@@ -12,6 +12,12 @@ fn with_example(scene: fn()) {
   })
 }
 
+// Runs the command on a sheet with these rows.
+fn run_on(rows: Str, options: Str) -> CommandResult {
+  write_file("sheet", "at,event,buyer,project,broker,unit,same_as\n{rows}\n")
+  run_command("policy sheet {options}")
+}
+
 fn printing(lines: Str) -> CommandResult { CommandResult { stdout: "{lines}\n" } }
 
 fn failing(exit_code: u8, message: Str) -> CommandResult {
@@ -163,6 +169,60 @@ test "a reservation that nobody protected is a direct sale" with scenarios {
       Ann in Hills
         Protected: nobody
         Reserved: unit 7 on 2026-01-01 10:00, 100% to the developer (direct sale)
+      """)
+  })
+}
+
+test "after a merge, the broker whom the buyer left doesn't get the sale" with scenarios {
+  with_example(() => {
+    rows = """
+      2026-01-01 10:00,registration,B-1,Marina Gate,Dune Homes,,
+      2026-01-10 10:00,registration,B-2,Marina Gate,Palm Realty,,
+      2026-01-29 10:00,switch,B-2,Marina Gate,Dune Homes,,
+      2026-02-03 10:00,reservation,B-2,Marina Gate,,1204,
+      2026-02-05 10:00,same_person,B-2,,,,B-1
+      """
+    expect run_on(rows, "--at 2026-02-05 --history") == printing("""
+      As of 2026-02-05 23:59:59, Dubai time
+
+      B-1 + B-2 in Marina Gate
+        Protected: Dune Homes, through 2026-02-28
+        Contesting: Palm Realty, through 2026-02-09
+        Reserved: unit 1204 on 2026-02-03 10:00, 100% to Dune Homes
+        History:
+          2026-01-01 10:00  registration by Dune Homes (B-1): protected through 2026-01-31
+          2026-01-10 10:00  registration by Palm Realty (B-2): contesting Dune Homes through 2026-02-09
+          2026-01-29 10:00  request to switch to Dune Homes (B-2): extended through 2026-02-28
+          2026-02-03 10:00  reservation of unit 1204 (B-2): 100% to Dune Homes
+      """)
+  })
+}
+
+test "asking for the protected broker keeps a longer period, and earns no share" with scenarios {
+  with_example(() => {
+    rows = """
+      2026-01-01 10:00,registration,B-1,Marina Gate,Palm Realty,,
+      2026-01-05 10:00,viewing,B-1,Marina Gate,Palm Realty,,
+      2026-01-10 10:00,switch,B-1,Marina Gate,Palm Realty,,
+      2026-01-01 11:00,registration,B-2,Marina Gate,Dune Homes,,
+      2026-01-10 11:00,switch,B-2,Marina Gate,Dune Homes,,
+      """
+    expect run_on(rows, "--at 2026-02-15 --history") == printing("""
+      As of 2026-02-15 23:59:59, Dubai time
+
+      B-1 in Marina Gate
+        Protected: Palm Realty, through 2026-02-19
+        History:
+          2026-01-01 10:00  registration by Palm Realty: protected through 2026-01-31
+          2026-01-05 10:00  viewing by Palm Realty: extended through 2026-02-19
+          2026-01-10 10:00  request to switch to Palm Realty: no change, since that broker is already protected
+
+      B-2 in Marina Gate
+        Protected: nobody
+        History:
+          2026-01-01 11:00  registration by Dune Homes: protected through 2026-01-31
+          2026-01-10 11:00  request to switch to Dune Homes: extended through 2026-02-09
+          2026-02-09 24:00  Dune Homes lapsed
       """)
   })
 }
