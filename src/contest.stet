@@ -192,8 +192,12 @@ pub fn Contest.apply(edit self, action: Action, policy: Policy) -> Outcome {
     @line == old @line + [Place { broker, last_day: @today + policy.registration_days }]
   }
 
-  // The buyer gets the broker whom they ask for.
-  claim if action is :switch(broker) { @holder() is some(after) and after.broker == broker }
+  // The buyer gets the broker whom they ask for, for a whole period, whoever was protected before.
+  claim if action is :switch(broker) {
+    @holder() is some(after)
+      and after.broker == broker
+      and after.last_day >= @today + policy.registration_days
+  }
 
   // A reservation is credited to whoever is protected, and changes nothing.
   claim if action is :reservation(_) {

@@ -67,8 +67,8 @@ fn Model.take_step(edit self, step: Step) {
         was_active: true,
       }
     }
-    :switch => if holder != step.broker {
-      if holder is some(left) {
+    :switch => {
+      if holder is some(left) and left != step.broker {
         @owe(left, step.day + @terms.after_switch)
         @leave(left)
       }
