@@ -23,10 +23,6 @@ The brief is silent on these. Each has the answer that the program gives today.
    and "Palm Realty LLC" are two brokers, as are names that differ by a curly apostrophe or a letter
    that looks like another. Registering or switching under the second name starts a new period, and
    after a switch both are paid. Likewise "Marina Gate" and "Marina-Gate" each have a protected broker.
-7. **Should asking for the broker who is already protected count?** It changes nothing, so if that
-   broker lapses two days later, a contesting one takes over and gets the whole sale. After a merge,
-   that can be the very broker whom the buyer asked to leave. The alternative is to renew the chosen
-   broker's period or to drop their rivals.
 8. **Is the same reservation entered twice one sale or two?** Two, and each is credited in full, even
    for one unit at one moment, as when it's under both of two merged records. The alternative is to
    refuse the second or count it once, and to add an event for a cancellation.
@@ -57,8 +53,9 @@ The brief is silent on these. Each has the answer that the program gives today.
 - A qualifying activity that adds no days still counts toward a share after a lapse.
 - An activity from before the broker's registration earns nothing.
 - A broker who lapsed, or whom the buyer left, rejoins at the end of the line by a qualifying activity.
-- A switch counts as the new broker's registration, and they keep a longer period if they had one. A
-  request for the broker who is already protected changes nothing.
+- A switch counts as the new broker's registration, and they keep a longer period if they had one.
+- A request for the broker who is already protected gives them `registration_days` from that day,
+  unless their period is longer. It isn't a qualifying activity, and it displaces nobody.
 - A broker whose period ends while they're still contesting is owed nothing.
 - A former broker's percentage is for the moment asked about. It changes as others become former
   brokers or stop being owed, even in silence.

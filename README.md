@@ -42,7 +42,7 @@ A time is Dubai's, as in `2026-03-01 14:30`, unless it has seconds and an offset
 |-|-|-|
 | `registration` | `project`, `broker` | Starts the broker's period, the first time only |
 | an activity, such as `viewing` | `project`, `broker` | If it qualifies and the broker has registered the buyer, extends or restarts their period |
-| `switch` | `project`, `broker` | Gives protection to that broker, at the buyer's request |
+| `switch` | `project`, `broker` | Gives protection to that broker, at the buyer's request, or renews it if they have it |
 | `reservation` | `project`, `unit` | Is credited to the protected broker, or else is a direct sale |
 | `same_person` | `same_as` | Combines two buyers' records, in every project |
 

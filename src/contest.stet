@@ -208,7 +208,7 @@ pub fn Contest.apply(edit self, action: Action, policy: Policy) -> Outcome {
   }
 
   // Unless the buyer asks for someone else, the protected broker stays protected, and only their
-  // own qualifying activity moves their date.
+  // own qualifying activity or the buyer's request for them moves their date.
   claim if (old self).holder() is some(before) and not asks_to_leave(before.broker, action) {
     @holder() is some(after)
       and after.broker == before.broker
@@ -231,12 +231,12 @@ spec fn asks_to_leave(broker: Name, action: Action) -> Bool {
   action is :switch(to) and to != broker
 }
 
-// The period that `action` earns for `broker` as a qualifying activity, or 0 if it isn't one.
+// The period that `action` earns for `broker`, who is already protected, or 0 if it earns none.
 spec fn days_earned(broker: Name, action: Action, policy: Policy) -> Int {
-  if action is :activity(by, kind) and by == broker {
-    policy.activity_days.get(kind) else 0
-  } else {
-    0
+  match action {
+    :activity(by, kind) if by == broker => policy.activity_days.get(kind) else 0
+    :switch(to) if to == broker => policy.registration_days
+    else => 0
   }
 }
 
@@ -271,15 +271,13 @@ fn Contest.extend(edit self, broker: Name, days: Days) -> Outcome {
 // The buyer's request counts as a registration at the head of the line. The broker whom it
 // displaces leaves the line, so the buyer isn't handed back to them later.
 fn Contest.switch_to(edit self, broker: Name, policy: Policy) -> Outcome {
-  claim if (old self).holder()?.broker != broker {
-    spots_of(@line)
-      == rules.after_switch(broker, @today + policy.registration_days, spots_of(old @line))
-  }
+  claim spots_of(@line)
+    == rules.after_switch(broker, @today + policy.registration_days, spots_of(old @line))
 
   prove spots_of(@line).find_where(spot => spot.broker == broker)
     == @line.find_where(place => place.broker == broker)
   displaced = @holder()
-  if displaced?.broker == broker { return :no_effect(:already_protected) }
+  if displaced?.broker == broker { return @renew_holder(policy.registration_days) }
 
   var chosen = Place { broker, last_day: @today + policy.registration_days }
   if @line.first_where(place => place.broker == broker) is some(waiting) {
@@ -300,6 +298,16 @@ fn Contest.switch_to(edit self, broker: Name, policy: Policy) -> Outcome {
   }
 
   :switched(lost.broker, chosen.last_day)
+}
+
+// The buyer asked for the broker who is already protected, which isn't a qualifying activity.
+fn Contest.renew_holder(edit self, days: Days) -> Outcome {
+  require not @line.is_empty()
+
+  last_day: Day = @today + days
+  if last_day <= @line[0].last_day { return :no_effect(:already_protected) }
+  @line[0].last_day = last_day
+  :extended(last_day)
 }
 
 fn Contest.outcome_at(self, position: Size, if_first: Outcome) -> Outcome {

@@ -103,10 +103,14 @@ test "a switch passes those who are waiting, and keeps a longer period" {
   expect contest.line.map(place => place.broker) == ["dune", "creek"]
 }
 
-test "asking for the protected broker extends nothing" {
+test "asking for the protected broker renews their period, and displaces nobody" {
   var contest = registered_by_palm()
+  _ = contest.on(20, :registration("dune"))
+  expect contest.on(30, :switch("palm")) == :extended(60)
   expect contest.on(30, :switch("palm")) == :no_effect(:already_protected)
-  expect contest.holder_on(31) is none
+  expect contest.line.map(place => place.broker) == ["palm", "dune"]
+  expect contest.credit_on(60) == "palm 100.00"
+  expect contest.credit_on(61) == "direct 100.00"
 }
 
 test "a buyer whom nobody holds may ask for any broker" {

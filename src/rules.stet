@@ -82,9 +82,7 @@ pub spec fn line_after(
       days = policy.activity_days.get(kind) else return line
       after_activity(broker, day + days, line)
     }
-    :switch(broker) if line.first()?.broker != broker => {
-      after_switch(broker, day + policy.registration_days, line)
-    }
+    :switch(broker) => after_switch(broker, day + policy.registration_days, line)
     else => line
   }
 }
