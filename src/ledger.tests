@@ -63,6 +63,20 @@ test "a later switch doesn't take a reservation away" {
     == ["palm 25.00 2026-03-06"]
 }
 
+test "entering a sale again doesn't move it, but another unit or person is another sale" {
+  var ledger = Ledger.new(terms)
+  ledger.add("2026-01-01 10:00", "ann", :reservation("12a"))
+  ledger.add("2026-01-02 10:00", "ann", :registration("palm"))
+  ledger.add("2026-01-03 10:00", "ann", :reservation("12a"))
+  ledger.add("2026-01-03 10:00", "ann", :reservation("12A"))
+  ledger.add("2026-01-04 10:00", "bo", :reservation("12a"))
+  expect ledger.standings(when("2026-01-05 10:00")).flat_map(found => {
+    found.reservations.map(
+      each => "{found.buyers[0]} {each.unit} {each.credit.broker else "direct"}"
+    )
+  }) == ["ann 12a direct", "ann 12A palm", "bo 12a direct"]
+}
+
 test "a misspelled activity, broker or project is refused" {
   var ledger = Ledger.new(terms)
   at = "2026-01-01 10:00"

@@ -227,6 +227,38 @@ test "asking for the protected broker keeps a longer period, and earns no share"
   })
 }
 
+test "a unit that's entered under both of a person's records is credited once" with scenarios {
+  with_example(() => {
+    rows = """
+      2026-01-10 10:00,registration,B-1,Marina Gate,Palm Realty,,
+      2026-02-03 10:20,reservation,B-2,Marina Gate,,1204,
+      2026-02-03 10:00,reservation,B-1,Marina Gate,,1204,
+      2026-02-04 09:00,reservation,B-2,Marina Gate,,1205,
+      2026-02-04 12:00,reservation,B-1,Creek Views,,1204,
+      2026-02-05 10:00,same_person,B-2,,,,B-1
+      """
+    expect run_on(rows, "--at 2026-02-05 --history") == printing("""
+      As of 2026-02-05 23:59:59, Dubai time
+
+      B-1 + B-2 in Creek Views
+        Protected: nobody
+        Reserved: unit 1204 on 2026-02-04 12:00, 100% to the developer (direct sale)
+        History:
+          2026-02-04 12:00  reservation of unit 1204 (B-1): 100% to the developer (direct sale)
+
+      B-1 + B-2 in Marina Gate
+        Protected: Palm Realty, through 2026-02-09
+        Reserved: unit 1204 on 2026-02-03 10:00, 100% to Palm Realty
+        Reserved: unit 1205 on 2026-02-04 09:00, 100% to Palm Realty
+        History:
+          2026-01-10 10:00  registration by Palm Realty (B-1): protected through 2026-02-09
+          2026-02-03 10:00  reservation of unit 1204 (B-1): 100% to Palm Realty
+          2026-02-03 10:20  reservation of unit 1204 (B-2): no change, since this buyer has already reserved that unit
+          2026-02-04 09:00  reservation of unit 1205 (B-2): 100% to Palm Realty
+      """)
+  })
+}
+
 test "with no --at, the answer is for now" with scenarios {
   with_example(() => {
     rows =
