@@ -15,9 +15,20 @@ import ./standing { Standing }
 type Few = Int where 0 <= it <= 2
 type Short = Int where 0 <= it <= 6
 type StoryDay = Int where 0 <= it <= 20
+type Unit = Int where 0 <= it <= 15
 
 type Kind = registration | viewing | meeting | call | switch | reservation
-data Step { day: StoryDay, is_late: Bool, buyer: Few, in_hills: Bool, broker: Few, kind: Kind }
+
+data Step {
+  day: StoryDay,
+  is_late: Bool,
+  buyer: Few,
+  in_hills: Bool,
+  broker: Few,
+  unit: Unit,
+  kind: Kind,
+}
+
 data Merge { day: StoryDay, buyer: Few, same_as: Few }
 
 data Terms {
@@ -120,13 +131,15 @@ fn is_same_person(a: Int, b: Int, merges: [Merge], today: Int) -> Bool {
 // The standing at the end of `today`, for one person's steps in one project.
 fn expected(steps: [Step], terms: Terms, today: Int) -> List<Text> {
   var model = Model { terms, rows: List.filled(3, Row {}) }, lines = List<Text>()
+  var sold = List<Unit>()
   for day in 0..=today {
     if day > 0 { model.end_day(day - 1) }
     for is_late in [false, true] {
       for step in steps.filter(step => step.day == day and step.is_late == is_late) {
         model.take_step(step)
-        if step.kind is not :reservation { continue }
+        if step.kind is not :reservation or sold.has(step.unit) { continue }
 
+        sold.push(step.unit)
         shares = model.shares(day)
         seller = model.line().first().map(broker => "broker{broker}") else "direct"
         lines.push("sale {seller} {if shares.is_empty() { 10_000 } else { 10_000 - pool }}")
@@ -244,7 +257,7 @@ fn ledger_of(steps: [Step], merges: [Merge], terms: Terms) -> Ledger {
       :registration => :registration(broker)
       :viewing | :meeting | :call => :activity(broker, "{step.kind.name}")
       :switch => :switch(broker)
-      :reservation => :reservation("1204")
+      :reservation => :reservation("{step.unit}")
     }
 
     filled.record(Event {
@@ -271,7 +284,7 @@ fn sheet_of(steps: [Step], merges: [Merge]) -> Text {
 
   for step in steps {
     text.add("{time_on(step.day, step.is_late)},{step.kind.name},buyer{step.buyer},")
-    text.add("{project_name(step.in_hills)},broker{step.broker},1204,\n")
+    text.add("{project_name(step.in_hills)},broker{step.broker},{step.unit},\n")
   }
 
   text
@@ -329,6 +342,7 @@ test "the ledger agrees with the model on busy histories" {
       buyer: rng.below(3),
       in_hills: rng.below(8) == 0,
       broker: rng.below(3),
+      unit: rng.below(16),
       kind: Kind.all[rng.below(Kind.all.size)],
     })
   }
@@ -355,6 +369,7 @@ test "a broker gains nothing by registering every day, under any of the buyer's 
     buyer: 0,
     in_hills: false,
     broker: 0,
+    unit: 0,
     kind: :registration,
   }
 
