@@ -23,9 +23,6 @@ The brief is silent on these. Each has the answer that the program gives today.
    and "Palm Realty LLC" are two brokers, as are names that differ by a curly apostrophe or a letter
    that looks like another. Registering or switching under the second name starts a new period, and
    after a switch both are paid. Likewise "Marina Gate" and "Marina-Gate" each have a protected broker.
-8. **Is the same reservation entered twice one sale or two?** Two, and each is credited in full, even
-   for one unit at one moment, as when it's under both of two merged records. The alternative is to
-   refuse the second or count it once, and to add an event for a cancellation.
 9. **Are "B-101" and "b-101" one buyer?** No, since some systems' ids differ only in case. So a
    reservation under a mistyped buyer is a direct sale, and a mistyped `same_as` joins an empty record
    and leaves two brokers protected, with no warning. The alternative is to refuse a second spelling,
@@ -41,7 +38,8 @@ The brief is silent on these. Each has the answer that the program gives today.
 1. A buyer has at most one protected broker per project at any moment.
 2. Registering again without a qualifying activity never extends protection.
 3. Nobody takes a buyer from the protected broker before the expiration date, unless the buyer asks.
-4. A reservation is credited to whoever held protection at that moment.
+4. A person's reservation of a unit is credited exactly once, to whoever was protected at its
+   earliest entry.
 5. The shares of a reservation add up to exactly one hundred percent, and nobody is paid twice.
 6. Records that are the same person give the answer that one record would have given.
 
@@ -61,8 +59,10 @@ The brief is silent on these. Each has the answer that the program gives today.
   brokers or stop being owed, even in silence.
 - The protected broker is never also paid as a former one.
 - Shares are in hundredths of a percent. Odd hundredths go to the former brokers who are first by name.
-- A reservation neither ends nor extends protection, and each is credited by itself, even if it's for
-  the same unit. There are no cancellations.
+- A reservation neither ends nor extends protection. There are no cancellations.
+- A reservation of a unit that the person has already reserved in that project, under any of their
+  records, is a repeat, and shows only in the history. Units are compared exactly. Two people who
+  reserve one unit are two sales.
 - A name with an invisible character is refused. The exception is a joiner or a variation selector
   after a character that isn't ASCII, since Persian, Indic scripts and emoji need those.
 - Names are compared exactly, once a cell's outer spaces are dropped. A broker or a project that

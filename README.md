@@ -43,7 +43,7 @@ A time is Dubai's, as in `2026-03-01 14:30`, unless it has seconds and an offset
 | `registration` | `project`, `broker` | Starts the broker's period, the first time only |
 | an activity, such as `viewing` | `project`, `broker` | If it qualifies and the broker has registered the buyer, extends or restarts their period |
 | `switch` | `project`, `broker` | Gives protection to that broker, at the buyer's request, or renews it if they have it |
-| `reservation` | `project`, `unit` | Is credited to the protected broker, or else is a direct sale |
+| `reservation` | `project`, `unit` | Is credited to the protected broker, or else is a direct sale. Entering it again changes nothing |
 | `same_person` | `same_as` | Combines two buyers' records, in every project |
 
 Brokers whose periods are running stand in line, in the order in which they arrived. The first is
@@ -86,7 +86,7 @@ reservation with its shares.
 - **A day ends at midnight in Dubai.**
 
 The proofs take the names and events as they're given. A broker or a project under two names that
-don't count as one spelling is two, and a reservation that's recorded twice is credited twice.
+don't count as one spelling is two, and so is a unit under any two names.
 "Kept" and "later events" compare two moments in one ledger. An event that's recorded late, for an
 earlier moment, can change what the answer was then. Most of these claims are in
 [src/guarantees.stet](src/guarantees.stet) and [src/ledger.stet](src/ledger.stet). They cover the calls

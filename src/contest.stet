@@ -37,6 +37,7 @@ pub table Reason     | message: Str {
   not_registered     | "the broker hasn't registered this buyer"
   not_qualifying     | "it isn't a qualifying activity"
   already_protected  | "that broker is already protected"
+  already_reserved   | "this buyer has already reserved that unit"
 }
 
 pub type Contest {
@@ -44,6 +45,8 @@ pub type Contest {
   pub readonly line: List<Place> = [],
   // Everyone who has ever been in the line. Nobody is removed, or they could register afresh.
   registered: Set<Name> = Set(),
+  // The units that the buyer has reserved.
+  reserved: Set<Name> = Set(),
   // For each former broker, the last day on which a reservation owes them a share.
   pub readonly share_days: Map<Name, Day> = Map(),
 }
@@ -199,12 +202,17 @@ pub fn Contest.apply(edit self, action: Action, policy: Policy) -> Outcome {
       and after.last_day >= @today + policy.registration_days
   }
 
-  // A reservation is credited to whoever is protected, and changes nothing.
-  claim if action is :reservation(_) {
-    result is :credited(credit)
-      and credit.broker == (old self).holder()?.broker
-      and credit == (old self).credit(policy)
-      and identical(self, old self)
+  // A unit's first reservation is credited to whoever is protected, and a repeat to nobody. Neither
+  // changes where the brokers stand.
+  claim if action is :reservation(unit) {
+    identical(self, Contest { ..old self, reserved: @reserved })
+      and if (old @reserved).has(unit) {
+        result is :no_effect(:already_reserved)
+      } else {
+        result is :credited(credit)
+          and credit.broker == (old self).holder()?.broker
+          and credit == (old self).credit(policy)
+      }
   }
 
   // Unless the buyer asks for someone else, the protected broker stays protected, and only their
@@ -223,7 +231,7 @@ pub fn Contest.apply(edit self, action: Action, policy: Policy) -> Outcome {
       @extend(broker, days)
     }
     :switch(broker) => @switch_to(broker, policy)
-    :reservation(_) => :credited(@credit(policy))
+    :reservation(unit) => @reserve(unit, policy)
   }
 }
 
@@ -308,6 +316,14 @@ fn Contest.renew_holder(edit self, days: Days) -> Outcome {
   if last_day <= @line[0].last_day { return :no_effect(:already_protected) }
   @line[0].last_day = last_day
   :extended(last_day)
+}
+
+fn Contest.reserve(edit self, unit: Name, policy: Policy) -> Outcome {
+  if @reserved.has(unit) { return :no_effect(:already_reserved) }
+
+  credit = @credit(policy)
+  @reserved.add(unit)
+  :credited(credit)
 }
 
 fn Contest.outcome_at(self, position: Size, if_first: Outcome) -> Outcome {

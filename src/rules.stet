@@ -181,6 +181,15 @@ pub spec fn registers(broker: Name, action: Action) -> Bool {
   action == :registration(broker) or action == :switch(broker)
 }
 
+pub spec fn has_reserved(unit: Name, steps: [Step]) -> Bool {
+  steps.any(step => step.action == :reservation(unit))
+}
+
+// Only a person's earliest reservation of a unit is a sale.
+pub spec fn is_sale(step: Step, earlier: [Step]) -> Bool {
+  step.action is :reservation(unit) and not has_reserved(unit, earlier)
+}
+
 // The claims don't use `Action.broker`, or they'd overlook any broker that it does.
 pub spec fn broker_in(action: Action) -> Name? {
   match action {

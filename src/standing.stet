@@ -13,7 +13,7 @@ pub data Standing {
   protected: Period?,
   contesting: List<Period>,  // in the order in which they'd take over
   former: List<FormerBroker>,
-  reservations: List<Reservation>,
+  reservations: List<Reservation>,  // the earliest of each unit
   history: List<Entry>,
 }
 
@@ -54,15 +54,15 @@ pub spec fn shares_of(former: [FormerBroker]) -> [Share] {
   former.map(each => Share { broker: each.broker, percent: each.percent })
 }
 
-// Each reservation in `steps` is listed once, in order, and is credited to whoever was protected
-// then.
+// Each sale in `steps` is listed once, in order, and is credited to whoever was protected then.
 pub spec fn are_credited(reservations: [Reservation], steps: [Step], policy: Policy) -> Bool {
   last = steps.last() else return reservations.is_empty()
   earlier = steps[..steps.size - 1]
-  :reservation(unit) = last.action else return are_credited(reservations, earlier, policy)
+  if not rules.is_sale(last, earlier) { return are_credited(reservations, earlier, policy) }
+
   reservations.last() is some(reservation)
     and reservation.at == last.at
-    and reservation.unit == unit
+    and last.action == :reservation(reservation.unit)
     and reservation.credit.broker == rules.holder_on(last.at.day, earlier, policy)
     and rules.are_shares_on(last.at.day, reservation.credit.former, earlier, policy)
     and are_credited(reservations[..reservations.size - 1], earlier, policy)
