@@ -259,6 +259,39 @@ test "a unit that's entered under both of a person's records is credited once" w
   })
 }
 
+test "a registration counts before the rows above it that have the same time" with scenarios {
+  with_example(() => {
+    rows = """
+      2026-02-08 10:00,reservation,B-101,Marina Gate,,7,
+      2026-01-01 10:00,viewing,B-101,Marina Gate,Palm Realty,,
+      2026-01-01 10:00,registration,B-101,Marina Gate,Palm Realty,,
+      2026-02-09 15:00,reservation,B-102,Marina Gate,,8,
+      2026-02-09 15:00,registration,B-102,Marina Gate,Palm Realty,,
+      2026-02-09 15:00,registration,B-102,Marina Gate,Dune Homes,,
+      """
+    expect run_on(rows, "--at 2026-02-10 --history") == printing("""
+      As of 2026-02-10 23:59:59, Dubai time
+
+      B-101 in Marina Gate
+        Protected: Palm Realty, through 2026-02-15
+        Reserved: unit 7 on 2026-02-08 10:00, 100% to Palm Realty
+        History:
+          2026-01-01 10:00  registration by Palm Realty: protected through 2026-01-31
+          2026-01-01 10:00  viewing by Palm Realty: extended through 2026-02-15
+          2026-02-08 10:00  reservation of unit 7: 100% to Palm Realty
+
+      B-102 in Marina Gate
+        Protected: Palm Realty, through 2026-03-11
+        Contesting: Dune Homes, through 2026-03-11
+        Reserved: unit 8 on 2026-02-09 15:00, 100% to Palm Realty
+        History:
+          2026-02-09 15:00  registration by Palm Realty: protected through 2026-03-11
+          2026-02-09 15:00  registration by Dune Homes: contesting Palm Realty through 2026-03-11
+          2026-02-09 15:00  reservation of unit 8: 100% to Palm Realty
+      """)
+  })
+}
+
 test "with no --at, the answer is for now" with scenarios {
   with_example(() => {
     rows =
