@@ -128,6 +128,11 @@ fn is_same_person(a: Int, b: Int, merges: [Merge], today: Int) -> Bool {
   labels[a] == labels[b]
 }
 
+fn registrations_first(steps: [Step]) -> List<Step> {
+  steps.filter(step => step.kind is :registration)
+    + steps.filter(step => step.kind is not :registration)
+}
+
 // The standing at the end of `today`, for one person's steps in one project.
 fn expected(steps: [Step], terms: Terms, today: Int) -> List<Text> {
   var model = Model { terms, rows: List.filled(3, Row {}) }, lines = List<Text>()
@@ -135,7 +140,8 @@ fn expected(steps: [Step], terms: Terms, today: Int) -> List<Text> {
   for day in 0..=today {
     if day > 0 { model.end_day(day - 1) }
     for is_late in [false, true] {
-      for step in steps.filter(step => step.day == day and step.is_late == is_late) {
+      tied = steps.filter(step => step.day == day and step.is_late == is_late)
+      for step in registrations_first(tied) {
         model.take_step(step)
         if step.kind is not :reservation or sold.has(step.unit) { continue }
 
@@ -380,4 +386,14 @@ test "a broker gains nothing by registering every day, under any of the buyer's 
   at = time_on(today, true)
   expect described(ledger_of(daily, merges, terms).standing("buyer0", "Marina", at))
     == described(ledger_of(once, merges, terms).standing("buyer0", "Marina", at))
+}
+
+test "moving the registrations above the other rows changes no answer and no history" (
+  steps: List<Step>,
+  merges: List<Merge>,
+  terms: Terms,
+) {
+  at = time_on(20, true)
+  expect ledger_of(steps, merges, terms).standings(at)
+    == ledger_of(registrations_first(steps), merges, terms).standings(at)
 }
