@@ -30,9 +30,6 @@ The brief is silent on these. Each has the answer that the program gives today.
 10. **Should asking about "marina gate" find "Marina Gate"?** It doesn't. `Ledger.standing` says that
     nobody is protected, as for any unknown buyer or project, and `--project` lists nothing. The
     alternative is to answer for the recorded spelling, or to refuse the question.
-11. **Does a viewing count if it has the same time as its registration?** Only if its row is below the
-    registration's, so a sheet that's sorted newest first loses it. The alternative is to put
-    registrations first in a tie.
 
 ## Rules that must always hold
 1. A buyer has at most one protected broker per project at any moment.
@@ -44,8 +41,8 @@ The brief is silent on these. Each has the answer that the program gives today.
 6. Records that are the same person give the answer that one record would have given.
 
 ## Other rules
-- Times are kept to the microsecond. Of two events at the same moment, the one that was recorded
-  first counts as the earlier.
+- Times are kept to the microsecond. Of the events at one moment, registrations count first and then
+  the others, each in the order in which they were recorded. The history lists them that way.
 - An activity's period is counted from its own day, so periods don't pile up, and there's no cap on
   how long activities can keep protection going.
 - A qualifying activity that adds no days still counts toward a share after a lapse.

@@ -33,10 +33,10 @@ output was lost.
 | `other_activities` | Optional. Activities that earn nothing. One that's in neither list is refused |
 | `former_share` | Optional. The `percent` that former brokers divide, and for how many `days_after_switch` and `days_after_lapse` |
 
-**The events** are CSV, as in [example/events.csv](example/events.csv). Rows may be in any order, but
-of two with the same time, the higher counts as the earlier. Every row has `at`, `event` and `buyer`.
-A time is Dubai's, as in `2026-03-01 14:30`, unless it has seconds and an offset, as in
-`2026-03-01T10:30:00Z`.
+**The events** are CSV, as in [example/events.csv](example/events.csv). Rows may be in any order. Of
+those with the same time, registrations count first and then the others, each from the top down.
+Every row has `at`, `event` and `buyer`. A time is Dubai's, as in `2026-03-01 14:30`, unless it has
+seconds and an offset, as in `2026-03-01T10:30:00Z`.
 
 | `event` | Other columns | What it does |
 |-|-|-|

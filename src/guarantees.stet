@@ -88,7 +88,7 @@ pub spec fn is_repeat(events: [Event], first: Size, again: Size, found: Standing
     and again < events.size
     and covers(found, events[first])
     and covers(found, events[again])
-    and (events[first].at.moment, first) < (events[again].at.moment, again)
+    and rules.counts_before(first, again, events)
     and events[again].action is :registration(broker)
     and rules.registers(broker, events[first].action)
 }

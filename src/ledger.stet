@@ -67,7 +67,8 @@ pub fn Ledger.new(take policy: Policy) -> Ledger {
   Ledger { policy }
 }
 
-// Of two events at the same moment, the one that's recorded first counts as the earlier.
+// Of the events at one moment, registrations count first and then the others, each in the order in
+// which they're recorded.
 pub fn Ledger.record(edit self, take event: Event) fails Refusal {
   claim if fails { identical(self, old self) } else { @events == old @events + [old event] }
   claim identical(@policy, old @policy) and identical(@people, old @people)
@@ -244,7 +245,10 @@ fn Ledger.history_of(self, person: [Name], at: Time) -> List<Event> {
   }
 
   found.retain(position => @events[position].at.moment <= at.moment)
-  found.sort_by(position => (@events[position].at.moment, position))
+  found.sort_by(position => {
+    event = @events[position]
+    (event.at.moment, event.action is not :registration(_), position)
+  })
 
   // Only one list has just these positions in this order.
   prove are_positions_of(found, @events, person, at) and are_in_order(found, @events)

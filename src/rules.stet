@@ -13,8 +13,8 @@ pub spec fn step_of(event: Event) -> Step { Step { at: event.at, action: event.a
 
 pub spec fn steps_of(events: [Event]) -> [Step] { events.map(step_of) }
 
-// What had happened by `at` to any of a person's records in one project, in order of time. Of two
-// events at the same moment, the one that was recorded first counts as the earlier.
+// What had happened by `at` to any of a person's records in one project, in order. If neither of
+// two events precedes the other, the one that was recorded first counts as the earlier.
 pub spec fn history_in(events: [Event], person: [Name], project: Name, at: Time) -> [Step] {
   last = events.last() else return []
   earlier = history_in(events[..events.size - 1], person, project, at)
@@ -26,12 +26,28 @@ pub spec fn history_in(events: [Event], person: [Name], project: Name, at: Time)
 }
 
 pub spec fn inserted(step: Step, steps: [Step]) -> [Step] {
-  position = place_for(step.at, steps)
+  position = place_for(step, steps)
   steps[..position] + [step] + steps[position..]
 }
 
-pub spec fn place_for(at: Time, steps: [Step]) -> Int {
-  steps.find_where(step => step.at.moment > at.moment) else steps.size
+pub spec fn place_for(step: Step, steps: [Step]) -> Int {
+  steps.find_where(other => precedes(step, other)) else steps.size
+}
+
+// Steps count in order of time, and at one moment registrations count first.
+pub spec fn precedes(first: Step, second: Step) -> Bool {
+  first.at.moment < second.at.moment
+    or first.at.moment == second.at.moment
+      and first.action is :registration(_)
+      and second.action is not :registration(_)
+}
+
+// True if the event that was recorded at `first` counts as earlier than the one at `second`.
+pub spec fn counts_before(first: Int, second: Int, events: [Event]) -> Bool {
+  if not (0 <= first < events.size and 0 <= second < events.size) { return false }
+
+  (one, other) = (step_of(events[first]), step_of(events[second]))
+  precedes(one, other) or first < second and not precedes(other, one)
 }
 
 pub spec fn concerns(event: Event, person: [Name], at: Time) -> Bool {

@@ -60,9 +60,9 @@ proof fn history_grows(events: [Event], person: [Name], project: Name, then: Tim
     rules.history_in(earlier, person, project, now),
   )
   prove if last.at.moment <= then.moment {
-    rules.place_for(last.at, long) == rules.place_for(last.at, short)
+    rules.place_for(rules.step_of(last), long) == rules.place_for(rules.step_of(last), short)
   } else {
-    rules.place_for(last.at, long) >= short.size
+    rules.place_for(rules.step_of(last), long) >= short.size
   }
 }
 

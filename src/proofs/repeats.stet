@@ -13,7 +13,7 @@ spec fn place_in_history(
 
   (earlier, last) = (events[..events.size - 1], events[events.size - 1])
   if index == earlier.size {
-    return rules.place_for(last.at, rules.history_in(earlier, person, project, at))
+    return rules.place_for(rules.step_of(last), rules.history_in(earlier, person, project, at))
   }
 
   goes_before = rules.concerns(last, person, at)
