@@ -18,6 +18,10 @@ fn run_on(rows: Str, options: Str) -> CommandResult {
   run_command("policy sheet {options}")
 }
 
+fn add_to_policy(fields: Str) {
+  write_file("policy", concat(["\{{fields},", example_policy[1..]]))
+}
+
 fn printing(lines: Str) -> CommandResult { CommandResult { stdout: "{lines}\n" } }
 
 fn failing(exit_code: u8, message: Str) -> CommandResult {
@@ -289,6 +293,57 @@ test "a registration counts before the rows above it that have the same time" wi
           2026-02-09 15:00  registration by Dune Homes: contesting Palm Realty through 2026-03-11
           2026-02-09 15:00  reservation of unit 8: 100% to Palm Realty
       """)
+  })
+}
+
+test "a broker on the office's list can't renew under a look-alike name" with scenarios {
+  with_example(() => {
+    add_to_policy(`"brokers": ["Palm Realty", "Dune Homes"]`)
+    rows = """
+      2026-01-01 10:00,registration,B-101,Marina Gate,Palm Realty,,
+      2026-01-30 10:00,registration,B-101,Marina Gate,Palm Realty LLC,,
+      """
+    expect run_on(rows, "--at 2026-02-10")
+      == failing(1, `sheet: line 3: the policy doesn't list the broker "Palm Realty LLC"`)
+  })
+}
+
+test "a sale can't go to a look-alike of a project on the office's list" with scenarios {
+  with_example(() => {
+    add_to_policy(`"projects": ["Marina Gate", "Creek Views"]`)
+    rows = """
+      2026-01-01 10:00,registration,B-101,Marina Gate,Palm Realty,,
+      2026-01-20 10:00,reservation,B-101,Marina-Gate,,1204,
+      """
+    expect run_on(rows, "--at 2026-02-10")
+      == failing(1, `sheet: line 3: the policy doesn't list the project "Marina-Gate"`)
+  })
+}
+
+test "the office's lists don't apply to the cells that a row doesn't use" with scenarios {
+  with_example(() => {
+    add_to_policy(`"brokers": ["Palm", "Palm"], "projects": ["Hills"]`)
+    rows = """
+      2026-01-01 10:00,registration,Ann,Hills,Palm,,
+      2026-01-02 10:00,reservation,Anne,Hills,Unlisted,7,
+      2026-01-03 10:00,same_person,Ann,Unlisted,Unlisted,,Anne
+      """
+    expect run_on(rows, "--at 2026-01-03") == printing("""
+      As of 2026-01-03 23:59:59, Dubai time
+
+      Ann + Anne in Hills
+        Protected: Palm, through 2026-01-31
+        Reserved: unit 7 on 2026-01-02 10:00, 100% to Palm
+      """)
+  })
+}
+
+test "an empty list refuses every name" with scenarios {
+  with_example(() => {
+    (column, name) = each(("broker", "Palm"), ("project", "Hills"))
+    add_to_policy("\"{column}s\": []")
+    expect run_on("2026-01-01 10:00,registration,Ann,Hills,Palm,,", "--at 2026-01-01")
+      == failing(1, "sheet: line 2: the policy doesn't list the {column} \"{name}\"")
   })
 }
 
