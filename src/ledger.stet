@@ -47,6 +47,8 @@ pub type Ledger {
   claim every first in @events {
     every second in @events { not spellings_clash(first, second) }
   }
+  // Nor is one that the office's lists leave out.
+  claim every event in @events { rules.has_listed_names(event, @policy) }
   // The spellings are exactly those in the events.
   claim every event in @events {
     @projects.has(event.project)
@@ -77,6 +79,7 @@ pub fn Ledger.record(edit self, take event: Event) fails Refusal {
   claim fails
     == ((old event).action is :activity(_, kind) and not (old @policy).lists(kind)
       or Day.of((old event).at.day + (old @policy).longest_reach()) is none
+      or not rules.has_listed_names(old event, old @policy)
       or any earlier in old @events { spellings_clash(earlier, old event) })
 
   if event.action is :activity(_, kind) and not @policy.lists(kind) { fail :unknown_activity(kind) }

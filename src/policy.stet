@@ -14,6 +14,9 @@ pub data Policy {
   other_activities: List<Name> = [],
   // Without this, former brokers are owed nothing.
   former_share: FormerShare? = none,
+  // The only names that events may have. Without a list, any name is accepted.
+  brokers: List<Name>? = none,
+  projects: List<Name>? = none,
 }
   where not other_activities.any(kind => activity_days.has(kind)),
     "an activity can't be in both activity_days and other_activities",

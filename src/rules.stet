@@ -216,6 +216,15 @@ pub spec fn broker_in(action: Action) -> Name? {
   }
 }
 
+pub spec fn has_listed_names(event: Event, policy: Policy) -> Bool {
+  (if policy.projects is some(projects) { projects.has(event.project) })
+    and if broker_in(event.action) is some(broker) { is_listed_broker(broker, policy) }
+}
+
+pub spec fn is_listed_broker(broker: Name, policy: Policy) -> Bool {
+  if policy.brokers is some(brokers) { brokers.has(broker) }
+}
+
 // A silence comes to the same, whether or not anyone looks in on the way.
 pub proof fn time_passes(from: Int, to: Int, line: [Spot]) {
   require from <= to
