@@ -19,10 +19,6 @@ The brief is silent on these. Each has the answer that the program gives today.
    direct sale too. The alternative is to count an activity from an earlier period as well.
 5. **Does a switch need notice or approval?** No. It takes effect at the moment it's recorded for,
    so the office should record only the requests that it has accepted.
-6. **Should the office supply a list of its brokers and projects?** It doesn't today, so "Palm Realty"
-   and "Palm Realty LLC" are two brokers, as are names that differ by a curly apostrophe or a letter
-   that looks like another. Registering or switching under the second name starts a new period, and
-   after a switch both are paid. Likewise "Marina Gate" and "Marina-Gate" each have a protected broker.
 9. **Are "B-101" and "b-101" one buyer?** No, since some systems' ids differ only in case. So a
    reservation under a mistyped buyer is a direct sale, and a mistyped `same_as` joins an empty record
    and leaves two brokers protected, with no warning. The alternative is to refuse a second spelling,
@@ -39,6 +35,7 @@ The brief is silent on these. Each has the answer that the program gives today.
    earliest entry.
 5. The shares of a reservation add up to exactly one hundred percent, and nobody is paid twice.
 6. Records that are the same person give the answer that one record would have given.
+7. With the office's lists, nobody outside them is ever protected or paid.
 
 ## Other rules
 - Times are kept to the microsecond. Of the events at one moment, registrations count first and then
@@ -67,6 +64,8 @@ The brief is silent on these. Each has the answer that the program gives today.
   typed or in those joiners and selectors is refused. Any other difference makes another broker or
   project, but I, i and the Turkish İ and ı count as one letter. Buyers that differ in any way are
   separate records.
+- A policy's `brokers` or `projects` may repeat a name, and `null` is the same as no list. If a list
+  has two spellings of one name, a sheet can still use only one of them.
 - One bad row fails the whole sheet. So does an event whose periods could run past the year 9999.
 - Extra columns are ignored, and so are cells that a row doesn't use, apart from `same_as`.
 - An event's kind is matched exactly, so `Registration` is refused. A policy can't list a built-in

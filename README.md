@@ -32,6 +32,10 @@ output was lost.
 | `activity_days` | Each qualifying activity, with the period that it earns |
 | `other_activities` | Optional. Activities that earn nothing. One that's in neither list is refused |
 | `former_share` | Optional. The `percent` that former brokers divide, and for how many `days_after_switch` and `days_after_lapse` |
+| `brokers`, `projects` | Each optional. A list of names. Even if it's empty, an event is refused unless its broker or project is exactly one of them |
+
+Without those lists any name is accepted, so "Palm Realty" can renew its protection as "Palm Realty
+LLC", and "Marina Gate" and "Marina-Gate" each have a protected broker.
 
 **The events** are CSV, as in [example/events.csv](example/events.csv). Rows may be in any order. Of
 those with the same time, registrations count first and then the others, each from the top down.
@@ -81,8 +85,8 @@ reservation with its shares.
 - **Merged records give the answer that one record would have.** A person is exactly the records that
   the merges found by then connect.
 - **A broker or a project has one spelling.** An event of any kind is refused if it would add a
-  second. The only other reasons are an unlisted activity and the end of the calendar, and a refused
-  event changes nothing.
+  second. The only other reasons are an unlisted activity, broker or project and the end of the
+  calendar, and a refused event changes nothing.
 - **A day ends at midnight in Dubai.**
 
 The proofs take the names and events as they're given. A broker or a project under two names that

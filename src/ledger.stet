@@ -13,6 +13,8 @@ import ./standing { FormerBroker, Period, Reservation, Standing }
 
 pub type Refusal =
   | unknown_activity(Name)
+  | unknown_broker(Name)
+  | unknown_project(Name)
   | spelled_two_ways(earlier: Name, now: Name)
   | past_the_calendar
 
@@ -20,6 +22,8 @@ pub Refusal is Shown {
   fn text(self) -> Text {
     match self {
       :unknown_activity(kind) => "the policy doesn't list the activity \"{kind}\""
+      :unknown_broker(name) => "the policy doesn't list the broker \"{name}\""
+      :unknown_project(name) => "the policy doesn't list the project \"{name}\""
       :spelled_two_ways(earlier, now) => "\"{now}\" was spelled \"{earlier}\" earlier"
       :past_the_calendar => "the policy's periods could run past the year 9999"
     }
@@ -85,9 +89,15 @@ pub fn Ledger.record(edit self, take event: Event) fails Refusal {
   if event.action is :activity(_, kind) and not @policy.lists(kind) { fail :unknown_activity(kind) }
   if Day.of(event.at.day + @policy.longest_reach()) is none { fail :past_the_calendar }
 
+  // The office's lists may be long, so they're searched only the first time that a name is used.
   broker = event.action.broker()
-  @projects.check(event.project)
-  if broker is some(name) { @brokers.check(name) }
+  if @projects.check(event.project) is :new and not @policy.allows_project(event.project) {
+    fail :unknown_project(event.project)
+  }
+
+  if broker is some(name) and @brokers.check(name) is :new and not @policy.allows_broker(name) {
+    fail :unknown_broker(name)
+  }
 
   @projects.add(event.project)
   if broker is some(name) { @brokers.add(name) }
@@ -289,10 +299,13 @@ fn spelling_key(name: Name) -> Text {
 
 spec fn Spellings.has(self, name: Name) -> Bool { @by_key.get(spelling_key(name)) == name }
 
-fn Spellings.check(self, name: Name) fails Refusal {
-  if @by_key.get(spelling_key(name)) is some(earlier) and earlier != name {
-    fail :spelled_two_ways(earlier, name)
-  }
+type Novelty = new | recorded
+
+fn Spellings.check(self, name: Name) -> Novelty fails Refusal {
+  earlier = @by_key.get(spelling_key(name)) else return :new
+  if earlier != name { fail :spelled_two_ways(earlier, name) }
+
+  :recorded
 }
 
 fn Spellings.add(edit self, name: Name) { @by_key[spelling_key(name)] = name }

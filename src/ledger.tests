@@ -93,6 +93,17 @@ fn each_action_by(broker: Name) -> Action {
   each(Action.registration(broker), :activity(broker, "viewing"), :switch(broker))
 }
 
+test "an event of any kind needs exactly the names on the office's lists" {
+  var ledger = Ledger.new(Policy { ..terms, brokers: ["Palm"], projects: ["Marina"] })
+  at = "2026-01-01 10:00"
+  action = each_action_by("Palm")
+  (broker, project) = each(("PALM", "MARINA"), ("Marina", "Palm"))
+  expect ledger.add(at, "ann", each_action_by(broker)) fails :unknown_broker(broker)
+  expect ledger.add(at, "ann", action, project) fails :unknown_project(project)
+  expect ledger.add(at, "ann", :reservation("7"), project) fails :unknown_project(project)
+  expect ledger.add(at, "ann", action) succeeds
+}
+
 test "a broker's second spelling is refused, whichever events the two are in" {
   var ledger = Ledger.new(terms)
   (first, second) = each(

@@ -44,6 +44,10 @@ pub fn Policy.lists(self, activity: Str) -> Bool {
   @activity_days.has(activity) or @other_activities.any(kind => kind == activity)
 }
 
+pub fn Policy.allows_broker(self, name: Name) -> Bool { @brokers?.has(name) else true }
+
+pub fn Policy.allows_project(self, name: Name) -> Bool { @projects?.has(name) else true }
+
 // No period or share that an event leads to can end more than this many days after it.
 pub fn Policy.longest_reach(self) -> Int {
   var longest_period = @registration_days
