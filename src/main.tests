@@ -347,6 +347,34 @@ test "an empty list refuses every name" with scenarios {
   })
 }
 
+fn warning(line: Int, record: Str) -> Text {
+  "protection: warning: sheet: line {line}: \"{record}\" is only in same_person rows, so it may be mistyped\n"
+}
+
+test "a mistyped merge gets a warning, and the same answer" with scenarios {
+  with_example(() => {
+    add_to_policy(
+      `"brokers": ["Palm Realty", "Dune Homes"], "projects": ["Marina Gate", "Creek Views"]`
+    )
+    rows = """
+      2026-01-10 10:00,registration,B-101,Marina Gate,Palm Realty,,
+      2026-01-12 10:00,registration,B-207,Marina Gate,Dune Homes,,
+      2026-02-05 10:00,same_person,B-207,,,,B-110
+      """
+    answer = printing("""
+      As of 2026-02-05 23:59:59, Dubai time
+
+      B-101 in Marina Gate
+        Protected: Palm Realty, through 2026-02-09
+
+      B-110 + B-207 in Marina Gate
+        Protected: Dune Homes, through 2026-02-11
+      """)
+    expect run_on(rows, "--at 2026-02-05")
+      == CommandResult { ..answer, stderr: warning(4, "B-110") }
+  })
+}
+
 test "with no --at, the answer is for now" with scenarios {
   with_example(() => {
     rows =
