@@ -375,6 +375,45 @@ test "a mistyped merge gets a warning, and the same answer" with scenarios {
   })
 }
 
+type Record = Int where 0 <= it <= 3
+type Row = merge(Record, Record) | registration(Record) | call(Record) | reservation(Record) | blank
+
+fn Row.cells(self) -> Text {
+  at = "2026-01-10 10:00"
+  match self {
+    :merge(buyer, same_as) => "{at},same_person,B-{buyer},,,,B-{same_as}"
+    :registration(buyer) => "{at},registration,B-{buyer},Hills,Palm,,"
+    :call(buyer) => "{at},call,B-{buyer},Hills,Palm,,"
+    :reservation(buyer) => "{at},reservation,B-{buyer},Hills,,7,"
+    :blank => ",,,,,,"
+  }
+}
+
+test "just the records that are only in merges get a warning each, whatever the options" (
+  rows: List<Row>,
+) with scenarios {
+  var expected = ""
+  var seen = rows.filter_map(row => match row {
+    :registration(buyer) | :call(buyer) | :reservation(buyer) => buyer
+    :merge(_, _) | :blank => none
+  })
+
+  for i, row in rows {
+    :merge(buyer, same_as) = row else continue
+    for record in [buyer, same_as] {
+      if not seen.has(record) { expected.add(warning(i + 2, "B-{record}")) }
+      seen.push(record)
+    }
+  }
+
+  with_example(() => {
+    for options in ["--at 2026-01-10", "--at 2026-01-01 --buyer B-0 --project Marina"] {
+      ran = run_on(rows.map(row => row.cells()).join("\n"), options)
+      expect ran.exit_code == 0 and ran.stderr == expected
+    }
+  })
+}
+
 test "with no --at, the answer is for now" with scenarios {
   with_example(() => {
     rows =
