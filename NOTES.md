@@ -19,10 +19,6 @@ The brief is silent on these. Each has the answer that the program gives today.
    direct sale too. The alternative is to count an activity from an earlier period as well.
 5. **Does a switch need notice or approval?** No. It takes effect at the moment it's recorded for,
    so the office should record only the requests that it has accepted.
-9. **Are "B-101" and "b-101" one buyer?** No, since some systems' ids differ only in case. So a
-   reservation under a mistyped buyer is a direct sale, and a mistyped `same_as` joins an empty record
-   and leaves two brokers protected, with no warning. The alternative is to refuse a second spelling,
-   as for brokers, and a merge with a record that appears nowhere else.
 10. **Should asking about "marina gate" find "Marina Gate"?** It doesn't. `Ledger.standing` says that
     nobody is protected, as for any unknown buyer or project, and `--project` lists nothing. The
     alternative is to answer for the recorded spelling, or to refuse the question.
@@ -67,6 +63,7 @@ The brief is silent on these. Each has the answer that the program gives today.
 - A policy's `brokers` or `projects` may repeat a name, and `null` is the same as no list. If a list
   has two spellings of one name, a sheet can still use only one of them.
 - One bad row fails the whole sheet. So does an event whose periods could run past the year 9999.
+- Warnings come in the order of their lines, and only for a sheet that's accepted.
 - Extra columns are ignored, and so are cells that a row doesn't use, apart from `same_as`.
 - An event's kind is matched exactly, so `Registration` is refused. A policy can't list a built-in
   event as an activity, with or without capitals.

@@ -50,6 +50,11 @@ seconds and an offset, as in `2026-03-01T10:30:00Z`.
 | `reservation` | `project`, `unit` | Is credited to the protected broker, or else is a direct sale. Entering it again changes nothing |
 | `same_person` | `same_as` | Combines two buyers' records, in every project |
 
+A record that's only in `same_person` rows may be mistyped, so the command writes one warning for it
+on standard error, with its first line. That goes by the whole sheet, whatever the options, and
+changes neither the answer nor the exit code. Buyers are compared exactly, and other typing slips in
+a buyer aren't caught: a reservation under "b-101" for "B-101" is a direct sale.
+
 Brokers whose periods are running stand in line, in the order in which they arrived. The first is
 protected and the rest are contesting. After enough silence a period lapses, and the next in line
 takes over. Periods end at midnight in Dubai, so 30 days from January 1 lasts through January 31.

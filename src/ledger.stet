@@ -115,6 +115,9 @@ pub fn Ledger.merge(edit self, buyer: Name, same_as: Name, at: Time) {
   @people.link(buyer, same_as, at)
 }
 
+// True if any event, at any time, is under this very record.
+internal fn Ledger.has_events(self, record: Name) -> Bool { @positions.has(record) }
+
 // True if `found` is what the rules give for all of this buyer's records, in its project.
 pub spec fn Ledger.is_answer(self, found: Standing, buyer: Name, at: Time) -> Bool {
   opaque

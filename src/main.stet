@@ -59,7 +59,12 @@ fn load(options: Options) -> Ledger {
 
   name = options.events.text()
   text = read(options.events).into_text() else fail Failure.bad_input("{name}: not UTF-8")
-  sheet.read_ledger(text, terms) catch e { fail Failure.bad_input("{name}: {e}") }
+  loaded = sheet.read(text, terms) catch e { fail Failure.bad_input("{name}: {e}") }
+  for warning in loaded.warnings {
+    Log.line("protection: warning: {system.unquoted_line("{name}: {warning}")}")
+  }
+
+  loaded.ledger
 }
 
 fn Options.selects(self, found: Standing) -> Bool {

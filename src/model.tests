@@ -300,7 +300,7 @@ fn expect_agreement(steps: [Step], merges: [Merge], terms: Terms, today: Int) {
   filled = ledger_of(steps, merges, terms)
   at = time_on(today, true)
   all = filled.standings(at)
-  expect sheet.read_ledger(sheet_of(steps, merges), policy_of(terms)).standings(at) == all
+  expect sheet.read(sheet_of(steps, merges), policy_of(terms)).ledger.standings(at) == all
   expect all.map(each => (each.buyers[0], each.project)).is_sorted()
   for buyer in 0..3 {
     for in_hills in [false, true] {

@@ -6,6 +6,18 @@ import ./events { Action, Event, Name }
 import ./ledger { Ledger }
 import ./policy { Policy }
 
+pub data Sheet { ledger: Ledger, warnings: List<Warning> }
+
+// A record that's only in same_person rows, with the first of them. It isn't an error, since a new
+// record may have no events yet.
+pub data Warning { line: Int, record: Name }
+
+pub Warning is Shown {
+  fn text(self) -> Text {
+    "line {@line}: \"{@record}\" is only in same_person rows, so it may be mistyped"
+  }
+}
+
 pub data Error { line: Int, problem: Problem }
 
 pub type Problem =
@@ -37,7 +49,7 @@ pub Error is Shown {
 const required_columns: [Str; 3] = ["at", "event", "buyer"]
 
 // One bad row fails the whole sheet, since leaving it out could name the wrong broker.
-pub fn read_ledger(text: Str, take policy: Policy) -> Ledger fails Error {
+pub fn read(text: Str, take policy: Policy) -> Sheet fails Error {
   var rows = csv.named_reader(text, ',') catch e { fail malformed(e) }
   for column in required_columns {
     if not rows.names.any(name => name == column) {
@@ -45,25 +57,40 @@ pub fn read_ledger(text: Str, take policy: Policy) -> Ledger fails Error {
     }
   }
 
-  var filled = Ledger.new(policy)
+  var filled = Ledger.new(policy), merge_lines = Map<Name, Int>()
   while rows.next() catch e { fail malformed(e) } {
     // A spreadsheet saves a blank row as commas.
     if rows.row.all(cell => cell.is_blank()) { continue }
 
-    add_row(edit filled, rows) catch problem { fail Error { line: rows.line, problem } }
+    add_row(edit filled, edit merge_lines, rows) catch problem {
+      fail Error { line: rows.line, problem }
+    }
   }
 
-  filled
+  warnings = merge_lines.filter_map((record, line) => if filled.has_events(record) {
+    none
+  } else {
+    Warning { line, record }
+  })
+
+  Sheet { ledger: filled, warnings }
 }
 
 fn malformed(e: csv.ParseError) -> Error { Error { line: e.line, problem: :malformed(e.kind) } }
 
-fn add_row(edit filled: Ledger, row: csv.Reader) fails Problem {
+// `merge_lines` has the line of each record's first same_person row.
+fn add_row(edit filled: Ledger, edit merge_lines: Map<Name, Int>, row: csv.Reader) fails Problem {
   written = name_in(row, "at")
   at = Time.read(written) else fail :not_a_time(written)
   kind = name_in(row, "event")
   buyer = name_in(row, "buyer")
-  if kind == "same_person" { return filled.merge(buyer, name_in(row, "same_as"), at) }
+  if kind == "same_person" {
+    same_as = name_in(row, "same_as")
+    _ = merge_lines.get_or_insert(buyer, row.line)
+    _ = merge_lines.get_or_insert(same_as, row.line)
+    return filled.merge(buyer, same_as, at)
+  }
+
   if row.get("same_as") is some(cell) and not cell.is_blank() { fail :stray_same_as }
 
   action: Action = match kind {

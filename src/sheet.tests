@@ -2,13 +2,13 @@ const terms = Policy { registration_days: 30, activity_days: Map.of_pairs([("vie
 const header = "at,event,buyer,project,broker,unit,same_as\n"
 
 fn refusal(text: Str) -> Text {
-  _ = read_ledger(text, terms) catch e { return "{e}" }
+  _ = read(text, terms) catch e { return "{e}" }
   "accepted"
 }
 
 fn standings_in(text: Str) -> List<Text> {
   at = Time.read("2026-01-31 12:00") else panic("that's a valid time")
-  read_ledger(text, terms).standings(at).map(found => {
+  read(text, terms).ledger.standings(at).map(found => {
     "{found.buyers.join("+")}: {found.protected?.broker else "nobody"}, {found.history.size} events"
   })
 }
@@ -64,7 +64,7 @@ test "a sheet of the wrong shape is refused" {
   expect refusal(each("", "when,event,buyer\n")) == "line 1: there's no column called at"
   expect refusal("at,event,buyer\n2026-01-01 10:00,same_person,ann\n")
     == "line 2: there's no column called same_as"
-  expect read_ledger("{header}a,b\n", terms) fails Error {
+  expect read("{header}a,b\n", terms) fails Error {
     line: 2,
     problem: :malformed(:wrong_cell_count),
   }

@@ -27,6 +27,15 @@ awk 'BEGIN {
     printf "2026-01-02 10:00,same_person,b%d,,,,b%d\n", i, i + 1
   }
 }' > chain.csv
-timeout 60 "$PROGRAM" policy.json chain.csv --at 2026-01-15 --history > out
+timeout 60 "$PROGRAM" policy.json chain.csv --at 2026-01-15 --history > out 2> err
 test "$(grep -c 'Protected: ' out)" = 1
 test "$(grep -c 'no change' out)" = 99999
+test "$(grep -c 'warning: .*"b100000"' err)" = 1
+
+# 100,000 merges of records that have no events.
+awk 'BEGIN {
+  print "at,event,buyer,same_as"
+  for (i = 0; i < 100000; i++) printf "2026-01-02 10:00,same_person,a%d,b%d\n", i, i
+}' > unused.csv
+timeout 60 "$PROGRAM" policy.json unused.csv --at 2026-01-15 > out 2> err
+test "$(grep -c warning err)" = 200000
