@@ -152,6 +152,17 @@ test "a project with a stray space isn't a second project, but other names are k
   expect ledger.standing("ann", "Marina Gate", when(at)).contesting.size == 3
 }
 
+test "a project is found by another spelling, and answered for under its own" {
+  var ledger = Ledger.new(terms)
+  at = "2026-01-01 10:00"
+  ledger.add(at, "ann", :registration("palm"), "Marina Gate")
+  found = ledger.standing("ann", each("marina gate", "MARINA  GATE"), when(at))
+  expect found.project == "Marina Gate" and found.protected?.broker == "palm"
+
+  other = ledger.standing("ann", "Marina-Gate", when(at))
+  expect other.project == "Marina-Gate" and other.protected is none
+}
+
 fn all_chars() -> List<Char> {
   var chars = List<Char>()
   for code in 0..=0x10ffff {

@@ -414,6 +414,25 @@ test "just the records that are only in merges get a warning each, whatever the 
   })
 }
 
+test "--project finds a project by another spelling" with scenarios {
+  with_example(() => {
+    rows = """
+      2026-01-10 10:00,registration,B-101,Marina Gate,Palm Realty,,
+      2026-01-12 10:00,registration,B-101,Creek Views,Dune Homes,,
+      """
+    expect run_on(rows, "--at 2026-02-05 --project 'marina gate'") == printing("""
+      As of 2026-02-05 23:59:59, Dubai time
+
+      B-101 in Marina Gate
+        Protected: Palm Realty, through 2026-02-09
+      """)
+    for other in ["Marina-Gate", ""] {
+      expect run_on(rows, "--at 2026-02-05 --project '{other}'")
+        == printing("As of 2026-02-05 23:59:59, Dubai time\n\nNo matching events by then.")
+    }
+  })
+}
+
 test "with no --at, the answer is for now" with scenarios {
   with_example(() => {
     rows =
