@@ -129,6 +129,11 @@ pub spec fn Ledger.is_answer(self, found: Standing, buyer: Name, at: Time) -> Bo
 pub fn Ledger.standing(self, buyer: Name, project: Name, at: Time) -> Standing {
   claim result.project == project and @is_answer(result, buyer, at)
 
+  // A project's events are never missed because of how it was spelled in the question.
+  claim every event in @events {
+    if spelling_key(event.project) == spelling_key(project) { result.project == event.project }
+  }
+
   person = @people.records_of(buyer, at)
   history = @history_of(person, at).filter(event => event.project == project)
   standing.replay(person, project, history, @policy, at)

@@ -188,13 +188,23 @@ fn are_told_apart(first: Name, second: Str) -> Bool {
   })
 }
 
+// True if `asked` is a name, and asking by it misses the project.
+fn is_missed(project: Name, asked: Str) -> Bool {
+  other = Name.of(asked) else return false
+  var ledger = Ledger.new(terms)
+  at = "2026-01-01 10:00"
+  ledger.add(at, "ann", :registration("palm"), project)
+  ledger.standing("ann", other, when(at)) != ledger.standing("ann", project, when(at))
+}
+
 test "no invisible character makes a second broker or project, wherever it is" {
   name: Name = each("Al Noor", "Caf\u{e9} 2", "دار النور")
   letters = name.char_list().map(char => "{char}")
-  expect are_told_apart(name, "{name}x")
+  expect are_told_apart(name, "{name}x") and is_missed(name, "{name}x")
   for char in all_chars().filter(unicode.is_default_ignorable) {
     for i in 0..=letters.size {
-      expect not are_told_apart(name, "{letters[..i].join("")}{char}{letters[i..].join("")}")
+      other = "{letters[..i].join("")}{char}{letters[i..].join("")}"
+      expect not are_told_apart(name, other) and not is_missed(name, other)
     }
   }
 }
@@ -203,7 +213,7 @@ test "no letter's other case makes a second broker or project" {
   for char in all_chars().filter(char => unicode.is_upper(char) or unicode.is_lower(char)) {
     name: Name = "a{char}b"
     for other in [unicode.upper(name), unicode.lower(name), unicode.lower_simple(name)] {
-      expect not are_told_apart(name, other)
+      expect not are_told_apart(name, other) and not is_missed(name, other)
     }
   }
 }
