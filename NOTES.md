@@ -19,9 +19,6 @@ The brief is silent on these. Each has the answer that the program gives today.
    direct sale too. The alternative is to count an activity from an earlier period as well.
 5. **Does a switch need notice or approval?** No. It takes effect at the moment it's recorded for,
    so the office should record only the requests that it has accepted.
-10. **Should asking about "marina gate" find "Marina Gate"?** It doesn't. `Ledger.standing` says that
-    nobody is protected, as for any unknown buyer or project, and `--project` lists nothing. The
-    alternative is to answer for the recorded spelling, or to refuse the question.
 
 ## Rules that must always hold
 1. A buyer has at most one protected broker per project at any moment.
@@ -60,6 +57,8 @@ The brief is silent on these. Each has the answer that the program gives today.
   typed or in those joiners and selectors is refused. Any other difference makes another broker or
   project, but I, i and the Turkish İ and ı count as one letter. Buyers that differ in any way are
   separate records.
+- Asking about a project by a spelling that a row would be refused for gives the answer under the
+  recorded one. Text that isn't a name, such as one with outer spaces, finds nothing.
 - A policy's `brokers` or `projects` may repeat a name, and `null` is the same as no list. If a list
   has two spellings of one name, a sheet can still use only one of them.
 - One bad row fails the whole sheet. So does an event whose periods could run past the year 9999.

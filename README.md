@@ -20,9 +20,9 @@ owed a share. It's a library, with a small command that drives it.
       Former: Dune Homes, owed 25% of a reservation made now, and a share through 2026-04-26
 
 `--at` takes a time, or a date for the end of that day. It defaults to now, and later events are
-left out. `--buyer` and `--project` narrow the list, and `--history` says what each event did and
-why. The exit code is 1 for a bad policy or row, 2 for a bad command or an unreadable file, and 3 if
-output was lost.
+left out. `--buyer` and `--project` narrow the list, and "marina gate" finds "Marina Gate".
+`--history` says what each event did and why. The exit code is 1 for a bad policy or row, 2 for a
+bad command or an unreadable file, and 3 if output was lost.
 
 **The policy** is JSON, as in [example/policy.json](example/policy.json).
 

@@ -125,9 +125,18 @@ pub spec fn Ledger.is_answer(self, found: Standing, buyer: Name, at: Time) -> Bo
     and found.follows(rules.history_in(@events, found.buyers, found.project, at), at.day, @policy)
 }
 
-// Where the brokers stood at the moment `at`, counting the events up to and including it.
+// The spelling that the events use for this project, or the given one if none of them is in it.
+internal fn Ledger.recorded_spelling(self, project: Name) -> Name {
+  @projects.by_key.get(spelling_key(project)) else project
+}
+
+// Where the brokers stood at the moment `at`, counting the events up to and including it. Any
+// spelling of the project will do, and the answer has the recorded one.
 pub fn Ledger.standing(self, buyer: Name, project: Name, at: Time) -> Standing {
-  claim result.project == project and @is_answer(result, buyer, at)
+  claim @is_answer(result, buyer, at)
+  claim result.project == project or any event in @events {
+    event.project == result.project and is_respelled(event.project, project)
+  }
 
   // A project's events are never missed because of how it was spelled in the question.
   claim every event in @events {
@@ -135,8 +144,9 @@ pub fn Ledger.standing(self, buyer: Name, project: Name, at: Time) -> Standing {
   }
 
   person = @people.records_of(buyer, at)
-  history = @history_of(person, at).filter(event => event.project == project)
-  standing.replay(person, project, history, @policy, at)
+  recorded = @recorded_spelling(project)
+  history = @history_of(person, at).filter(event => event.project == recorded)
+  standing.replay(person, recorded, history, @policy, at)
 }
 
 // One standing for each person and project that had an event by `at`, in order of their names.

@@ -5,6 +5,7 @@ import io
 import system
 import time
 import ./dubai { Time }
+import ./events { Name }
 import ./ledger { Ledger }
 import ./policy { Policy }
 import ./report
@@ -67,15 +68,23 @@ fn load(options: Options) -> Ledger {
   loaded.ledger
 }
 
-fn Options.selects(self, found: Standing) -> Bool {
-  (@buyer is none or found.buyers.any(buyer => buyer == @buyer))
-    and (@project is none or found.project == @project)
+fn chosen_standings(filled: Ledger, options: Options, at: Time) -> List<Standing> {
+  var standings = filled.standings(at)
+  if options.buyer is some(asked) {
+    standings.retain(found => found.buyers.any(buyer => buyer == asked))
+  }
+
+  if options.project is some(asked) {
+    project = filled.recorded_spelling(Name.of(asked) else return [])
+    standings.retain(found => found.project == project)
+  }
+
+  standings
 }
 
 fn run(options: Options) {
   at = chosen_time(options.at)
-  var standings = load(options).standings(at)
-  standings.retain(found => options.selects(found))
+  standings = chosen_standings(load(options), options, at)
 
   io.with_stdout(add => {
     add("As of {at}, Dubai time\n")
