@@ -312,6 +312,9 @@ fn Contest.switch_to(edit self, broker: Name, policy: Policy) -> Outcome {
 fn Contest.renew_holder(edit self, days: Days) -> Outcome {
   require not @line.is_empty()
 
+  claim spots_of(@line) == rules.after_switch(@line[0].broker, @today + days, spots_of(old @line))
+
+  proof only_first_is_dropped(spots_of(@line))
   last_day: Day = @today + days
   if last_day <= @line[0].last_day { return :no_effect(:already_protected) }
   @line[0].last_day = last_day

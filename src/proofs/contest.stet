@@ -8,6 +8,7 @@ pub spec fn Contest.follows(self, steps: [Step], policy: Policy) -> Bool {
     and (every broker: Name {
       @registered.has(broker) == rules.has_registered(broker, steps)
     })
+    and (every unit: Name { @reserved.has(unit) == rules.has_reserved(unit, steps) })
     and every broker: Name {
       every day: Int {
         owes(@share_days, broker, day) == rules.has_share(broker, day, @today, steps, policy)
@@ -26,6 +27,7 @@ pub spec fn Contest.is_after_silence(self, before: Contest, policy: Policy) -> B
   @today >= before.today
     and spots_of(@line) == rules.still_running(@today, spots_of(before.line))
     and identical(@registered, before.registered)
+    and identical(@reserved, before.reserved)
     and every broker: Name {
       every day: Int {
         owes(@share_days, broker, day)
@@ -48,6 +50,9 @@ pub spec fn Contest.is_after(self, before: Contest, action: Action, policy: Poli
           == (owes(before.share_days, broker, day)
             or rules.left_with_share(broker, day, action, @today, spots_of(before.line), policy))
       }
+    })
+    and (every unit: Name {
+      @reserved.has(unit) == (before.reserved.has(unit) or action == :reservation(unit))
     })
     and every broker: Name {
       @registered.has(broker) == (before.registered.has(broker) or rules.registers(broker, action))
@@ -131,4 +136,14 @@ proof fn ends_protected_is(i: Int, line: [Place]) {
 
 proof fn first_running(day: Int, line: [Spot]) {
   claim rules.protected_on(day, line) == line.first_where(spot => spot.last_day >= day)
+}
+
+proof fn only_first_is_dropped(line: [Spot]) {
+  require not line.is_empty(), every spot in line[1..] { spot.broker != line[0].broker }
+
+  claim line.filter(spot => spot.broker != line[0].broker) == line[1..]
+
+  prove line == [line[0]] + line[1..]
+
+  filter_all(line[1..], spot => spot.broker != line[0].broker)
 }

@@ -104,7 +104,7 @@ proof fn one_list_of_reservations(
 
   last = steps.last() else return
   earlier = steps[..steps.size - 1]
-  if last.action is :reservation(_) {
+  if rules.is_sale(last, earlier) {
     end = first.size - 1
     one_list_of_reservations(first[..end], second[..second.size - 1], earlier, policy)
     one_division(first[end].credit.former, second[end].credit.former, earlier, last.at.day, policy)
@@ -124,7 +124,7 @@ proof fn same_records(first: [Name], second: [Name], buyer: Name, merges: [Merge
 
 spec fn is_in_order(steps: [Step]) -> Bool {
   every j, later in steps {
-    every i in 0..j { steps[i].at.moment <= later.at.moment }
+    every i in 0..j { not rules.precedes(later, steps[i]) }
   }
 }
 

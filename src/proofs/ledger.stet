@@ -12,9 +12,7 @@ spec fn are_positions_of(positions: [Size], events: [Event], person: [Name], at:
 
 spec fn are_in_order(positions: [Size], events: [Event]) -> Bool {
   (every position in positions { position < events.size }) and every j, later in positions {
-    every i in 0..j {
-      (events[positions[i]].at.moment, positions[i]) < (events[later].at.moment, later)
-    }
+    every i in 0..j { rules.counts_before(positions[i], later, events) }
   }
 }
 
@@ -59,8 +57,11 @@ proof fn sorted_is_history(
 }
 
 proof fn goes_between(before: [Event], event: Event, after: [Event], project: Name) {
-  require every each in before { each.at.moment <= event.at.moment }
-  require every each in after { each.at.moment > event.at.moment }
+  require every each in before {
+    not rules.precedes(rules.step_of(event), rules.step_of(each))
+  }
+
+  require every each in after { rules.precedes(rules.step_of(event), rules.step_of(each)) }
 
   claim steps_in(project, before + [event] + after)
     == if event.project == project {
@@ -72,8 +73,8 @@ proof fn goes_between(before: [Event], event: Event, after: [Event], project: Na
   (early, late) = (steps_in(project, before), steps_in(project, after))
   prove steps_in(project, before + after) == early + late
   prove steps_in(project, before + [event] + after) == early + steps_in(project, [event]) + late
-  prove every step in early { step.at.moment <= event.at.moment }
-  prove every step in late { step.at.moment > event.at.moment }
+  prove every step in early { not rules.precedes(rules.step_of(event), step) }
+  prove every step in late { rules.precedes(rules.step_of(event), step) }
 }
 
 // True if `records` has all of a person's records, or none of them.

@@ -123,7 +123,7 @@ proof fn reservations_grow(
     return
   }
 
-  fewer = if steps[steps.size - 1].action is :reservation(_) {
+  fewer = if rules.is_sale(steps[steps.size - 1], steps[..steps.size - 1]) {
     after[..after.size - 1]
   } else {
     after
@@ -139,7 +139,7 @@ proof fn credits_pay_once(reservations: [Reservation], steps: [Step], policy: Po
   decreases steps.size
 
   last = steps.last() else return
-  fewer = if last.action is :reservation(_) {
+  fewer = if rules.is_sale(last, steps[..steps.size - 1]) {
     reservations[..reservations.size - 1]
   } else {
     reservations

@@ -18,7 +18,7 @@ spec fn place_in_history(
 
   goes_before = rules.concerns(last, person, at)
     and last.project == project
-    and last.at.moment < events[index].at.moment
+    and rules.precedes(rules.step_of(last), rules.step_of(events[index]))
   place_in_history(earlier, index, person, project, at) + Int(goes_before)
 }
 
@@ -43,7 +43,7 @@ proof fn history_without(events: [Event], index: Int, person: [Name], project: N
     every i, event in events {
       if rules.concerns(event, person, at)
           and event.project == project
-          and (event.at.moment, i) < (events[index].at.moment, index) {
+          and rules.counts_before(i, index, events) {
         steps[..position].has(rules.step_of(event))
       }
     }
@@ -84,7 +84,7 @@ proof fn has_every_event(events: [Event], person: [Name], project: Name, at: Tim
 proof fn inserted_without(step: Step, steps: [Step], position: Int) {
   require is_in_order(steps), 0 <= position < steps.size
 
-  spec moved = position + Int(step.at.moment < steps[position].at.moment)
+  spec moved = position + Int(rules.precedes(step, steps[position]))
   spec longer = rules.inserted(step, steps)
 
   claim longer[moved] == steps[position]
@@ -172,7 +172,7 @@ proof fn reservations_ignore_repeat(
 
   prove fewer[..fewer.size - 1] == earlier.without(position) and fewer.last() == last
   rules_ignore_repeat(earlier, position, last.at.day, policy)
-  before = if last.action is :reservation(_) {
+  before = if rules.is_sale(last, earlier) {
     reservations[..reservations.size - 1]
   } else {
     reservations
