@@ -84,8 +84,9 @@ reservation with its shares.
   policy's period after their first registration, a qualifying activity of theirs or a switch to them.
 - **Protection is kept** through its date, which never moves earlier, unless the buyer asks for
   another broker or a merge brings in another record.
-- **Each reservation is credited** to the broker who was protected then, or to no broker if none was.
-  Later events don't change that, unless a merge brings in another record.
+- **A person's reservation of a unit is credited exactly once,** to the broker who was protected at
+  its earliest entry, or to no broker if none was. Later events don't change that, unless a merge
+  brings in another record.
 - **Its shares add up to exactly 100%,** none is negative, and no broker is in it twice.
 - **Merged records give the answer that one record would have.** A person is exactly the records that
   the merges found by then connect.

@@ -218,6 +218,32 @@ pub spec fn Ledger.is_later_answer(
     and before.project == after.project
 }
 
+// However often a person's reservation of a unit is entered, it's one sale, at its earliest entry.
+// `are_credited` says who gets it.
+pub proof fn each_unit_is_sold_once(ledger: Ledger, found: Standing, buyer: Name, at: Time) {
+  require ledger.is_answer(found, buyer, at)
+
+  claim found.reservations.all_distinct(sale => sale.unit)
+  claim every event in ledger.events {
+    if covers(found, event)
+        and event.at.moment <= at.moment
+        and event.action is :reservation(unit) {
+      any sale in found.reservations { sale.unit == unit and sale.at.moment <= event.at.moment }
+    }
+  }
+
+  claim every sale in found.reservations {
+    any event in ledger.events {
+      covers(found, event) and event.at == sale.at and event.action == :reservation(sale.unit)
+    }
+  }
+
+  in_order(ledger.events, found.buyers, found.project, at)
+  has_every_event(ledger.events, found.buyers, found.project, at)
+  has_only_events(ledger.events, found.buyers, found.project, at)
+  sales_are_earliest_entries(found.reservations, ledger.history_for(found, at), ledger.policy)
+}
+
 // No broker is in a reservation twice. That its shares add up to 100% is a claim on `Credit`.
 pub proof fn nobody_is_paid_twice(ledger: Ledger, found: Standing, buyer: Name, at: Time) {
   require ledger.is_answer(found, buyer, at)

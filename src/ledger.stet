@@ -1,5 +1,5 @@
 // The library's entry point. A Ledger takes events in any order, and answers for any moment.
-part guarantees, proofs/ledger, proofs/histories, proofs/protection, proofs/repeats
+part guarantees, proofs/ledger, proofs/histories, proofs/protection, proofs/repeats, proofs/sales
 
 import time { epoch_day }
 import unicode
