@@ -88,6 +88,8 @@ reservation with its shares.
   its earliest entry, or to no broker if none was. Later events don't change that, unless a merge
   brings in another record.
 - **Its shares add up to exactly 100%,** none is negative, and no broker is in it twice.
+- **With the office's lists, nobody outside them is protected, contesting or paid,** and nobody at
+  all is in a project that they leave out.
 - **Merged records give the answer that one record would have.** A person is exactly the records that
   the merges found by then connect.
 - **A broker or a project has one spelling.** An event of any kind is refused if it would add a

@@ -258,6 +258,33 @@ pub spec fn pays_each_once(credit: Credit) -> Bool {
     and credit.former.all(share => share.broker != credit.broker)
 }
 
+// With the office's lists, nobody outside them is protected, in line or paid, and nobody at all is
+// in a project that they leave out.
+pub proof fn outsiders_get_nothing(
+  ledger: Ledger,
+  found: Standing,
+  buyer: Name,
+  at: Time,
+  broker: Name,
+) {
+  require ledger.is_answer(found, buyer, at)
+  require ledger.policy.brokers is some(brokers) and not brokers.has(broker)
+    or ledger.policy.projects is some(projects) and not projects.has(found.project)
+
+  claim found.protected?.broker != broker and found.contesting.all(each => each.broker != broker)
+  claim found.former.all(each => each.broker != broker)
+  claim every sale in found.reservations { not pays(sale.credit, broker) }
+
+  steps = ledger.history_for(found, at)
+  has_only_events(ledger.events, found.buyers, found.project, at)
+  stranger_has_nothing(broker, at.day, steps, ledger.policy)
+  stranger_is_unpaid(broker, found.reservations, steps, ledger.policy)
+}
+
+pub spec fn pays(credit: Credit, broker: Name) -> Bool {
+  credit.broker == broker or credit.former.any(share => share.broker == broker)
+}
+
 // All that decides who is protected and who is paid.
 pub spec fn give_same_answer(first: Standing, second: Standing) -> Bool {
   first.protected == second.protected

@@ -1,5 +1,11 @@
 // The library's entry point. A Ledger takes events in any order, and answers for any moment.
-part guarantees, proofs/ledger, proofs/histories, proofs/protection, proofs/repeats, proofs/sales
+part guarantees
+part proofs/ledger
+part proofs/histories
+part proofs/protection
+part proofs/repeats
+part proofs/sales
+part proofs/lists
 
 import time { epoch_day }
 import unicode
