@@ -84,6 +84,8 @@ reservation with its shares.
   policy's period after their first registration, a qualifying activity of theirs or a switch to them.
 - **Protection is kept** through its date, which never moves earlier, unless the buyer asks for
   another broker or a merge brings in another record.
+- **The buyer gets the broker whom they ask for** for `registration_days`, unless they ask for
+  another, whatever a merge brings in.
 - **A person's reservation of a unit is credited exactly once,** to the broker who was protected at
   its earliest entry, or to no broker if none was. Later events don't change that, unless a merge
   brings in another record.

@@ -179,6 +179,39 @@ pub proof fn protection_is_kept(
   )
 }
 
+// The broker whom the buyer asked for is protected for a whole period, unless they ask for another.
+// That holds whatever a merge brings in, so a broker whom they left can't take over meanwhile.
+pub proof fn request_is_honored(
+  ledger: Ledger,
+  found: Standing,
+  buyer: Name,
+  at: Time,
+  request: Event,
+  broker: Name,
+) {
+  require ledger.is_answer(found, buyer, at)
+  require ledger.events.has(request), covers(found, request), request.action == :switch(broker)
+  require request.at.moment <= at.moment, at.day <= request.at.day + ledger.policy.registration_days
+  require every event in ledger.events {
+    if covers(found, event)
+        and request.at.moment <= event.at.moment <= at.moment
+        and event.action is :switch(to) {
+      to == broker
+    }
+  }
+
+  claim found.protected?.broker == broker
+
+  steps = ledger.history_for(found, at)
+  in_order(ledger.events, found.buyers, found.project, at)
+  has_every_event(ledger.events, found.buyers, found.project, at)
+  has_only_events(ledger.events, found.buyers, found.project, at)
+  count = (steps.find_where(step => step == rules.step_of(request)) else 0) + 1
+  last_day = request.at.day + ledger.policy.registration_days
+  chosen_broker_leads(steps[..count], broker, ledger.policy)
+  holder_stays(steps, count, request.at.day, at.day, broker, last_day, ledger.policy)
+}
+
 // Unless a merge brings in another record, nothing that happens later changes a reservation's
 // credit.
 pub proof fn credit_is_kept(

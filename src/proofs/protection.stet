@@ -99,6 +99,16 @@ proof fn holder_stays(
   holder_stays(earlier, count, then, last.at.day, broker, last_day, policy)
 }
 
+proof fn chosen_broker_leads(steps: [Step], broker: Name, policy: Policy) {
+  require steps.last() is some(last) and last.action == :switch(broker)
+
+  spec day = steps[steps.size - 1].at.day
+
+  claim leads(rules.line_on(day, steps, policy), broker, day + policy.registration_days)
+
+  still_leads(rules.line_at_end(steps, policy), day, broker, day + policy.registration_days)
+}
+
 proof fn still_leads(line: [Spot], day: Int, broker: Name, last_day: Int) {
   require leads(line, broker, last_day), day <= last_day
 
