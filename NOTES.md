@@ -1,29 +1,21 @@
 # Notes
 
 ## Open questions for the owner
-The brief is silent on these. Each has the answer that the program gives today.
+Each has the answer that the program gives today.
 
-1. **Can a merge change who is credited with an earlier reservation?** Yes. The two records are
-   replayed as one from the start, so the broker who really came first is credited. Asking about a
-   moment before the merge was recorded gives the answer that was known then. For the same reason a
-   merge can show that the protected broker came second, so here rule 6 below overrides rule 3.
-2. **May a broker whose protection lapsed get a new period by registering again?** No, however long
-   they wait, or they could keep a buyer forever by paperwork. It takes a qualifying activity, or the
-   buyer's request.
-3. **What happens to a registration that comes second?** It waits in line, and its own period runs
-   meanwhile. If it's still running when those ahead lapse, that broker takes over. Throwing it away
-   would punish a broker who only turns out to be second when two records are merged.
-4. **Which former brokers are owed a share?** One whom the buyer switched away from, and one who
-   lapsed after at least one qualifying activity since they last joined the line, each for as many
-   days as the policy says. Several divide the policy's percentage equally. They're owed it on a
-   direct sale too. The alternative is to count an activity from an earlier period as well.
-5. **Does a switch need notice or approval?** No. It takes effect at the moment it's recorded for,
-   so the office should record only the requests that it has accepted.
+1. **Is a broker owed a share if they were protected for no time at all?** Yes. If nobody holds a
+   buyer, and Dune registers them at the very moment that they ask for Palm, the registration counts
+   first. So Palm replaces Dune, who is owed a share as a former broker. The alternative is to owe
+   nothing to a broker who is replaced at the moment that they register.
+2. **Can a person reserve a unit again after cancelling?** No. There are no cancellations, so it's a
+   repeat however much later it comes, and the sale stays with whoever had the first. The
+   alternative is to add an event for a cancellation.
 
 ## Rules that must always hold
 1. A buyer has at most one protected broker per project at any moment.
 2. Registering again without a qualifying activity never extends protection.
 3. Nobody takes a buyer from the protected broker before the expiration date, unless the buyer asks.
+   A merge can show that the protected broker came second, and there rule 6 overrides this one.
 4. A person's reservation of a unit is credited exactly once, to whoever was protected at its
    earliest entry.
 5. The shares of a reservation add up to exactly one hundred percent, and nobody is paid twice.
@@ -31,6 +23,17 @@ The brief is silent on these. Each has the answer that the program gives today.
 7. With the office's lists, nobody outside them is ever protected or paid.
 
 ## Other rules
+- A merge can change who is credited with an earlier reservation, since the records are replayed as
+  one from the start. Asking about a moment before the merge gives the answer that was known then.
+- A broker who lapsed can't get a new period by registering again, however long they wait. It takes
+  a qualifying activity, or the buyer's request.
+- A registration that comes second waits in line, and its own period runs meanwhile. If it's still
+  running when those ahead lapse, that broker takes over.
+- A share is owed to a broker whom the buyer switched away from, and to one who lapsed after at least
+  one qualifying activity since they last joined the line, each for as many days as the policy says.
+  Several divide the policy's percentage equally. They're owed it on a direct sale too.
+- A switch needs no notice or approval. It takes effect at the moment it's recorded for, so the
+  office should record only the requests that it has accepted.
 - Times are kept to the microsecond. Of the events at one moment, registrations count first and then
   the others, each in the order in which they were recorded. The history lists them that way.
 - An activity's period is counted from its own day, so periods don't pile up, and there's no cap on
@@ -39,6 +42,7 @@ The brief is silent on these. Each has the answer that the program gives today.
 - An activity from before the broker's registration earns nothing.
 - A broker who lapsed, or whom the buyer left, rejoins at the end of the line by a qualifying activity.
 - A switch counts as the new broker's registration, and they keep a longer period if they had one.
+  In a tie it isn't one of the registrations that count first.
 - A request for the broker who is already protected gives them `registration_days` from that day,
   unless their period is longer. It isn't a qualifying activity, and it displaces nobody.
 - A broker whose period ends while they're still contesting is owed nothing.
@@ -46,7 +50,7 @@ The brief is silent on these. Each has the answer that the program gives today.
   brokers or stop being owed, even in silence.
 - The protected broker is never also paid as a former one.
 - Shares are in hundredths of a percent. Odd hundredths go to the former brokers who are first by name.
-- A reservation neither ends nor extends protection. There are no cancellations.
+- A reservation neither ends nor extends protection.
 - A reservation of a unit that the person has already reserved in that project, under any of their
   records, is a repeat, and shows only in the history. Units are compared exactly. Two people who
   reserve one unit are two sales.

@@ -66,7 +66,7 @@ which has the types in [protection.stet](protection.stet).
 
 Make a `Ledger` ([src/ledger.stet](src/ledger.stet)) from a `Policy`, give it events with `record` and
 `merge`, and ask for `standing(buyer, project, at)` or `standings(at)`. A `Standing`
-([src/standing.stet](src/standing.stet)) has all that the command prints. The library reads no files
+([src/standing.stet](src/standing.stet)) has all that the command reports. The library reads no files
 and no clock. [example/demo.stet](example/demo.stet) is a whole program that uses it.
 
 ## What's proved
@@ -76,7 +76,8 @@ when, what each former broker would get at that moment and until when they have 
 reservation with its shares.
 
 - **The answer is the one that the rules give** for that person's events in that project up to that
-  moment, in order of time. [src/rules.stet](src/rules.stet) states those rules exactly.
+  moment, in order of time, with registrations first in a tie. [src/rules.stet](src/rules.stet)
+  states those rules exactly.
 - **One protected broker.** A standing has room for only one. The list has exactly one standing for
   each person and project with an event by then, and asking by any of their records gives that answer.
 - **Registering again changes no answer,** before or after a lapse, under any of the person's records.
@@ -96,11 +97,13 @@ reservation with its shares.
   the merges found by then connect.
 - **A broker or a project has one spelling.** An event of any kind is refused if it would add a
   second. The only other reasons are an unlisted activity, broker or project and the end of the
-  calendar, and a refused event changes nothing.
+  calendar, and a refused event changes nothing. `Ledger.standing` finds a project by any spelling,
+  and answers under the recorded one.
 - **A day ends at midnight in Dubai.**
 
 The proofs take the names and events as they're given. A broker or a project under two names that
-don't count as one spelling is two, and so is a unit under any two names.
+don't count as one spelling is two, and so is a unit under any two names. A registration at the very
+moment of a broker's first switch counts as their first, and not as registering again.
 "Kept" and "later events" compare two moments in one ledger. An event that's recorded late, for an
 earlier moment, can change what the answer was then. Most of these claims are in
 [src/guarantees.stet](src/guarantees.stet) and [src/ledger.stet](src/ledger.stet). They cover the calls
@@ -114,9 +117,10 @@ The proofs start at `Ledger.record` and `Ledger.merge`, and stop at a `Standing`
   and added up, and every percentage from 0 to 100 is tried.
 - **Which names count as two spellings of one** is tried with every invisible character and every
   letter's other case, and with examples of spaces and accents.
+- **The warnings about merges** are compared with those expected of generated sheets.
 - **Examples** cover which activities a policy lists, how near the calendar's end an event may be,
-  reading the policy, reading and printing times, the command's options and exit codes, and a
-  standing's `history` with its wording. An event whose outcome is "no change" is proved to have
-  changed nothing, but listing the outcomes is only tested.
+  reading the policy and its lists, reading and printing times, the command's options and exit codes,
+  and a standing's `history` with its order and wording. An event whose outcome is "no change" is
+  proved to have changed nothing, but listing the outcomes is only tested.
 
 **Checked at run time:** that names and policies are valid, and that dates fit the calendar.
