@@ -252,6 +252,7 @@ pub proof fn shares_as_time_passes(
       protected_on(spot.last_day, still_running(from, line)) == protected_on(spot.last_day, line)
     }
   } by {
+    // Those who had left by `from` would have left by this broker's last day anyway.
     time_passes(from, spot.last_day, line)
   }
 }

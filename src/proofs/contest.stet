@@ -103,10 +103,7 @@ pub proof fn follows_step(
 
   claim after.follows(steps + [step], policy)
 
-  prove (steps + [step])[..steps.size] == steps
-  prove rules.still_running(after.today, spots_of(after.line)) == spots_of(after.line) by {
-    filter_all(spots_of(after.line), spot => spot.last_day >= after.today)
-  }
+  prove rules.still_running(after.today, spots_of(after.line)) == spots_of(after.line)
 }
 
 pub proof fn follows_credit(state: Contest, steps: [Step], policy: Policy) {
@@ -142,8 +139,4 @@ proof fn only_first_is_dropped(line: [Spot]) {
   require not line.is_empty(), every spot in line[1..] { spot.broker != line[0].broker }
 
   claim line.filter(spot => spot.broker != line[0].broker) == line[1..]
-
-  prove line == [line[0]] + line[1..]
-
-  filter_all(line[1..], spot => spot.broker != line[0].broker)
 }

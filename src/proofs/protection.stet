@@ -105,8 +105,6 @@ proof fn chosen_broker_leads(steps: [Step], broker: Name, policy: Policy) {
   spec day = steps[steps.size - 1].at.day
 
   claim leads(rules.line_on(day, steps, policy), broker, day + policy.registration_days)
-
-  still_leads(rules.line_at_end(steps, policy), day, broker, day + policy.registration_days)
 }
 
 proof fn still_leads(line: [Spot], day: Int, broker: Name, last_day: Int) {
