@@ -39,3 +39,11 @@ awk 'BEGIN {
 }' > unused.csv
 timeout 60 "$PROGRAM" policy.json unused.csv --at 2026-01-15 > out 2> err
 test "$(grep -c warning err)" = 200000
+
+# One person, who reserves 200,000 units, each entered twice.
+awk 'BEGIN {
+  print "at,event,buyer,project,unit"
+  for (i = 0; i < 400000; i++) printf "2026-01-02 10:00,reservation,a,Marina,%d\n", i % 200000
+}' > units.csv
+timeout 60 "$PROGRAM" policy.json units.csv --at 2026-01-15 > out
+test "$(grep -c 'Reserved: ' out)" = 200000
