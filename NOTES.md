@@ -3,24 +3,26 @@
 ## Open questions for the owner
 Each has the answer that the program gives today.
 
-1. **Is a broker owed a share if they were protected for no time at all?** Yes. If nobody holds a
-   buyer, and Dune registers them at the very moment that they ask for Palm, the registration counts
-   first. So Palm replaces Dune, who is owed a share as a former broker. The alternative is to owe
-   nothing to a broker who is replaced at the moment that they register.
-2. **Can a person reserve a unit again after cancelling?** No. There are no cancellations, so it's a
-   repeat however much later it comes, and the sale stays with whoever had the first. The
-   alternative is to add an event for a cancellation.
+1. **What should happen when the commission changes?** One `commission_percent` covers all dates, so
+   a new one reprices every earlier sale, and brokers who were paid in full show as owed or overpaid.
+   The alternative is a percentage for each range of dates.
+2. **Should a unit that two people hold be flagged when no broker has a line for it?** It isn't. CHECK
+   goes on a broker's line, so two direct sales of one unit both count in the last line, unmarked.
+   The alternative is a warning.
 
 ## Rules that must always hold
 1. A buyer has at most one protected broker per project at any moment.
 2. Registering again without a qualifying activity never extends protection.
 3. Nobody takes a buyer from the protected broker before the expiration date, unless the buyer asks.
    A merge can show that the protected broker came second, and there rule 6 overrides this one.
-4. A person's reservation of a unit is credited exactly once, to whoever was protected at its
-   earliest entry.
+4. A person has at most one uncancelled sale of a unit. A sale is credited exactly once, to whoever
+   was protected at its earliest entry.
 5. The shares of a reservation add up to exactly one hundred percent, and nobody is paid twice.
-6. Records that are the same person give the answer that one record would have given.
+6. Records that are the same person give the answer, and the figures, that one record would have.
 7. With the office's lists, nobody outside them is ever protected or paid.
+8. What the brokers earn and the developer keeps adds up to exactly the commission on the uncancelled
+   sales, to the fils.
+9. No cancellation or payout changes who is protected, or until when.
 
 ## Other rules
 - A merge can change who is credited with an earlier reservation, since the records are replayed as
@@ -32,6 +34,8 @@ Each has the answer that the program gives today.
 - A share is owed to a broker whom the buyer switched away from, and to one who lapsed after at least
   one qualifying activity since they last joined the line, each for as many days as the policy says.
   Several divide the policy's percentage equally. They're owed it on a direct sale too.
+- A broker who registers at the very moment that the buyer asks for another counts first. If nobody
+  held the buyer, that broker is replaced at once, and is owed a share.
 - A switch needs no notice or approval. It takes effect at the moment it's recorded for, so the
   office should record only the requests that it has accepted.
 - Times are kept to the microsecond. Of the events at one moment, registrations count first and then
@@ -51,9 +55,26 @@ Each has the answer that the program gives today.
 - The protected broker is never also paid as a former one.
 - Shares are in hundredths of a percent. Odd hundredths go to the former brokers who are first by name.
 - A reservation neither ends nor extends protection.
-- A reservation of a unit that the person has already reserved in that project, under any of their
-  records, is a repeat, and shows only in the history. Units are compared exactly. Two people who
-  reserve one unit are two sales.
+- A reservation of a unit of which the person has an uncancelled sale in that project, under any of
+  their records, is a repeat. It shows only in the history, and its price counts for nothing, though
+  it needs one like any other. Units are compared exactly. Two people who reserve one unit are two
+  sales.
+- A cancellation ends the person's sale of that unit, and nobody earns anything from that sale. Their
+  next reservation of it is a new sale, at its own price, credited to whoever is protected then. With
+  no sale to end, a cancellation changes nothing.
+- A cancellation and a reservation at one moment count in the order of their rows, so a new sale's row
+  has to be below the cancellation's. The warning about a cancellation reads "earlier" the same way,
+  and looks only in the cancellation's project.
+- A payout is accepted whether or not the broker earned it, and even if there's no such sale. It's for
+  the person's unit and not for one sale of it, so it still counts after a cancellation.
+- A person with only a cancellation or a payout in a project is in the list, with nobody protected.
+- Money is under a trillion dirhams, and is written as digits with up to two decimals. A point needs a
+  digit on each side. Only a payout may be zero or have a minus. Totals may pass a trillion.
+- A sale's commission is rounded to the nearest fils, with a half rounded up. A former broker earns
+  the percentage on its `Reserved` line, rounded down to the fils, and the rest goes to the credited
+  broker, or stays with the developer.
+- In the statement, a person's first record is the first by name. Payouts that add up to zero count
+  as nothing paid.
 - A name with an invisible character is refused. The exception is a joiner or a variation selector
   after a character that isn't ASCII, since Persian, Indic scripts and emoji need those.
 - Names are compared exactly, once a cell's outer spaces are dropped. A broker or a project that
@@ -65,6 +86,7 @@ Each has the answer that the program gives today.
   recorded one. Text that isn't a name, such as one with outer spaces, finds nothing.
 - A policy's `brokers` or `projects` may repeat a name, and `null` is the same as no list. If a list
   has two spellings of one name, a sheet can still use only one of them.
+- A `commission_percent` of `null` is the same as none.
 - One bad row fails the whole sheet. So does an event whose periods could run past the year 9999.
 - Warnings come in the order of their lines, and only for a sheet that's accepted.
 - Extra columns are ignored, and so are cells that a row doesn't use, apart from `same_as`.
