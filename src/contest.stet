@@ -30,6 +30,7 @@ pub type Outcome =
   | waiting(behind: Name, last_day: Day)
   | switched(from: Name, last_day: Day)
   | credited(Credit)
+  | cancelled
   | no_effect(Reason)
 
 pub table Reason     | message: Str {
@@ -38,6 +39,7 @@ pub table Reason     | message: Str {
   not_qualifying     | "it isn't a qualifying activity"
   already_protected  | "that broker is already protected"
   already_reserved   | "this buyer has already reserved that unit"
+  no_sale_to_cancel  | "this buyer has no sale of that unit to cancel"
 }
 
 pub type Contest {
@@ -45,7 +47,7 @@ pub type Contest {
   pub readonly line: List<Place> = [],
   // Everyone who has ever been in the line. Nobody is removed, or they could register afresh.
   registered: Set<Name> = Set(),
-  // The units that the buyer has reserved.
+  // The units of which the buyer has an uncancelled sale.
   reserved: Set<Name> = Set(),
   // For each former broker, the last day on which a reservation owes them a share.
   pub readonly share_days: Map<Name, Day> = Map(),
@@ -202,8 +204,8 @@ pub fn Contest.apply(edit self, action: Action, policy: Policy) -> Outcome {
       and after.last_day >= @today + policy.registration_days
   }
 
-  // A unit's first reservation is credited to whoever is protected, and a repeat to nobody. Neither
-  // changes where the brokers stand.
+  // A reservation is credited to whoever is protected, and a repeat to nobody. Neither changes
+  // where the brokers stand.
   claim if action is :reservation(unit) {
     identical(self, Contest { ..old self, reserved: @reserved })
       and if (old @reserved).has(unit) {
@@ -213,6 +215,12 @@ pub fn Contest.apply(edit self, action: Action, policy: Policy) -> Outcome {
           and credit.broker == (old self).holder()?.broker
           and credit == (old self).credit(policy)
       }
+  }
+
+  // Nor does a cancellation, which ends a sale if there's one to end.
+  claim if action is :cancellation(unit) {
+    identical(self, Contest { ..old self, reserved: @reserved })
+      and (result is :cancelled) == (old @reserved).has(unit)
   }
 
   // Unless the buyer asks for someone else, the protected broker stays protected, and only their
@@ -232,6 +240,7 @@ pub fn Contest.apply(edit self, action: Action, policy: Policy) -> Outcome {
     }
     :switch(broker) => @switch_to(broker, policy)
     :reservation(unit) => @reserve(unit, policy)
+    :cancellation(unit) => @cancel(unit)
   }
 }
 
@@ -327,6 +336,10 @@ fn Contest.reserve(edit self, unit: Name, policy: Policy) -> Outcome {
   credit = @credit(policy)
   @reserved.add(unit)
   :credited(credit)
+}
+
+fn Contest.cancel(edit self, unit: Name) -> Outcome {
+  if @reserved.swap_remove(unit) { :cancelled } else { :no_effect(:no_sale_to_cancel) }
 }
 
 fn Contest.outcome_at(self, position: Size, if_first: Outcome) -> Outcome {

@@ -32,11 +32,12 @@ pub type Action =
   | activity(broker: Name, kind: Name)  // such as a viewing
   | switch(to: Name)                    // the buyer asks for another broker
   | reservation(unit: Name)
+  | cancellation(unit: Name)
 
 pub fn Action.broker(self) -> Name? {
   match self {
     :registration(broker) | :activity(broker, _) | :switch(broker) => broker
-    :reservation(_) => none
+    :reservation(_) | :cancellation(_) => none
   }
 }
 

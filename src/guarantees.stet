@@ -136,7 +136,7 @@ pub spec fn Ledger.earns(self, event: Event, period: Period, found: Standing) ->
     :registration(_) => days == @policy.registration_days and not any other in @events {
       covers(found, other) and other.action == event.action and other.at.moment < event.at.moment
     }
-    :reservation(_) => false
+    :reservation(_) | :cancellation(_) => false
   }
 }
 

@@ -77,6 +77,35 @@ test "entering a sale again doesn't move it, but another unit or person is anoth
   }) == ["ann 12a direct", "ann 12A palm", "bo 12a direct"]
 }
 
+test "a cancellation ends only its own sale, and the next reservation is a new one" {
+  var ledger = Ledger.new(terms)
+  ledger.add("2026-01-01 10:00", "ann", :reservation("7"))
+  ledger.add("2026-01-01 10:00", "ann", :reservation("8"))
+  ledger.add("2026-01-01 10:00", "ann", :reservation("7"), "Hills")
+  ledger.add("2026-01-01 10:00", "bo", :reservation("7"))
+  ledger.add("2026-01-02 10:00", "ann", :registration("palm"))
+  for action in [Action.cancellation("7"), :reservation("7"), :cancellation("7")] {
+    ledger.add("2026-01-03 10:00", "ann", action)
+  }
+
+  ledger.add("2026-01-04 10:00", "ann", :cancellation("7"))
+  ledger.add("2026-01-05 10:00", "ann", :reservation("7"))
+  expect ledger.standings(when("2026-01-05 10:00")).flat_map(found => {
+    found.reservations.map(each => {
+      ending = each.cancelled_at.map(at => "until {at}") else "held"
+      "{found.buyers[0]} {found.project} {each.unit} {each.credit.broker else "direct"} {ending}"
+    })
+  })
+    == [
+      "ann Hills 7 direct held",
+      "ann Marina 7 direct until 2026-01-03 10:00",
+      "ann Marina 8 direct held",
+      "ann Marina 7 palm until 2026-01-03 10:00",
+      "ann Marina 7 palm held",
+      "bo Marina 7 direct held",
+    ]
+}
+
 test "a misspelled activity, broker or project is refused" {
   var ledger = Ledger.new(terms)
   at = "2026-01-01 10:00"
@@ -101,6 +130,7 @@ test "an event of any kind needs exactly the names on the office's lists" {
   expect ledger.add(at, "ann", each_action_by(broker)) fails :unknown_broker(broker)
   expect ledger.add(at, "ann", action, project) fails :unknown_project(project)
   expect ledger.add(at, "ann", :reservation("7"), project) fails :unknown_project(project)
+  expect ledger.add(at, "ann", :cancellation("7"), project) fails :unknown_project(project)
   expect ledger.add(at, "ann", action) succeeds
 }
 

@@ -17,7 +17,7 @@ type Short = Int where 0 <= it <= 6
 type StoryDay = Int where 0 <= it <= 20
 type Unit = Int where 0 <= it <= 15
 
-type Kind = registration | viewing | meeting | call | switch | reservation
+type Kind = registration | viewing | meeting | call | switch | reservation | cancellation
 
 data Step {
   day: StoryDay,
@@ -91,7 +91,7 @@ fn Model.take_step(edit self, step: Step) {
         last_day: max(row.last_day, step.day + @terms.registration),
       }
     }
-    :call | :reservation => {}
+    :call | :reservation | :cancellation => {}
   }
 
   @rows[step.broker] = row
@@ -133,25 +133,42 @@ fn registrations_first(steps: [Step]) -> List<Step> {
     + steps.filter(step => step.kind is not :registration)
 }
 
-// The standing at the end of `today`, for one person's steps in one project.
-fn expected(steps: [Step], terms: Terms, today: Int) -> List<Text> {
-  var model = Model { terms, rows: List.filled(3, Row {}) }, lines = List<Text>()
-  var sold = List<Unit>()
+data Sale { unit: Unit, seller: Int?, shares: List<(Int, Int)>, cancellation: Step? = none }
+
+// The model at the end of `today`, with its sales, for one person's steps in one project.
+fn walk(steps: [Step], terms: Terms, today: Int) -> (Model, List<Sale>) {
+  var model = Model { terms, rows: List.filled(3, Row {}) }, sales = List<Sale>()
   for day in 0..=today {
     if day > 0 { model.end_day(day - 1) }
     for is_late in [false, true] {
       tied = steps.filter(step => step.day == day and step.is_late == is_late)
       for step in registrations_first(tied) {
         model.take_step(step)
-        if step.kind is not :reservation or sold.has(step.unit) { continue }
-
-        sold.push(step.unit)
-        shares = model.shares(day)
-        seller = model.line().first().map(broker => "broker{broker}") else "direct"
-        lines.push("sale {seller} {if shares.is_empty() { 10_000 } else { 10_000 - pool }}")
-        for (broker, part) in shares { lines.push("share broker{broker} {part}") }
+        held = sales.find_where(sale => sale.unit == step.unit and sale.cancellation is none)
+        if step.kind is :cancellation and held is some(i) { sales[i].cancellation = step }
+        if step.kind is :reservation and held is none {
+          sales.push(Sale {
+            unit: step.unit,
+            seller: model.line().first(),
+            shares: model.shares(day),
+          })
+        }
       }
     }
+  }
+
+  (model, sales)
+}
+
+// The standing at the end of `today`, for one person's steps in one project.
+fn expected(steps: [Step], terms: Terms, today: Int) -> List<Text> {
+  (model, sales) = walk(steps, terms, today)
+  var lines = List<Text>()
+  for sale in sales {
+    seller = sale.seller.map(broker => "broker{broker}") else "direct"
+    lines.push("sale {seller} {if sale.shares.is_empty() { 10_000 } else { 10_000 - pool }}")
+    for (broker, part) in sale.shares { lines.push("share broker{broker} {part}") }
+    if sale.cancellation is some(step) { lines.push("cancelled {time_on(step.day, step.is_late)}") }
   }
 
   for position, broker in model.line() {
@@ -174,6 +191,7 @@ fn described(found: Standing) -> List<Text> {
     credit = reservation.credit
     lines.push("sale {credit.broker else "direct"} {credit.percent.units}")
     for share in credit.former { lines.push("share {share.broker} {share.percent.units}") }
+    if reservation.cancelled_at is some(at) { lines.push("cancelled {at}") }
   }
 
   if found.protected is some(period) {
@@ -206,9 +224,14 @@ fn read_back(summary: Str) -> List<Text> {
       ["Former:", broker, "owed", percent, "through", date] => {
         brokers.push("former {broker} {hundredths_in(percent)} {day_in(date)}")
       }
-      ["Reserved:", ..] => for i, (payee, part) in payments_in(line.cut_text(", ").1 else "") {
-        name = payee.replace("the developer (direct sale)", "direct")
-        sales.push("{if i == 0 { "sale" } else { "share" }} {name} {part}")
+      ["Reserved:", ..] => {
+        (sale, cancelled_at) = line.cut_text(", cancelled on ")
+        for i, (payee, part) in payments_in(sale.cut_text(", ").1 else "") {
+          name = payee.replace("the developer (direct sale)", "direct")
+          sales.push("{if i == 0 { "sale" } else { "share" }} {name} {part}")
+        }
+
+        if cancelled_at is some(at) { sales.push("cancelled {at}") }
       }
       else => panic("the report has an unknown line: {line}")
     }
@@ -264,6 +287,7 @@ fn ledger_of(steps: [Step], merges: [Merge], terms: Terms) -> Ledger {
       :viewing | :meeting | :call => :activity(broker, "{step.kind.name}")
       :switch => :switch(broker)
       :reservation => :reservation("{step.unit}")
+      :cancellation => :cancellation("{step.unit}")
     }
 
     filled.record(Event {
@@ -340,15 +364,17 @@ test "the ledger agrees with the model on busy histories" {
     after_lapse: rng.below(7),
   }
 
+  // With few units, they're often cancelled and sold again.
+  unit_count = [2, 16][rng.below(2)]
   var steps = List<Step>(), merges = List<Merge>()
-  for _ in 0..60 {
+  for _ in 0..70 {
     steps.push(Step {
       day: rng.below(21),
       is_late: rng.below(2) == 0,
       buyer: rng.below(3),
       in_hills: rng.below(8) == 0,
       broker: rng.below(3),
-      unit: rng.below(16),
+      unit: rng.below(unit_count),
       kind: Kind.all[rng.below(Kind.all.size)],
     })
   }

@@ -25,8 +25,10 @@ pub fn summary(found: Standing) -> Text {
 
   for reservation in found.reservations {
     text.add(
-      "  Reserved: unit {reservation.unit} on {reservation.at}, {division(reservation.credit)}\n"
+      "  Reserved: unit {reservation.unit} on {reservation.at}, {division(reservation.credit)}"
     )
+    if reservation.cancelled_at is some(at) { text.add(", cancelled on {at}") }
+    text.add("\n")
   }
 
   text
@@ -56,6 +58,7 @@ fn describe_action(action: Action) -> Text {
     :activity(broker, kind) => "{kind} by {broker}"
     :switch(broker) => "request to switch to {broker}"
     :reservation(unit) => "reservation of unit {unit}"
+    :cancellation(unit) => "cancellation of unit {unit}"
   }
 }
 
@@ -68,6 +71,7 @@ fn describe_outcome(outcome: Outcome) -> Text {
     :waiting(holder, last_day) => "contesting {holder} through {dubai.date(last_day)}"
     :switched(from, last_day) => "replaces {from}, protected through {dubai.date(last_day)}"
     :credited(credit) => division(credit)
+    :cancelled => "sale cancelled"
     :no_effect(reason) => "no change, since {reason.message}"
   }
 }

@@ -197,13 +197,19 @@ pub spec fn registers(broker: Name, action: Action) -> Bool {
   action == :registration(broker) or action == :switch(broker)
 }
 
-pub spec fn has_reserved(unit: Name, steps: [Step]) -> Bool {
-  steps.any(step => step.action == :reservation(unit))
+// True if the person has an uncancelled sale of `unit`.
+pub spec fn holds(unit: Name, steps: [Step]) -> Bool {
+  last = steps.last() else return false
+  holds_after(unit, last.action, holds(unit, steps[..steps.size - 1]))
 }
 
-// Only a person's earliest reservation of a unit is a sale.
+pub spec fn holds_after(unit: Name, action: Action, held_before: Bool) -> Bool {
+  action == :reservation(unit) or held_before and action != :cancellation(unit)
+}
+
+// A reservation is a sale unless the person already holds the unit.
 pub spec fn is_sale(step: Step, earlier: [Step]) -> Bool {
-  step.action is :reservation(unit) and not has_reserved(unit, earlier)
+  step.action is :reservation(unit) and not holds(unit, earlier)
 }
 
 // The claims don't use `Action.broker`, or they'd overlook any broker that it does.
@@ -212,7 +218,7 @@ pub spec fn broker_in(action: Action) -> Name? {
     :registration(broker) => broker
     :activity(broker, _) => broker
     :switch(broker) => broker
-    :reservation(_) => none
+    :reservation(_) | :cancellation(_) => none
   }
 }
 

@@ -97,6 +97,7 @@ fn add_row(edit filled: Ledger, edit merge_lines: Map<Name, Int>, row: csv.Reade
     "registration" => :registration(name_in(row, "broker"))
     "switch" => :switch(name_in(row, "broker"))
     "reservation" => :reservation(name_in(row, "unit"))
+    "cancellation" => :cancellation(name_in(row, "unit"))
     else => :activity(name_in(row, "broker"), kind)
   }
 

@@ -44,6 +44,8 @@ test "a bad row is refused, with its line" {
     ("2026-01-01 10:00,registration,ann,Marina,Palm,,", `"Palm" was spelled "palm" earlier`),
     ("2026-01-01 10:00,switch,ann,Marina,,,", "this row needs a value for broker"),
     ("2026-01-01 10:00,reservation,ann,Marina,,,", "this row needs a value for unit"),
+    ("2026-01-01 10:00,cancellation,ann,Marina,,,", "this row needs a value for unit"),
+    ("2026-01-01 10:00,cancellation,ann,MARINA,,7,", `"MARINA" was spelled "Marina" earlier`),
     ("2026-01-01 10:00,same_person,ann,,,,", "this row needs a value for same_as"),
     ("2026-01-01 10:00,viewing,ann,Marina,palm,,anne", "same_as is only for a same_person row"),
     (

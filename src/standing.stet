@@ -13,7 +13,7 @@ pub data Standing {
   protected: Period?,
   contesting: List<Period>,  // in the order in which they'd take over
   former: List<FormerBroker>,
-  reservations: List<Reservation>,  // the earliest of each unit
+  reservations: List<Reservation>,  // the sales, in order, without their repeats
   history: List<Entry>,
 }
 
@@ -24,7 +24,7 @@ pub data Period { broker: Name, expires: Date }
 // `expires`, but its size changes as other former brokers come and go.
 pub data FormerBroker { broker: Name, percent: Percent, expires: Date }
 
-pub data Reservation { at: Time, unit: Name, credit: Credit }
+pub data Reservation { at: Time, unit: Name, credit: Credit, cancelled_at: Time? = none }
 
 pub type Entry = event(Event, Outcome) | lapse(Lapse)
 
@@ -54,18 +54,39 @@ pub spec fn shares_of(former: [FormerBroker]) -> [Share] {
   former.map(each => Share { broker: each.broker, percent: each.percent })
 }
 
-// Each sale in `steps` is listed once, in order, and is credited to whoever was protected then.
+// Each sale in `steps` is listed once, in order, and is credited to whoever was protected then. A
+// cancellation marks the sale that it ends, which is its unit's latest, and nothing else marks one.
 pub spec fn are_credited(reservations: [Reservation], steps: [Step], policy: Policy) -> Bool {
   last = steps.last() else return reservations.is_empty()
   earlier = steps[..steps.size - 1]
-  if not rules.is_sale(last, earlier) { return are_credited(reservations, earlier, policy) }
+  (if rules.is_sale(last, earlier) {
+    reservations.last() is some(reservation)
+      and reservation.at == last.at
+      and last.action == :reservation(reservation.unit)
+      and reservation.credit.broker == rules.holder_on(last.at.day, earlier, policy)
+      and rules.are_shares_on(last.at.day, reservation.credit.former, earlier, policy)
+      and reservation.cancelled_at is none
+  })
+    and (if last.action is :cancellation(unit) and rules.holds(unit, earlier) {
+      latest_sale(unit, reservations) is some(i) and reservations[i].cancelled_at == last.at
+    })
+    and are_credited(sales_before(last, earlier, reservations), earlier, policy)
+}
 
-  reservations.last() is some(reservation)
-    and reservation.at == last.at
-    and last.action == :reservation(reservation.unit)
-    and reservation.credit.broker == rules.holder_on(last.at.day, earlier, policy)
-    and rules.are_shares_on(last.at.day, reservation.credit.former, earlier, policy)
-    and are_credited(reservations[..reservations.size - 1], earlier, policy)
+// What `sales` were before the `last` step.
+pub spec fn sales_before(last: Step, earlier: [Step], sales: [Reservation]) -> [Reservation] {
+  if rules.is_sale(last, earlier) and not sales.is_empty() { return sales[..sales.size - 1] }
+  if last.action is :cancellation(unit)
+      and rules.holds(unit, earlier)
+      and latest_sale(unit, sales) is some(i) {
+    return sales.with_item_at(i, Reservation { ..sales[i], cancelled_at: none })
+  }
+
+  sales
+}
+
+pub spec fn latest_sale(unit: Name, sales: [Reservation]) -> Int? {
+  sales.find_last_where(sale => sale.unit == unit)
 }
 
 // The events have to be in order of time, and none may be after `at`.
@@ -82,6 +103,9 @@ internal fn replay(
   spec steps = rules.steps_of(events)
   var state = Contest.new(events.first()?.at.day else at.day)
   var history = List<Entry>(), reservations = List<Reservation>()
+
+  // For each unit, where its latest sale is in `reservations`.
+  var latest = Map<Name, Size>()
   for done, event in events {
     // The state and the reservations are what the rules give for the events so far.
     invariant state.follows(steps[..done], policy)
@@ -95,7 +119,12 @@ internal fn replay(
     outcome = state.apply(event.action, policy)
     proof contest.follows_step(before_event, state, steps[..done], steps[done], policy)
     if event.action is :reservation(unit) and outcome is :credited(credit) {
+      latest[unit] = reservations.size
       reservations.push(Reservation { at: event.at, unit, credit })
+    }
+
+    if event.action is :cancellation(unit) and outcome is :cancelled {
+      reservations[latest[unit]].cancelled_at = event.at
     }
 
     history.push(:event(event, outcome))

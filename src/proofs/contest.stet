@@ -8,7 +8,7 @@ pub spec fn Contest.follows(self, steps: [Step], policy: Policy) -> Bool {
     and (every broker: Name {
       @registered.has(broker) == rules.has_registered(broker, steps)
     })
-    and (every unit: Name { @reserved.has(unit) == rules.has_reserved(unit, steps) })
+    and (every unit: Name { @reserved.has(unit) == rules.holds(unit, steps) })
     and every broker: Name {
       every day: Int {
         owes(@share_days, broker, day) == rules.has_share(broker, day, @today, steps, policy)
@@ -52,7 +52,7 @@ pub spec fn Contest.is_after(self, before: Contest, action: Action, policy: Poli
       }
     })
     and (every unit: Name {
-      @reserved.has(unit) == (before.reserved.has(unit) or action == :reservation(unit))
+      @reserved.has(unit) == rules.holds_after(unit, action, before.reserved.has(unit))
     })
     and every broker: Name {
       @registered.has(broker) == (before.registered.has(broker) or rules.registers(broker, action))
