@@ -23,6 +23,11 @@ pub fn Time.end_of(date: time.Date) -> Time {
   Time { moment: date.start_of_day() - utc_offset + 24h - 1us, day: date.day_number() }
 }
 
+// No Time is later than this.
+pub fn Time.latest() -> Time {
+  Time.end_of(time.Date.of(9999, 12, 31) else panic("that's a valid date"))
+}
+
 // Reads a time on Dubai's clock, such as "2026-03-01 14:30", or an RFC 3339 timestamp.
 pub fn Time.read(text: Str) -> Time? {
   if time.parse(text) is some(moment) { return Time.of(moment) }

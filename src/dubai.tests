@@ -45,3 +45,8 @@ test "a day ends just before the next one starts" (day: Day) {
   expect Time.of(end.moment) == end
   expect Time.of(end.moment + 1us)?.day == Day.of(day + 1)
 }
+
+test "no time comes after the latest" {
+  expect Time.of(Time.latest().moment) == Time.latest()
+  expect Time.of(Time.latest().moment + 1us) is none
+}

@@ -124,6 +124,28 @@ pub fn Ledger.merge(edit self, buyer: Name, same_as: Name, at: Time) {
 // True if any event, at any time, is under this very record.
 internal fn Ledger.has_events(self, record: Name) -> Bool { @positions.has(record) }
 
+// The cancellations whose person has no earlier reservation of the unit in that project, going by
+// every merge. Each is given by its position among the recorded events, with its unit.
+internal fn Ledger.stray_cancellations(self) -> List<(Size, Name)> {
+  var strays = List<(Size, Name)>(), seen = Set<Name>()
+  for cancellation in @events {
+    if cancellation.action is not :cancellation(_) or seen.has(cancellation.buyer) { continue }
+
+    person = @people.records_of(cancellation.buyer, Time.latest())
+    seen.extend(person)
+    var reserved = Set<(Name, Name)>()
+    for position in @positions_of(person, Time.latest()) {
+      event = @events[position]
+      if event.action is :reservation(unit) { reserved.add((event.project, unit)) }
+      if event.action is :cancellation(unit) and not reserved.has((event.project, unit)) {
+        strays.push((position, unit))
+      }
+    }
+  }
+
+  strays
+}
+
 // True if `found` is what the rules give for all of this buyer's records, in its project.
 pub spec fn Ledger.is_answer(self, found: Standing, buyer: Name, at: Time) -> Bool {
   opaque
@@ -267,6 +289,26 @@ fn Ledger.history_of(self, person: [Name], at: Time) -> List<Event> {
       == rules.history_in(@events, person, project, at)
   }
 
+  found = @positions_of(person, at)
+
+  // Only one list has just these positions in this order.
+  prove every project: Name {
+    rules.steps_of(events_at(found, @events).filter(event => event.project == project))
+      == rules.history_in(@events, person, project, at)
+  } by {
+    sorted_is_history(found, @events, person, project, at)
+  }
+
+  history = found.map(position => @events[position])
+  prove identical(history, events_at(found, @events))
+  history
+}
+
+// Where this person's events up to `at` are in `events`, in the order in which they count.
+fn Ledger.positions_of(self, person: [Name], at: Time) -> List<Size> {
+  proved require person.all_distinct(buyer => buyer)
+  claim are_positions_of(result, @events, person, at) and are_in_order(result, @events)
+
   var found = List<Size>()
   for done, buyer in person {
     invariant found.all_distinct(position => position)
@@ -287,18 +329,7 @@ fn Ledger.history_of(self, person: [Name], at: Time) -> List<Event> {
     (event.at.moment, event.action is not :registration(_), position)
   })
 
-  // Only one list has just these positions in this order.
-  prove are_positions_of(found, @events, person, at) and are_in_order(found, @events)
-  prove every project: Name {
-    rules.steps_of(events_at(found, @events).filter(event => event.project == project))
-      == rules.history_in(@events, person, project, at)
-  } by {
-    sorted_is_history(found, @events, person, project, at)
-  }
-
-  history = found.map(position => @events[position])
-  prove identical(history, events_at(found, @events))
-  history
+  found
 }
 
 // If "Palm" and "PALM" were both accepted, one broker could register a buyer twice, or two brokers

@@ -414,6 +414,26 @@ test "just the records that are only in merges get a warning each, whatever the 
   })
 }
 
+test "a cancellation of a unit that wasn't reserved gets a warning, in the order of the lines"
+    with scenarios {
+  with_example(() => {
+    rows = """
+      2026-01-10 10:00,reservation,B-1,Hills,,1204,
+      2026-01-11 10:00,same_person,B-1,,,,B-8
+      2026-01-12 10:00,cancellation,B-1,Hills,,1240,
+      2026-01-13 10:00,same_person,B-1,,,,B-9
+      2026-01-14 10:00,cancellation,B-2,Hills,,1204,
+      9999-12-31 23:59:59.999999,same_person,B-1,,,,B-2
+      """
+    stray = `line 4: this buyer has no earlier reservation of unit "1240", so nothing is cancelled`
+    answer = printing("As of 2026-01-01 23:59:59, Dubai time\n\nNo matching events by then.")
+    expect run_on(rows, "--at 2026-01-01") == CommandResult {
+      ..answer,
+      stderr: "{warning(3, "B-8")}protection: warning: sheet: {stray}\n{warning(5, "B-9")}",
+    }
+  })
+}
+
 test "--project finds a project by another spelling" with scenarios {
   with_example(() => {
     rows = """

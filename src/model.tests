@@ -320,11 +320,39 @@ fn sheet_of(steps: [Step], merges: [Merge]) -> Text {
   text
 }
 
+// The line and the unit of each cancellation that no reservation comes before, by any merge.
+fn expected_strays(steps: [Step], merges: [Merge]) -> List<(Int, Text)> {
+  var strays = List<(Int, Text)>()
+  for i, step in steps {
+    if step.kind is not :cancellation { continue }
+
+    var was_reserved = false
+    for j, other in steps {
+      if other.kind is :reservation
+          and (other.unit, other.in_hills) == (step.unit, step.in_hills)
+          and is_same_person(other.buyer, step.buyer, merges, 20)
+          and (other.day, other.is_late, j) < (step.day, step.is_late, i) {
+        was_reserved = true
+      }
+    }
+
+    if not was_reserved { strays.push((2 + merges.size + i, "{step.unit}")) }
+  }
+
+  strays
+}
+
 fn expect_agreement(steps: [Step], merges: [Merge], terms: Terms, today: Int) {
   filled = ledger_of(steps, merges, terms)
   at = time_on(today, true)
   all = filled.standings(at)
-  expect sheet.read(sheet_of(steps, merges), policy_of(terms)).ledger.standings(at) == all
+  loaded = sheet.read(sheet_of(steps, merges), policy_of(terms))
+  expect loaded.ledger.standings(at) == all
+  expect loaded.warnings.filter_map(warning => match warning.doubt {
+    :never_reserved(unit) => (warning.line, "{unit}")
+    :only_in_merges(_) => none
+  }) == expected_strays(steps, merges)
+
   expect all.map(each => (each.buyers[0], each.project)).is_sorted()
   for buyer in 0..3 {
     for in_hills in [false, true] {

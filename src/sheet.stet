@@ -8,15 +8,28 @@ import ./policy { Policy }
 
 pub data Sheet { ledger: Ledger, warnings: List<Warning> }
 
-// A record that's only in same_person rows, with the first of them. It isn't an error, since a new
-// record may have no events yet.
-pub data Warning { line: Int, record: Name }
+// A row that's accepted, but may have a slip in it.
+pub data Warning { line: Int, doubt: Doubt }
+
+pub type Doubt =
+  // This isn't an error, since a new record may have no events yet. It's given at its first row.
+  | only_in_merges(record: Name)
+  | never_reserved(unit: Name)
 
 pub Warning is Shown {
   fn text(self) -> Text {
-    "line {@line}: \"{@record}\" is only in same_person rows, so it may be mistyped"
+    message: Text = match @doubt {
+      :only_in_merges(record) => "\"{record}\" is only in same_person rows, so it may be mistyped"
+      :never_reserved(unit) =>
+        "this buyer has no earlier reservation of unit \"{unit}\", so nothing is cancelled"
+    }
+
+    "line {@line}: {message}"
   }
 }
+
+// The line of each record's first same_person row, and of each event in the order of recording.
+data Lines { merges: Map<Name, Int> = Map(), events: List<Int> = [] }
 
 pub data Error { line: Int, problem: Problem }
 
@@ -57,37 +70,45 @@ pub fn read(text: Str, take policy: Policy) -> Sheet fails Error {
     }
   }
 
-  var filled = Ledger.new(policy), merge_lines = Map<Name, Int>()
+  var filled = Ledger.new(policy), lines = Lines {}
   while rows.next() catch e { fail malformed(e) } {
     // A spreadsheet saves a blank row as commas.
     if rows.row.all(cell => cell.is_blank()) { continue }
 
-    add_row(edit filled, edit merge_lines, rows) catch problem {
-      fail Error { line: rows.line, problem }
+    add_row(edit filled, edit lines, rows) catch problem { fail Error { line: rows.line, problem } }
+  }
+
+  warnings = warnings_about(filled, lines)
+  Sheet { ledger: filled, warnings }
+}
+
+fn warnings_about(filled: Ledger, lines: Lines) -> List<Warning> {
+  var warnings = List<Warning>()
+  for record, line in lines.merges {
+    if not filled.has_events(record) {
+      warnings.push(Warning { line, doubt: :only_in_merges(record) })
     }
   }
 
-  warnings = merge_lines.filter_map((record, line) => if filled.has_events(record) {
-    none
-  } else {
-    Warning { line, record }
-  })
+  for (position, unit) in filled.stray_cancellations() {
+    warnings.push(Warning { line: lines.events[position], doubt: :never_reserved(unit) })
+  }
 
-  Sheet { ledger: filled, warnings }
+  warnings.sort_by(warning => warning.line)
+  warnings
 }
 
 fn malformed(e: csv.ParseError) -> Error { Error { line: e.line, problem: :malformed(e.kind) } }
 
-// `merge_lines` has the line of each record's first same_person row.
-fn add_row(edit filled: Ledger, edit merge_lines: Map<Name, Int>, row: csv.Reader) fails Problem {
+fn add_row(edit filled: Ledger, edit lines: Lines, row: csv.Reader) fails Problem {
   written = name_in(row, "at")
   at = Time.read(written) else fail :not_a_time(written)
   kind = name_in(row, "event")
   buyer = name_in(row, "buyer")
   if kind == "same_person" {
     same_as = name_in(row, "same_as")
-    _ = merge_lines.get_or_insert(buyer, row.line)
-    _ = merge_lines.get_or_insert(same_as, row.line)
+    _ = lines.merges.get_or_insert(buyer, row.line)
+    _ = lines.merges.get_or_insert(same_as, row.line)
     return filled.merge(buyer, same_as, at)
   }
 
@@ -103,6 +124,7 @@ fn add_row(edit filled: Ledger, edit merge_lines: Map<Name, Int>, row: csv.Reade
 
   event = Event { at, buyer, project: name_in(row, "project"), action }
   filled.record(event) catch refusal { fail :refused(refusal) }
+  lines.events.push(row.line)
 }
 
 fn name_in(row: csv.Reader, column: Str) -> Name fails Problem {
