@@ -5,6 +5,7 @@ import ./src/contest
 import ./src/dubai
 import ./src/events
 import ./src/ledger
+import ./src/money
 import ./src/policy
 import ./src/shares
 import ./src/standing
@@ -21,6 +22,9 @@ pub type Pool = shares.Pool
 // What it records.
 pub type Event = events.Event
 pub type Action = events.Action
+pub type Payout = events.Payout
+pub type Dirhams = money.Dirhams
+pub type Amount = money.Amount
 pub type Name = events.Name
 pub type Time = dubai.Time
 pub type Day = dubai.Day

@@ -31,6 +31,7 @@ pub type Outcome =
   | switched(from: Name, last_day: Day)
   | credited(Credit)
   | cancelled
+  | recorded  // a payout
   | no_effect(Reason)
 
 pub table Reason     | message: Str {
@@ -223,6 +224,8 @@ pub fn Contest.apply(edit self, action: Action, policy: Policy) -> Outcome {
       and (result is :cancelled) == (old @reserved).has(unit)
   }
 
+  claim if action is :payout(_) { identical(self, old self) }
+
   // Unless the buyer asks for someone else, the protected broker stays protected, and only their
   // own qualifying activity or the buyer's request for them moves their date.
   claim if (old self).holder() is some(before) and not asks_to_leave(before.broker, action) {
@@ -241,6 +244,7 @@ pub fn Contest.apply(edit self, action: Action, policy: Policy) -> Outcome {
     :switch(broker) => @switch_to(broker, policy)
     :reservation(unit) => @reserve(unit, policy)
     :cancellation(unit) => @cancel(unit)
+    :payout(_) => :recorded
   }
 }
 

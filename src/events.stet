@@ -1,6 +1,7 @@
 // What the sales office records.
 import unicode
 import ./dubai { Time }
+import ./money { Amount }
 
 // Identifies a buyer's record, a broker, a project, a unit or a kind of activity. Names are
 // compared exactly, so a stray space or a hidden character would silently make one broker into two.
@@ -33,10 +34,15 @@ pub type Action =
   | switch(to: Name)                    // the buyer asks for another broker
   | reservation(unit: Name)
   | cancellation(unit: Name)
+  | payout(Payout)
+
+// Money that was paid to a broker for the buyer's unit or, if it's negative, recovered.
+pub data Payout { unit: Name, broker: Name, amount: Amount }
 
 pub fn Action.broker(self) -> Name? {
   match self {
     :registration(broker) | :activity(broker, _) | :switch(broker) => broker
+    :payout(payout) => payout.broker
     :reservation(_) | :cancellation(_) => none
   }
 }

@@ -136,7 +136,7 @@ pub spec fn Ledger.earns(self, event: Event, period: Period, found: Standing) ->
     :registration(_) => days == @policy.registration_days and not any other in @events {
       covers(found, other) and other.action == event.action and other.at.moment < event.at.moment
     }
-    :reservation(_) | :cancellation(_) => false
+    :reservation(_) | :cancellation(_) | :payout(_) => false
   }
 }
 
@@ -324,4 +324,5 @@ pub spec fn give_same_answer(first: Standing, second: Standing) -> Bool {
     and first.contesting == second.contesting
     and first.former == second.former
     and first.reservations == second.reservations
+    and first.payouts == second.payouts
 }

@@ -1,4 +1,4 @@
-import ./events { Action }
+import ./events { Action, Payout }
 import ./policy { FormerShare }
 import ./shares { Credit }
 
@@ -119,7 +119,8 @@ test "a misspelled activity, broker or project is refused" {
 }
 
 fn each_action_by(broker: Name) -> Action {
-  each(Action.registration(broker), :activity(broker, "viewing"), :switch(broker))
+  payout = Payout { unit: "7", broker, amount: 100 }
+  each(Action.registration(broker), :activity(broker, "viewing"), :switch(broker), :payout(payout))
 }
 
 test "an event of any kind needs exactly the names on the office's lists" {

@@ -18,6 +18,12 @@ fn run_on(rows: Str, options: Str) -> CommandResult {
   run_command("policy sheet {options}")
 }
 
+// The same, with the columns for money.
+fn run_with_money(rows: Str, options: Str) -> CommandResult {
+  write_file("sheet", "at,event,buyer,project,broker,unit,same_as,price,amount\n{rows}\n")
+  run_command("policy sheet {options}")
+}
+
 fn add_to_policy(fields: Str) {
   write_file("policy", concat(["\{{fields},", example_policy[1..]]))
 }
@@ -431,6 +437,40 @@ test "a cancellation of a unit that wasn't reserved gets a warning, in the order
       ..answer,
       stderr: "{warning(3, "B-8")}protection: warning: sheet: {stray}\n{warning(5, "B-9")}",
     }
+  })
+}
+
+test "cancellations and payouts show in the history, and need no commission" with scenarios {
+  with_example(() => {
+    rows = """
+      2026-01-05 10:00,registration,B-1,Marina Gate,Palm Realty,,,,
+      2026-01-10 10:00,reservation,B-1,Marina Gate,,1204,,TBC,
+      2026-01-15 12:00,payout,B-1,Marina Gate,Palm Realty,1204,,,30000
+      2026-01-20 11:00,cancellation,B-2,Marina Gate,,1204,,,
+      2026-01-21 11:00,cancellation,B-1,Marina Gate,,1204,,,
+      2026-01-25 12:00,payout,B-1,Marina Gate,Palm Realty,1204,,,-30000
+      2026-03-01 10:00,registration,B-2,Marina Gate,Dune Homes,,,,
+      2026-03-05 10:00,reservation,B-2,Marina Gate,,1204,,,
+      2026-03-06 09:00,same_person,B-2,,,,B-1,,
+      """
+    expect run_with_money(rows, "--at 2026-03-10 --history") == printing("""
+      As of 2026-03-10 23:59:59, Dubai time
+
+      B-1 + B-2 in Marina Gate
+        Protected: Dune Homes, through 2026-03-31
+        Reserved: unit 1204 on 2026-01-10 10:00, 100% to Palm Realty, cancelled on 2026-01-20 11:00
+        Reserved: unit 1204 on 2026-03-05 10:00, 100% to Dune Homes
+        History:
+          2026-01-05 10:00  registration by Palm Realty (B-1): protected through 2026-02-04
+          2026-01-10 10:00  reservation of unit 1204 (B-1): 100% to Palm Realty
+          2026-01-15 12:00  payout of 30000.00 to Palm Realty for unit 1204 (B-1): recorded
+          2026-01-20 11:00  cancellation of unit 1204 (B-2): sale cancelled
+          2026-01-21 11:00  cancellation of unit 1204 (B-1): no change, since this buyer has no sale of that unit to cancel
+          2026-01-25 12:00  payout of -30000.00 to Palm Realty for unit 1204 (B-1): recorded
+          2026-02-04 24:00  Palm Realty lapsed
+          2026-03-01 10:00  registration by Dune Homes (B-2): protected through 2026-03-31
+          2026-03-05 10:00  reservation of unit 1204 (B-2): 100% to Dune Homes
+      """)
   })
 }
 

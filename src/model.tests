@@ -3,8 +3,9 @@
 import random
 import time
 import ./dubai { Time }
-import ./events { Action, Event, Name }
+import ./events { Action, Event, Name, Payout }
 import ./ledger { Ledger }
+import ./money { Dirhams }
 import ./policy { FormerShare, Policy }
 import ./printed { hundredths_in, payments_in }
 import ./report
@@ -16,8 +17,9 @@ type Few = Int where 0 <= it <= 2
 type Short = Int where 0 <= it <= 6
 type StoryDay = Int where 0 <= it <= 20
 type Unit = Int where 0 <= it <= 15
+type Paid = Int where -99_999_999_999_999 <= it <= 99_999_999_999_999  // in fils
 
-type Kind = registration | viewing | meeting | call | switch | reservation | cancellation
+type Kind = registration | viewing | meeting | call | switch | reservation | cancellation | payout
 
 data Step {
   day: StoryDay,
@@ -27,6 +29,7 @@ data Step {
   broker: Few,
   unit: Unit,
   kind: Kind,
+  paid: Paid = 0,
 }
 
 data Merge { day: StoryDay, buyer: Few, same_as: Few }
@@ -91,7 +94,7 @@ fn Model.take_step(edit self, step: Step) {
         last_day: max(row.last_day, step.day + @terms.registration),
       }
     }
-    :call | :reservation | :cancellation => {}
+    :call | :reservation | :cancellation | :payout => {}
   }
 
   @rows[step.broker] = row
@@ -288,6 +291,7 @@ fn ledger_of(steps: [Step], merges: [Merge], terms: Terms) -> Ledger {
       :switch => :switch(broker)
       :reservation => :reservation("{step.unit}")
       :cancellation => :cancellation("{step.unit}")
+      :payout => :payout(Payout { unit: "{step.unit}", broker, amount: Dirhams.units(step.paid) })
     }
 
     filled.record(Event {
@@ -305,16 +309,22 @@ fn ledger_of(steps: [Step], merges: [Merge], terms: Terms) -> Ledger {
   filled
 }
 
+fn dirhams(fils: Int) -> Text {
+  "{if fils < 0 { "-" } else { "" }}{fils.abs() / 100}.{(fils.abs() % 100).zero_pad(2)}"
+}
+
 // The same events as the sales office would write them.
 fn sheet_of(steps: [Step], merges: [Merge]) -> Text {
-  var text = "at,event,buyer,project,broker,unit,same_as\n"
+  var text = "at,event,buyer,project,broker,unit,same_as,amount\n"
   for merge in merges {
-    text.add("{time_on(merge.day, true)},same_person,buyer{merge.buyer},,,,buyer{merge.same_as}\n")
+    text.add("{time_on(merge.day, true)},same_person,buyer{merge.buyer},,,,buyer{merge.same_as},\n")
   }
 
   for step in steps {
     text.add("{time_on(step.day, step.is_late)},{step.kind.name},buyer{step.buyer},")
-    text.add("{project_name(step.in_hills)},broker{step.broker},{step.unit},\n")
+    text.add(
+      "{project_name(step.in_hills)},broker{step.broker},{step.unit},,{dirhams(step.paid)}\n"
+    )
   }
 
   text
@@ -395,7 +405,7 @@ test "the ledger agrees with the model on busy histories" {
   // With few units, they're often cancelled and sold again.
   unit_count = [2, 16][rng.below(2)]
   var steps = List<Step>(), merges = List<Merge>()
-  for _ in 0..70 {
+  for _ in 0..80 {
     steps.push(Step {
       day: rng.below(21),
       is_late: rng.below(2) == 0,
@@ -404,6 +414,7 @@ test "the ledger agrees with the model on busy histories" {
       broker: rng.below(3),
       unit: rng.below(unit_count),
       kind: Kind.all[rng.below(Kind.all.size)],
+      paid: (rng.below(5) - 2) * 75,
     })
   }
 

@@ -21,11 +21,11 @@ pub data Policy {
   where not other_activities.any(kind => activity_days.has(kind)),
     "an activity can't be in both activity_days and other_activities",
     not activity_days.any((kind, _) => is_built_in(kind)) and not other_activities.any(is_built_in),
-    "cancellation, registration, switch, reservation and same_person aren't activities"
+    "cancellation, payout, registration, switch, reservation and same_person aren't activities"
 
 // These events have rules of their own, which a policy can't replace.
 fn is_built_in(kind: Name) -> Bool {
-  ["registration", "switch", "reservation", "cancellation", "same_person"].any(
+  ["registration", "switch", "reservation", "cancellation", "payout", "same_person"].any(
     name => kind.equals_no_case_ascii(name)
   )
 }

@@ -39,7 +39,7 @@ test "a policy can't make registering again a qualifying activity" {
 }
 
 test "a built-in event is not an activity, even with capitals" {
-  kind = each("Registration", "SWITCH", "Reservation", "Cancellation", "Same_Person")
+  kind = each("Registration", "SWITCH", "Reservation", "Cancellation", "Payout", "Same_Person")
   lists = each(`{"KIND": 30}`, `{}, "other_activities": ["KIND"]`).replace("KIND", kind)
   expect refusal("\{\"registration_days\": 30, \"activity_days\": {lists}}")
     .contains("aren't activities")

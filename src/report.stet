@@ -59,6 +59,7 @@ fn describe_action(action: Action) -> Text {
     :switch(broker) => "request to switch to {broker}"
     :reservation(unit) => "reservation of unit {unit}"
     :cancellation(unit) => "cancellation of unit {unit}"
+    :payout(payout) => "payout of {payout.amount} to {payout.broker} for unit {payout.unit}"
   }
 }
 
@@ -72,6 +73,7 @@ fn describe_outcome(outcome: Outcome) -> Text {
     :switched(from, last_day) => "replaces {from}, protected through {dubai.date(last_day)}"
     :credited(credit) => division(credit)
     :cancelled => "sale cancelled"
+    :recorded => "recorded"
     :no_effect(reason) => "no change, since {reason.message}"
   }
 }

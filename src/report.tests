@@ -40,6 +40,7 @@ fn standing_with(sales: [Sale]) -> Standing {
     contesting: [],
     former: [],
     reservations,
+    payouts: [],
     history: reservations.map(
       each => :event(
         Event { at, buyer: "ann", project: "Marina", action: :reservation(each.unit) },

@@ -1,7 +1,7 @@
 // What a whole history should come to, by the rules in NOTES.md. It's only for claims, so it's
 // never built, and it mustn't share code with contest.stet, which is proved against it.
 import ./dubai { Time }
-import ./events { Action, Event, Name }
+import ./events { Action, Event, Name, Payout }
 import ./policy { Policy }
 import ./shares { Share }
 
@@ -212,12 +212,20 @@ pub spec fn is_sale(step: Step, earlier: [Step]) -> Bool {
   step.action is :reservation(unit) and not holds(unit, earlier)
 }
 
+// Every payout counts, whatever was earned.
+pub spec fn payouts_in(steps: [Step]) -> [Payout] {
+  last = steps.last() else return []
+  earlier = payouts_in(steps[..steps.size - 1])
+  if last.action is :payout(payout) { earlier + [payout] } else { earlier }
+}
+
 // The claims don't use `Action.broker`, or they'd overlook any broker that it does.
 pub spec fn broker_in(action: Action) -> Name? {
   match action {
     :registration(broker) => broker
     :activity(broker, _) => broker
     :switch(broker) => broker
+    :payout(payout) => payout.broker
     :reservation(_) | :cancellation(_) => none
   }
 }

@@ -2,8 +2,9 @@
 import csv
 import unicode
 import ./dubai { Time }
-import ./events { Action, Event, Name }
+import ./events { Action, Event, Name, Payout }
 import ./ledger { Ledger }
+import ./money { Amount }
 import ./policy { Policy }
 
 pub data Sheet { ledger: Ledger, warnings: List<Warning> }
@@ -39,6 +40,7 @@ pub type Problem =
   | empty_cell(column: Text)
   | not_a_name(column: Text)
   | not_a_time(Text)
+  | not_an_amount(Text)
   | stray_same_as
   | refused(ledger.Refusal)
 
@@ -50,6 +52,8 @@ pub Error is Shown {
       :empty_cell(column) => "this row needs a value for {column}"
       :not_a_name(column) => "{column} has an invisible or control character in it"
       :not_a_time(text) => "\"{text}\" isn't a date and time such as 2026-03-01 14:30"
+      :not_an_amount(text) =>
+        "amount \"{text}\" isn't dirhams under a trillion, such as 60000 or -5000.50"
       :stray_same_as => "same_as is only for a same_person row"
       :refused(refusal) => "{refusal}"
     }
@@ -119,12 +123,22 @@ fn add_row(edit filled: Ledger, edit lines: Lines, row: csv.Reader) fails Proble
     "switch" => :switch(name_in(row, "broker"))
     "reservation" => :reservation(name_in(row, "unit"))
     "cancellation" => :cancellation(name_in(row, "unit"))
+    "payout" => :payout(Payout {
+      unit: name_in(row, "unit"),
+      broker: name_in(row, "broker"),
+      amount: amount_in(row),
+    })
     else => :activity(name_in(row, "broker"), kind)
   }
 
   event = Event { at, buyer, project: name_in(row, "project"), action }
   filled.record(event) catch refusal { fail :refused(refusal) }
   lines.events.push(row.line)
+}
+
+fn amount_in(row: csv.Reader) -> Amount fails Problem {
+  written = name_in(row, "amount")
+  money.read(written) else fail :not_an_amount(written)
 }
 
 fn name_in(row: csv.Reader, column: Str) -> Name fails Problem {

@@ -62,6 +62,18 @@ test "a bad row is refused, with its line" {
     == "line 3: {message}"
 }
 
+test "a payout needs a unit, a broker and an amount" {
+  (cells, message) = each(
+    (",7,100", "this row needs a value for broker"),
+    ("palm,,100", "this row needs a value for unit"),
+    ("palm,7,", "this row needs a value for amount"),
+    ("palm,7,60k", `amount "60k" isn't dirhams under a trillion, such as 60000 or -5000.50`),
+  )
+
+  row = "2026-01-01 10:00,payout,ann,Marina,{cells}"
+  expect refusal("at,event,buyer,project,broker,unit,amount\n{row}\n") == "line 2: {message}"
+}
+
 test "a sheet of the wrong shape is refused" {
   expect refusal(each("", "when,event,buyer\n")) == "line 1: there's no column called at"
   expect refusal("at,event,buyer\n2026-01-01 10:00,same_person,ann\n")

@@ -2,7 +2,7 @@
 import time { Date, epoch_day }
 import ./contest { Contest, Lapse, Outcome, Place }
 import ./dubai { Time }
-import ./events { Event, Name }
+import ./events { Event, Name, Payout }
 import ./policy { Policy }
 import ./rules { Step }
 import ./shares { Credit, Percent, Share }
@@ -14,6 +14,7 @@ pub data Standing {
   contesting: List<Period>,  // in the order in which they'd take over
   former: List<FormerBroker>,
   reservations: List<Reservation>,  // the sales, in order, without their repeats
+  payouts: List<Payout>,
   history: List<Entry>,
 }
 
@@ -39,6 +40,7 @@ internal spec fn Standing.follows(self, steps: [Step], day: Int, policy: Policy)
     })
     and are_former(@former, steps, day, policy)
     and are_credited(@reservations, steps, policy)
+    and @payouts == rules.payouts_in(steps)
 }
 
 // Each has the share that a reservation on `day` would give them, and the last day that they're
@@ -102,14 +104,15 @@ internal fn replay(
 
   spec steps = rules.steps_of(events)
   var state = Contest.new(events.first()?.at.day else at.day)
-  var history = List<Entry>(), reservations = List<Reservation>()
+  var history = List<Entry>(), reservations = List<Reservation>(), payouts = List<Payout>()
 
   // For each unit, where its latest sale is in `reservations`.
   var latest = Map<Name, Size>()
   for done, event in events {
-    // The state and the reservations are what the rules give for the events so far.
+    // The state, the reservations and the payouts are what the rules give for the events so far.
     invariant state.follows(steps[..done], policy)
     invariant are_credited(reservations, steps[..done], policy)
+    invariant payouts == rules.payouts_in(steps[..done])
 
     spec before_silence = state
     for lapse in state.advance_to(event.at.day, policy) { history.push(:lapse(lapse)) }
@@ -127,6 +130,7 @@ internal fn replay(
       reservations[latest[unit]].cancelled_at = event.at
     }
 
+    if event.action is :payout(payout) { payouts.push(payout) }
     history.push(:event(event, outcome))
   }
 
@@ -140,6 +144,7 @@ internal fn replay(
     contesting: if state.line.is_empty() { [] } else { state.line[1..].map(period_of) },
     former: former_brokers(state, policy),
     reservations,
+    payouts,
     history,
   }
 }

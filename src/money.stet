@@ -1,0 +1,21 @@
+// Dirhams, exact to the fils, which is a hundredth of one.
+
+pub type Dirhams = Decimal(2)
+
+// What one event can record.
+pub type Amount = Dirhams where -1_000_000_000_000 < it < 1_000_000_000_000
+
+// Reads digits with up to two decimals, and perhaps a leading minus. `Dirhams.read` alone would
+// also take "1.500", which some people write for fifteen hundred, and a spreadsheet's rounded
+// "1.23E+06".
+pub fn read(text: Str) -> Amount? {
+  (whole, fraction) = text.trim_prefix("-").cut('.')
+  if not is_digits(whole) { return none }
+  if fraction is some(decimals) and not (is_digits(decimals) and decimals.size <= 2) { return none }
+
+  Amount.of(try Dirhams.read(text))
+}
+
+fn is_digits(text: Str) -> Bool {
+  not text.is_empty() and text.bytes.all(byte => byte.is_digit())
+}
