@@ -18,6 +18,7 @@ pub type Policy = policy.Policy
 pub type FormerShare = policy.FormerShare
 pub type Days = policy.Days
 pub type Pool = shares.Pool
+pub type Rate = policy.Rate
 
 // What it records.
 pub type Event = events.Event
@@ -25,6 +26,7 @@ pub type Action = events.Action
 pub type Payout = events.Payout
 pub type Dirhams = money.Dirhams
 pub type Amount = money.Amount
+pub type Price = money.Price
 pub type Name = events.Name
 pub type Time = dubai.Time
 pub type Day = dubai.Day

@@ -207,7 +207,7 @@ pub fn Contest.apply(edit self, action: Action, policy: Policy) -> Outcome {
 
   // A reservation is credited to whoever is protected, and a repeat to nobody. Neither changes
   // where the brokers stand.
-  claim if action is :reservation(unit) {
+  claim if action is :reservation(unit, _) {
     identical(self, Contest { ..old self, reserved: @reserved })
       and if (old @reserved).has(unit) {
         result is :no_effect(:already_reserved)
@@ -242,7 +242,7 @@ pub fn Contest.apply(edit self, action: Action, policy: Policy) -> Outcome {
       @extend(broker, days)
     }
     :switch(broker) => @switch_to(broker, policy)
-    :reservation(unit) => @reserve(unit, policy)
+    :reservation(unit, _) => @reserve(unit, policy)
     :cancellation(unit) => @cancel(unit)
     :payout(_) => :recorded
   }

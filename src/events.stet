@@ -1,7 +1,7 @@
 // What the sales office records.
 import unicode
 import ./dubai { Time }
-import ./money { Amount }
+import ./money { Amount, Price }
 
 // Identifies a buyer's record, a broker, a project, a unit or a kind of activity. Names are
 // compared exactly, so a stray space or a hidden character would silently make one broker into two.
@@ -30,9 +30,9 @@ fn has_hidden_char(text: Str) -> Bool {
 
 pub type Action =
   | registration(broker: Name)
-  | activity(broker: Name, kind: Name)  // such as a viewing
-  | switch(to: Name)                    // the buyer asks for another broker
-  | reservation(unit: Name)
+  | activity(broker: Name, kind: Name)      // such as a viewing
+  | switch(to: Name)                        // the buyer asks for another broker
+  | reservation(unit: Name, price: Price?)  // it needs a price if the policy has a commission
   | cancellation(unit: Name)
   | payout(Payout)
 
@@ -43,7 +43,7 @@ pub fn Action.broker(self) -> Name? {
   match self {
     :registration(broker) | :activity(broker, _) | :switch(broker) => broker
     :payout(payout) => payout.broker
-    :reservation(_) | :cancellation(_) => none
+    :reservation(_, _) | :cancellation(_) => none
   }
 }
 

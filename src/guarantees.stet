@@ -136,7 +136,7 @@ pub spec fn Ledger.earns(self, event: Event, period: Period, found: Standing) ->
     :registration(_) => days == @policy.registration_days and not any other in @events {
       covers(found, other) and other.action == event.action and other.at.moment < event.at.moment
     }
-    :reservation(_) | :cancellation(_) | :payout(_) => false
+    :reservation(_, _) | :cancellation(_) | :payout(_) => false
   }
 }
 
@@ -260,14 +260,16 @@ pub proof fn each_unit_is_sold_once(ledger: Ledger, found: Standing, buyer: Name
   claim every event in ledger.events {
     if covers(found, event)
         and event.at.moment <= at.moment
-        and event.action is :reservation(unit) {
+        and event.action is :reservation(unit, _) {
       any sale in found.reservations { sale.unit == unit and sale.at.moment <= event.at.moment }
     }
   }
 
   claim every sale in found.reservations {
     any event in ledger.events {
-      covers(found, event) and event.at == sale.at and event.action == :reservation(sale.unit)
+      covers(found, event)
+        and event.at == sale.at
+        and event.action == :reservation(sale.unit, sale.price)
     }
   }
 

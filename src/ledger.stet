@@ -23,6 +23,7 @@ pub type Refusal =
   | unknown_project(Name)
   | spelled_two_ways(earlier: Name, now: Name)
   | past_the_calendar
+  | no_price
 
 pub Refusal is Shown {
   fn text(self) -> Text {
@@ -32,6 +33,7 @@ pub Refusal is Shown {
       :unknown_project(name) => "the policy doesn't list the project \"{name}\""
       :spelled_two_ways(earlier, now) => "\"{now}\" was spelled \"{earlier}\" earlier"
       :past_the_calendar => "the policy's periods could run past the year 9999"
+      :no_price => "a reservation needs a price, since the policy has a commission_percent"
     }
   }
 }
@@ -59,6 +61,8 @@ pub type Ledger {
   }
   // Nor is one that the office's lists leave out.
   claim every event in @events { rules.has_listed_names(event, @policy) }
+  // With a commission, every reservation has a price.
+  claim every event in @events { not rules.lacks_price(event, @policy) }
   // The spellings are exactly those in the events.
   claim every event in @events {
     @projects.has(event.project)
@@ -89,11 +93,13 @@ pub fn Ledger.record(edit self, take event: Event) fails Refusal {
   claim fails
     == ((old event).action is :activity(_, kind) and not (old @policy).lists(kind)
       or Day.of((old event).at.day + (old @policy).longest_reach()) is none
+      or rules.lacks_price(old event, old @policy)
       or not rules.has_listed_names(old event, old @policy)
       or any earlier in old @events { spellings_clash(earlier, old event) })
 
   if event.action is :activity(_, kind) and not @policy.lists(kind) { fail :unknown_activity(kind) }
   if Day.of(event.at.day + @policy.longest_reach()) is none { fail :past_the_calendar }
+  if event.action is :reservation(_, none) and @needs_prices() { fail :no_price }
 
   // The office's lists may be long, so they're searched only the first time that a name is used.
   broker = event.action.broker()
@@ -121,6 +127,8 @@ pub fn Ledger.merge(edit self, buyer: Name, same_as: Name, at: Time) {
   @people.link(buyer, same_as, at)
 }
 
+internal fn Ledger.needs_prices(self) -> Bool { @policy.commission_percent is not none }
+
 // True if any event, at any time, is under this very record.
 internal fn Ledger.has_events(self, record: Name) -> Bool { @positions.has(record) }
 
@@ -136,7 +144,7 @@ internal fn Ledger.stray_cancellations(self) -> List<(Size, Name)> {
     var reserved = Set<(Name, Name)>()
     for position in @positions_of(person, Time.latest()) {
       event = @events[position]
-      if event.action is :reservation(unit) { reserved.add((event.project, unit)) }
+      if event.action is :reservation(unit, _) { reserved.add((event.project, unit)) }
       if event.action is :cancellation(unit) and not reserved.has((event.project, unit)) {
         strays.push((position, unit))
       }

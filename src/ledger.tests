@@ -53,9 +53,9 @@ test "events count in order of time, and a tie goes to the one that was recorded
 test "a later switch doesn't take a reservation away" {
   var ledger = Ledger.new(terms)
   ledger.add("2026-01-01 10:00", "ann", :registration("palm"))
-  ledger.add("2026-01-05 10:00", "ann", :reservation("1204"))
+  ledger.add("2026-01-05 10:00", "ann", :reservation("1204", none))
   ledger.add("2026-01-05 10:01", "ann", :switch("dune"))
-  ledger.add("2026-01-05 10:02", "ann", :reservation("1205"))
+  ledger.add("2026-01-05 10:02", "ann", :reservation("1205", none))
   found = ledger.standing("ann", "Marina", when("2026-01-06 10:00"))
   expect found.reservations.map(reservation => reservation.credit)
     == [Credit.whole("palm"), Credit.shared("dune", ["palm"], 25)]
@@ -65,11 +65,11 @@ test "a later switch doesn't take a reservation away" {
 
 test "entering a sale again doesn't move it, but another unit or person is another sale" {
   var ledger = Ledger.new(terms)
-  ledger.add("2026-01-01 10:00", "ann", :reservation("12a"))
+  ledger.add("2026-01-01 10:00", "ann", :reservation("12a", none))
   ledger.add("2026-01-02 10:00", "ann", :registration("palm"))
-  ledger.add("2026-01-03 10:00", "ann", :reservation("12a"))
-  ledger.add("2026-01-03 10:00", "ann", :reservation("12A"))
-  ledger.add("2026-01-04 10:00", "bo", :reservation("12a"))
+  ledger.add("2026-01-03 10:00", "ann", :reservation("12a", none))
+  ledger.add("2026-01-03 10:00", "ann", :reservation("12A", none))
+  ledger.add("2026-01-04 10:00", "bo", :reservation("12a", none))
   expect ledger.standings(when("2026-01-05 10:00")).flat_map(found => {
     found.reservations.map(
       each => "{found.buyers[0]} {each.unit} {each.credit.broker else "direct"}"
@@ -79,17 +79,17 @@ test "entering a sale again doesn't move it, but another unit or person is anoth
 
 test "a cancellation ends only its own sale, and the next reservation is a new one" {
   var ledger = Ledger.new(terms)
-  ledger.add("2026-01-01 10:00", "ann", :reservation("7"))
-  ledger.add("2026-01-01 10:00", "ann", :reservation("8"))
-  ledger.add("2026-01-01 10:00", "ann", :reservation("7"), "Hills")
-  ledger.add("2026-01-01 10:00", "bo", :reservation("7"))
+  ledger.add("2026-01-01 10:00", "ann", :reservation("7", none))
+  ledger.add("2026-01-01 10:00", "ann", :reservation("8", none))
+  ledger.add("2026-01-01 10:00", "ann", :reservation("7", none), "Hills")
+  ledger.add("2026-01-01 10:00", "bo", :reservation("7", none))
   ledger.add("2026-01-02 10:00", "ann", :registration("palm"))
-  for action in [Action.cancellation("7"), :reservation("7"), :cancellation("7")] {
+  for action in [Action.cancellation("7"), :reservation("7", none), :cancellation("7")] {
     ledger.add("2026-01-03 10:00", "ann", action)
   }
 
   ledger.add("2026-01-04 10:00", "ann", :cancellation("7"))
-  ledger.add("2026-01-05 10:00", "ann", :reservation("7"))
+  ledger.add("2026-01-05 10:00", "ann", :reservation("7", none))
   expect ledger.standings(when("2026-01-05 10:00")).flat_map(found => {
     found.reservations.map(each => {
       ending = each.cancelled_at.map(at => "until {at}") else "held"
@@ -104,6 +104,18 @@ test "a cancellation ends only its own sale, and the next reservation is a new o
       "ann Marina 7 palm held",
       "bo Marina 7 direct held",
     ]
+}
+
+test "with a commission, a reservation needs a price, and a repeat's counts for nothing" {
+  var ledger = Ledger.new(Policy { ..terms, commission_percent: 4 })
+  at = "2026-01-01 10:00"
+  expect ledger.add(at, "ann", :reservation("7", none)) fails :no_price
+  ledger.add(at, "ann", :reservation("7", 100))
+  ledger.add(at, "ann", :reservation("7", 200))
+  ledger.add(at, "ann", :cancellation("7"))
+  ledger.add(at, "ann", :reservation("7", 300))
+  expect ledger.standing("ann", "Marina", when(at)).reservations.map(each => each.price)
+    == [100, 300]
 }
 
 test "a misspelled activity, broker or project is refused" {
@@ -130,7 +142,7 @@ test "an event of any kind needs exactly the names on the office's lists" {
   (broker, project) = each(("PALM", "MARINA"), ("Marina", "Palm"))
   expect ledger.add(at, "ann", each_action_by(broker)) fails :unknown_broker(broker)
   expect ledger.add(at, "ann", action, project) fails :unknown_project(project)
-  expect ledger.add(at, "ann", :reservation("7"), project) fails :unknown_project(project)
+  expect ledger.add(at, "ann", :reservation("7", none), project) fails :unknown_project(project)
   expect ledger.add(at, "ann", :cancellation("7"), project) fails :unknown_project(project)
   expect ledger.add(at, "ann", action) succeeds
 }
@@ -163,7 +175,7 @@ test "a switch to another spelling neither renews protection nor pays the broker
   var ledger = Ledger.new(terms)
   ledger.add("2026-01-01 10:00", "ann", :registration("Palm"))
   expect ledger.add("2026-01-30 10:00", "ann", :switch("PALM")) fails :spelled_two_ways(_, _)
-  ledger.add("2026-01-31 10:00", "ann", :reservation("1204"))
+  ledger.add("2026-01-31 10:00", "ann", :reservation("1204", none))
   found = ledger.standing("ann", "Marina", when("2026-02-01 10:00"))
   expect found.protected is none and found.reservations[0].credit == Credit.whole("Palm")
 }
@@ -303,7 +315,7 @@ test "a merge shows who came first, from the moment that it's found" {
   var ledger = Ledger.new(terms)
   ledger.add("2026-01-01 10:00", "ann", :registration("palm"))
   ledger.add("2026-01-10 10:00", "anne", :registration("dune"))
-  ledger.add("2026-01-15 10:00", "anne", :reservation("1204"))
+  ledger.add("2026-01-15 10:00", "anne", :reservation("1204", none))
   ledger.merge("anne", "ann", when("2026-01-20 10:00"))
 
   before = ledger.standing("anne", "Marina", when("2026-01-20 09:59"))

@@ -474,6 +474,20 @@ test "cancellations and payouts show in the history, and need no commission" wit
   })
 }
 
+test "with a commission, a price that isn't in digits fails the sheet" with scenarios {
+  with_example(() => {
+    add_to_policy(`"commission_percent": 4`)
+    rows = """
+      2026-01-05 10:00,registration,B-1,Marina Gate,Palm Realty,,,,
+      2026-01-10 10:00,reservation,B-1,Marina Gate,,1204,,1.5M,
+      """
+    expect run_with_money(rows, "--at 2026-01-31") == failing(
+      1,
+      `sheet: line 3: price "1.5M" isn't dirhams above zero and under a trillion, such as 1500000 or 999999.50`,
+    )
+  })
+}
+
 test "--project finds a project by another spelling" with scenarios {
   with_example(() => {
     rows = """

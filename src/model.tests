@@ -9,6 +9,7 @@ import ./money { Dirhams }
 import ./policy { FormerShare, Policy }
 import ./printed { hundredths_in, payments_in }
 import ./report
+import ./shares { Percent }
 import ./sheet
 import ./standing { Standing }
 
@@ -17,6 +18,8 @@ type Few = Int where 0 <= it <= 2
 type Short = Int where 0 <= it <= 6
 type StoryDay = Int where 0 <= it <= 20
 type Unit = Int where 0 <= it <= 15
+type Cost = Int where 1 <= it <= 99_999_999_999_999                    // in fils
+type Rate = Int where 1 <= it <= 10_000                                // in hundredths of a percent
 type Paid = Int where -99_999_999_999_999 <= it <= 99_999_999_999_999  // in fils
 
 type Kind = registration | viewing | meeting | call | switch | reservation | cancellation | payout
@@ -29,6 +32,7 @@ data Step {
   broker: Few,
   unit: Unit,
   kind: Kind,
+  price: Cost = 1,
   paid: Paid = 0,
 }
 
@@ -40,6 +44,7 @@ data Terms {
   meeting: Short,
   after_switch: Short,
   after_lapse: Short,
+  commission: Rate,
 }
 
 const pool = 2501  // in hundredths of a percent, and odd so that it doesn't divide evenly
@@ -278,6 +283,7 @@ fn policy_of(terms: Terms) -> Policy {
       days_after_switch: terms.after_switch,
       days_after_lapse: terms.after_lapse,
     },
+    commission_percent: Percent.units(terms.commission),
   }
 }
 
@@ -289,7 +295,7 @@ fn ledger_of(steps: [Step], merges: [Merge], terms: Terms) -> Ledger {
       :registration => :registration(broker)
       :viewing | :meeting | :call => :activity(broker, "{step.kind.name}")
       :switch => :switch(broker)
-      :reservation => :reservation("{step.unit}")
+      :reservation => :reservation("{step.unit}", Dirhams.units(step.price))
       :cancellation => :cancellation("{step.unit}")
       :payout => :payout(Payout { unit: "{step.unit}", broker, amount: Dirhams.units(step.paid) })
     }
@@ -315,15 +321,17 @@ fn dirhams(fils: Int) -> Text {
 
 // The same events as the sales office would write them.
 fn sheet_of(steps: [Step], merges: [Merge]) -> Text {
-  var text = "at,event,buyer,project,broker,unit,same_as,amount\n"
+  var text = "at,event,buyer,project,broker,unit,same_as,price,amount\n"
   for merge in merges {
-    text.add("{time_on(merge.day, true)},same_person,buyer{merge.buyer},,,,buyer{merge.same_as},\n")
+    text.add(
+      "{time_on(merge.day, true)},same_person,buyer{merge.buyer},,,,buyer{merge.same_as},,\n"
+    )
   }
 
   for step in steps {
     text.add("{time_on(step.day, step.is_late)},{step.kind.name},buyer{step.buyer},")
     text.add(
-      "{project_name(step.in_hills)},broker{step.broker},{step.unit},,{dirhams(step.paid)}\n"
+      "{project_name(step.in_hills)},broker{step.broker},{step.unit},,{dirhams(step.price)},{dirhams(step.paid)}\n"
     )
   }
 
@@ -400,6 +408,7 @@ test "the ledger agrees with the model on busy histories" {
     meeting: rng.below(3),
     after_switch: rng.below(7),
     after_lapse: rng.below(7),
+    commission: 1 + rng.below(10_000),
   }
 
   // With few units, they're often cancelled and sold again.
@@ -414,6 +423,7 @@ test "the ledger agrees with the model on busy histories" {
       broker: rng.below(3),
       unit: rng.below(unit_count),
       kind: Kind.all[rng.below(Kind.all.size)],
+      price: 1 + rng.below([10, 99_999_999_999_999][rng.below(2)]),
       paid: (rng.below(5) - 2) * 75,
     })
   }

@@ -4,6 +4,7 @@ pub type Dirhams = Decimal(2)
 
 // What one event can record.
 pub type Amount = Dirhams where -1_000_000_000_000 < it < 1_000_000_000_000
+pub type Price = Amount where it > 0
 
 // Reads digits with up to two decimals, and perhaps a leading minus. `Dirhams.read` alone would
 // also take "1.500", which some people write for fifteen hundred, and a spreadsheet's rounded

@@ -1,10 +1,13 @@
 // The sales office's terms.
 import json { Json }
 import ./events { Name }
-import ./shares { Pool }
+import ./shares { Percent, Pool }
 
 // The length of a period. It's counted from the day after the event that starts it.
 pub type Days = Size
+
+// The percentage of a sale's price that is its commission.
+pub type Rate = Percent where 0 < it <= 100
 
 pub data Policy {
   registration_days: Days,
@@ -17,6 +20,8 @@ pub data Policy {
   // The only names that events may have. Without a list, any name is accepted.
   brokers: List<Name>? = none,
   projects: List<Name>? = none,
+  // With this, each reservation needs a price. Without it, there's no statement of account.
+  commission_percent: Rate? = none,
 }
   where not other_activities.any(kind => activity_days.has(kind)),
     "an activity can't be in both activity_days and other_activities",

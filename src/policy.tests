@@ -20,6 +20,13 @@ test "former brokers get some of the credit, and never all of it" {
   expect (refusal(source) == "accepted") == is_valid
 }
 
+test "a commission is above 0% and at most 100%, with up to two decimals" {
+  with_percent = `{"registration_days": 30, "activity_days": {}, "commission_percent": P}`
+  expect refusal(with_percent.replace("P", each("0.01", "2.5", "100", "null"))) == "accepted"
+  expect refusal(with_percent.replace("P", each("0", "-4", "100.01", "2.125", "true")))
+    .contains("commission_percent")
+}
+
 test "a policy that is wrong or unclear is refused" {
   expect refusal(`{"registration_days": -1, "activity_days": {}}`).contains("registration_days")
   expect refusal(`{"registration_days": 30}`).contains("activity_days")

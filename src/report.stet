@@ -57,7 +57,7 @@ fn describe_action(action: Action) -> Text {
     :registration(broker) => "registration by {broker}"
     :activity(broker, kind) => "{kind} by {broker}"
     :switch(broker) => "request to switch to {broker}"
-    :reservation(unit) => "reservation of unit {unit}"
+    :reservation(unit, _) => "reservation of unit {unit}"
     :cancellation(unit) => "cancellation of unit {unit}"
     :payout(payout) => "payout of {payout.amount} to {payout.broker} for unit {payout.unit}"
   }

@@ -31,8 +31,13 @@ fn Sale.credit(self) -> Credit {
 // Each sale's unit is its position.
 fn standing_with(sales: [Sale]) -> Standing {
   at = Time.read("2026-01-01 10:00") else panic("that's a valid time")
-  reservations =
-    List.filled_by(sales.size, i => Reservation { at, unit: "{i}", credit: sales[i].credit() })
+  reservations = List.filled_by(sales.size, i => Reservation {
+    at,
+    unit: "{i}",
+    price: none,
+    credit: sales[i].credit(),
+  })
+
   Standing {
     buyers: ["ann"],
     project: "Marina",
@@ -43,7 +48,7 @@ fn standing_with(sales: [Sale]) -> Standing {
     payouts: [],
     history: reservations.map(
       each => :event(
-        Event { at, buyer: "ann", project: "Marina", action: :reservation(each.unit) },
+        Event { at, buyer: "ann", project: "Marina", action: :reservation(each.unit, none) },
         :credited(each.credit),
       )
     ),

@@ -204,12 +204,16 @@ pub spec fn holds(unit: Name, steps: [Step]) -> Bool {
 }
 
 pub spec fn holds_after(unit: Name, action: Action, held_before: Bool) -> Bool {
-  action == :reservation(unit) or held_before and action != :cancellation(unit)
+  reserves(unit, action) or held_before and action != :cancellation(unit)
+}
+
+pub spec fn reserves(unit: Name, action: Action) -> Bool {
+  action is :reservation(reserved, _) and reserved == unit
 }
 
 // A reservation is a sale unless the person already holds the unit.
 pub spec fn is_sale(step: Step, earlier: [Step]) -> Bool {
-  step.action is :reservation(unit) and not holds(unit, earlier)
+  step.action is :reservation(unit, _) and not holds(unit, earlier)
 }
 
 // Every payout counts, whatever was earned.
@@ -226,8 +230,12 @@ pub spec fn broker_in(action: Action) -> Name? {
     :activity(broker, _) => broker
     :switch(broker) => broker
     :payout(payout) => payout.broker
-    :reservation(_) | :cancellation(_) => none
+    :reservation(_, _) | :cancellation(_) => none
   }
+}
+
+pub spec fn lacks_price(event: Event, policy: Policy) -> Bool {
+  policy.commission_percent is not none and event.action is :reservation(_, none)
 }
 
 pub spec fn has_listed_names(event: Event, policy: Policy) -> Bool {

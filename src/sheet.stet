@@ -4,7 +4,7 @@ import unicode
 import ./dubai { Time }
 import ./events { Action, Event, Name, Payout }
 import ./ledger { Ledger }
-import ./money { Amount }
+import ./money { Amount, Price }
 import ./policy { Policy }
 
 pub data Sheet { ledger: Ledger, warnings: List<Warning> }
@@ -40,6 +40,7 @@ pub type Problem =
   | empty_cell(column: Text)
   | not_a_name(column: Text)
   | not_a_time(Text)
+  | not_a_price(Text)
   | not_an_amount(Text)
   | stray_same_as
   | refused(ledger.Refusal)
@@ -52,6 +53,7 @@ pub Error is Shown {
       :empty_cell(column) => "this row needs a value for {column}"
       :not_a_name(column) => "{column} has an invisible or control character in it"
       :not_a_time(text) => "\"{text}\" isn't a date and time such as 2026-03-01 14:30"
+      :not_a_price(text) => "price \"{text}\" isn't dirhams above zero and under a trillion, such as 1500000 or 999999.50"
       :not_an_amount(text) =>
         "amount \"{text}\" isn't dirhams under a trillion, such as 60000 or -5000.50"
       :stray_same_as => "same_as is only for a same_person row"
@@ -121,7 +123,8 @@ fn add_row(edit filled: Ledger, edit lines: Lines, row: csv.Reader) fails Proble
   action: Action = match kind {
     "registration" => :registration(name_in(row, "broker"))
     "switch" => :switch(name_in(row, "broker"))
-    "reservation" => :reservation(name_in(row, "unit"))
+    "reservation" =>
+      :reservation(name_in(row, "unit"), if filled.needs_prices() { price_in(row) } else { none })
     "cancellation" => :cancellation(name_in(row, "unit"))
     "payout" => :payout(Payout {
       unit: name_in(row, "unit"),
@@ -134,6 +137,12 @@ fn add_row(edit filled: Ledger, edit lines: Lines, row: csv.Reader) fails Proble
   event = Event { at, buyer, project: name_in(row, "project"), action }
   filled.record(event) catch refusal { fail :refused(refusal) }
   lines.events.push(row.line)
+}
+
+fn price_in(row: csv.Reader) -> Price fails Problem {
+  written = name_in(row, "price")
+  amount = money.read(written) else fail :not_a_price(written)
+  Price.of(amount) else fail :not_a_price(written)
 }
 
 fn amount_in(row: csv.Reader) -> Amount fails Problem {

@@ -62,6 +62,18 @@ test "a bad row is refused, with its line" {
     == "line 3: {message}"
 }
 
+test "with a commission a reservation needs a price above zero, and without one it's ignored" {
+  price = each("", "0", "0.00", "-5", "1.5M", "TBC", "1000000000000")
+  row = "2026-01-01 10:00,reservation,ann,Marina,7"
+  text = "at,event,buyer,project,unit,price\n{row},0.01\n{row},{price}\n"
+  expect refusal(text) == "accepted"
+  expected: Problem = if price == "" { :empty_cell("price") } else { :not_a_price(price) }
+  expect read(text, Policy { ..terms, commission_percent: 4 }) fails Error {
+    line: 3,
+    problem: expected,
+  }
+}
+
 test "a payout needs a unit, a broker and an amount" {
   (cells, message) = each(
     (",7,100", "this row needs a value for broker"),

@@ -3,6 +3,7 @@ import time { Date, epoch_day }
 import ./contest { Contest, Lapse, Outcome, Place }
 import ./dubai { Time }
 import ./events { Event, Name, Payout }
+import ./money { Price }
 import ./policy { Policy }
 import ./rules { Step }
 import ./shares { Credit, Percent, Share }
@@ -25,7 +26,13 @@ pub data Period { broker: Name, expires: Date }
 // `expires`, but its size changes as other former brokers come and go.
 pub data FormerBroker { broker: Name, percent: Percent, expires: Date }
 
-pub data Reservation { at: Time, unit: Name, credit: Credit, cancelled_at: Time? = none }
+pub data Reservation {
+  at: Time,
+  unit: Name,
+  price: Price?,
+  credit: Credit,
+  cancelled_at: Time? = none,
+}
 
 pub type Entry = event(Event, Outcome) | lapse(Lapse)
 
@@ -64,7 +71,7 @@ pub spec fn are_credited(reservations: [Reservation], steps: [Step], policy: Pol
   (if rules.is_sale(last, earlier) {
     reservations.last() is some(reservation)
       and reservation.at == last.at
-      and last.action == :reservation(reservation.unit)
+      and last.action == :reservation(reservation.unit, reservation.price)
       and reservation.credit.broker == rules.holder_on(last.at.day, earlier, policy)
       and rules.are_shares_on(last.at.day, reservation.credit.former, earlier, policy)
       and reservation.cancelled_at is none
@@ -121,9 +128,9 @@ internal fn replay(
     spec before_event = state
     outcome = state.apply(event.action, policy)
     proof contest.follows_step(before_event, state, steps[..done], steps[done], policy)
-    if event.action is :reservation(unit) and outcome is :credited(credit) {
+    if event.action is :reservation(unit, price) and outcome is :credited(credit) {
       latest[unit] = reservations.size
-      reservations.push(Reservation { at: event.at, unit, credit })
+      reservations.push(Reservation { at: event.at, unit, price, credit })
     }
 
     if event.action is :cancellation(unit) and outcome is :cancelled {

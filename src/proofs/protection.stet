@@ -22,7 +22,7 @@ spec fn step_earns(steps: [Step], i: Int, spot: Spot, policy: Policy) -> Bool {
     :switch(_) => spot.last_day == steps[i].at.day + policy.registration_days
     :registration(_) => spot.last_day == steps[i].at.day + policy.registration_days
       and every j in 0..i { steps[j].action != steps[i].action }
-    :reservation(_) | :cancellation(_) | :payout(_) => false
+    :reservation(_, _) | :cancellation(_) | :payout(_) => false
   }
 }
 

@@ -6,14 +6,14 @@ proof fn sales_are_earliest_entries(sales: [Reservation], steps: [Step], policy:
 
   claim sales.all_distinct(sale => sale.unit)
   claim every step in steps {
-    if step.action is :reservation(unit) {
+    if step.action is :reservation(unit, _) {
       any sale in sales { sale.unit == unit and sale.at.moment <= step.at.moment }
     }
   }
 
   claim every sale in sales {
     any step in steps {
-      step.at == sale.at and step.action == :reservation(sale.unit)
+      step.at == sale.at and step.action == :reservation(sale.unit, sale.price)
     }
   }
 
