@@ -9,6 +9,7 @@ import ./src/money
 import ./src/policy
 import ./src/shares
 import ./src/standing
+import ./src/statement
 
 pub type Ledger = ledger.Ledger
 pub type Refusal = ledger.Refusal
@@ -39,6 +40,14 @@ pub type Reservation = standing.Reservation
 pub type Credit = shares.Credit
 pub type Share = shares.Share
 pub type Percent = shares.Percent
+
+// The statement of account.
+pub type Statement = statement.Statement
+pub type Account = statement.Account
+pub type Line = statement.Line
+pub type Balance = statement.Balance
+pub type Total = money.Total
+pub type NoCommission = ledger.NoCommission
 
 // The history behind it.
 pub type Entry = standing.Entry

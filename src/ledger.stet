@@ -16,6 +16,7 @@ import ./policy { Policy }
 import ./rules { Spot, Step, broker_in }
 import ./shares { Credit, Share }
 import ./standing { FormerBroker, Period, Reservation, Standing }
+import ./statement { Statement }
 
 pub type Refusal =
   | unknown_activity(Name)
@@ -162,7 +163,7 @@ pub spec fn Ledger.is_answer(self, found: Standing, buyer: Name, at: Time) -> Bo
 }
 
 // The spelling that the events use for this project, or the given one if none of them is in it.
-internal fn Ledger.recorded_spelling(self, project: Name) -> Name {
+fn Ledger.recorded_spelling(self, project: Name) -> Name {
   @projects.by_key.get(spelling_key(project)) else project
 }
 
@@ -230,6 +231,35 @@ pub fn Ledger.standings(self, at: Time) -> List<Standing> {
   all.sort_by(each => (each.buyers[0][..], each.project[..]))
   proof permutation_all_pairs(all, unsorted, (first, second) => not overlap(first, second))
   all
+}
+
+// Keeps the standings of the person who has this record, in the project that has this spelling.
+internal fn Ledger.narrow(self, edit standings: List<Standing>, buyer: Str?, project: Str?) {
+  if buyer is some(asked) {
+    standings.retain(found => found.buyers.any(record => record == asked))
+  }
+
+  if project is some(asked) {
+    recorded = Name.of(asked).map(name => @recorded_spelling(name))
+    standings.retain(found => found.project == recorded)
+  }
+}
+
+pub data NoCommission {}
+
+pub NoCommission is Shown {
+  fn text(self) -> Text { "a statement needs a commission_percent in the policy" }
+}
+
+// What each broker had earned and been paid by `at`. It can be narrowed to the person who has the
+// record `buyer`, or to a project by any of its spellings.
+pub fn Ledger.statement(self, at: Time, buyer: Str? = none, project: Str? = none) -> Statement
+    fails NoCommission {
+  rate = @policy.commission_percent else fail NoCommission {}
+  var standings = @standings(at)
+  holders = statement.count_holders(standings)
+  @narrow(edit standings, buyer, project)
+  statement.draw_up(standings, holders, rate)
 }
 
 // True if `found` is the answer for each of its records, and one of them has an event in it.

@@ -118,6 +118,10 @@ test "with a commission, a reservation needs a price, and a repeat's counts for 
     == [100, 300]
 }
 
+test "there's no statement without a commission" {
+  expect Ledger.new(terms).statement(when("2026-01-01 10:00")) fails NoCommission {}
+}
+
 test "a misspelled activity, broker or project is refused" {
   var ledger = Ledger.new(terms)
   at = "2026-01-01 10:00"

@@ -5,7 +5,6 @@ import io
 import system
 import time
 import ./dubai { Time }
-import ./events { Name }
 import ./ledger { Ledger }
 import ./policy { Policy }
 import ./report
@@ -68,23 +67,11 @@ fn load(options: Options) -> Ledger {
   loaded.ledger
 }
 
-fn chosen_standings(filled: Ledger, options: Options, at: Time) -> List<Standing> {
-  var standings = filled.standings(at)
-  if options.buyer is some(asked) {
-    standings.retain(found => found.buyers.any(buyer => buyer == asked))
-  }
-
-  if options.project is some(asked) {
-    project = filled.recorded_spelling(Name.of(asked) else return [])
-    standings.retain(found => found.project == project)
-  }
-
-  standings
-}
-
 fn run(options: Options) {
   at = chosen_time(options.at)
-  standings = chosen_standings(load(options), options, at)
+  filled = load(options)
+  var standings = filled.standings(at)
+  filled.narrow(edit standings, options.buyer, options.project)
 
   io.with_stdout(add => {
     add("As of {at}, Dubai time\n")

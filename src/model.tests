@@ -12,6 +12,7 @@ import ./report
 import ./shares { Percent }
 import ./sheet
 import ./standing { Standing }
+import ./statement { Balance, Statement }
 
 // The world is small, so that events often meet, tie and fall on a period's last day.
 type Few = Int where 0 <= it <= 2
@@ -141,7 +142,13 @@ fn registrations_first(steps: [Step]) -> List<Step> {
     + steps.filter(step => step.kind is not :registration)
 }
 
-data Sale { unit: Unit, seller: Int?, shares: List<(Int, Int)>, cancellation: Step? = none }
+data Sale {
+  unit: Unit,
+  price: Cost,
+  seller: Int?,
+  shares: List<(Int, Int)>,
+  cancellation: Step? = none,
+}
 
 // The model at the end of `today`, with its sales, for one person's steps in one project.
 fn walk(steps: [Step], terms: Terms, today: Int) -> (Model, List<Sale>) {
@@ -157,6 +164,7 @@ fn walk(steps: [Step], terms: Terms, today: Int) -> (Model, List<Sale>) {
         if step.kind is :reservation and held is none {
           sales.push(Sale {
             unit: step.unit,
+            price: step.price,
             seller: model.line().first(),
             shares: model.shares(day),
           })
@@ -338,6 +346,126 @@ fn sheet_of(steps: [Step], merges: [Merge]) -> Text {
   text
 }
 
+// What one person has in one project.
+data Holding { records: List<Int>, in_hills: Bool, sales: List<Sale>, payouts: List<Step> }
+
+// They're in order of project and first record, and have only the sales that weren't cancelled.
+fn holdings(steps: [Step], merges: [Merge], terms: Terms, today: Int) -> List<Holding> {
+  var all = List<Holding>()
+  for in_hills in [true, false] {
+    for buyer in 0..3 {
+      records = [0, 1, 2].filter(other => is_same_person(other, buyer, merges, today))
+      if records[0] != buyer { continue }
+
+      own = steps.filter(step => step.in_hills == in_hills and records.has(step.buyer))
+      all.push(Holding {
+        records,
+        in_hills,
+        sales: walk(own, terms, today).1.filter(sale => sale.cancellation is none),
+        payouts: own.filter(step => step.kind is :payout and step.day <= today),
+      })
+    }
+  }
+
+  all
+}
+
+fn Sale.commission(self, terms: Terms) -> Int { (@price * terms.commission + 5000) / 10_000 }
+
+// What a broker gets of this sale, in fils, or with none what the developer keeps.
+fn Sale.fils_for(self, payee: Int?, terms: Terms) -> Int {
+  var rest = @commission(terms)
+  for (broker, part) in @shares {
+    fils = @commission(terms) * part / 10_000
+    if payee == broker { return fils }
+    rest -= fils
+  }
+
+  if payee == @seller { rest } else { 0 }
+}
+
+fn figures(earned: Int, paid: Int) -> Text {
+  "earned {dirhams(earned)}, paid {dirhams(paid)}, due {dirhams(earned - paid)}"
+}
+
+// The statement for those who are `shown`, with a line of text for each of its lines.
+fn expected_statement(shown: [Holding], everyone: [Holding], terms: Terms) -> List<Text> {
+  var lines = List<Text>()
+  for broker in 0..3 {
+    var own = List<Text>(), all_earned = 0, all_paid = 0
+    for in_hills in [true, false] {
+      for unit in [0, 1, 10, 11, 12, 13, 14, 15, 2, 3, 4, 5, 6, 7, 8, 9] {
+        for holding in shown.filter(each => each.in_hills == in_hills) {
+          sales = holding.sales.filter(sale => sale.unit == unit)
+          earned = sales.sum(sale => sale.fils_for(broker, terms))
+          payouts = holding.payouts.filter(step => step.unit == unit and step.broker == broker)
+          paid = payouts.sum(step => Int(step.paid))
+          if earned == 0 and paid == 0 { continue }
+
+          is_doubled = not sales.is_empty() and everyone.any(other => {
+            other.in_hills == in_hills
+              and other.records != holding.records
+              and other.sales.any(sale => sale.unit == unit)
+          })
+
+          person = holding.records.map(record => "buyer{record}").join(" + ")
+          own.push(
+            "  {project_name(in_hills)}, unit {unit}, {person}: {figures(earned, paid)}{check(is_doubled)}"
+          )
+          all_earned += earned
+          all_paid += paid
+        }
+      }
+    }
+
+    if not own.is_empty() {
+      lines.append(["broker{broker}: {figures(all_earned, all_paid)}"] + own)
+    }
+  }
+
+  sales = shown.flat_map(holding => holding.sales)
+  total = dirhams(sales.sum(sale => sale.commission(terms)))
+  kept = dirhams(sales.sum(sale => sale.fils_for(none, terms)))
+  lines + ["Commission: {total}, of which the developer keeps {kept}"]
+}
+
+fn check(is_doubled: Bool) -> Str {
+  if is_doubled { ", CHECK: another person also holds this unit" } else { "" }
+}
+
+fn figures_in(balance: Balance) -> Text {
+  "earned {balance.earned}, paid {balance.paid}, due {balance.due()}"
+}
+
+// The same lines, from the library's figures.
+fn described_statement(drawn: Statement) -> List<Text> {
+  var lines = List<Text>()
+  for account in drawn.accounts {
+    lines.push("{account.broker}: {figures_in(account.balance)}")
+    for line in account.lines {
+      place = "{line.project}, unit {line.unit}, {line.buyers.join(" + ")}"
+      lines.push("  {place}: {figures_in(line.balance)}{check(line.is_held_twice)}")
+    }
+  }
+
+  lines + ["Commission: {drawn.commission}, of which the developer keeps {drawn.developer_keeps}"]
+}
+
+fn expect_statements_agree(steps: [Step], merges: [Merge], terms: Terms, today: Int) {
+  filled = ledger_of(steps, merges, terms)
+  everyone = holdings(steps, merges, terms, today)
+  for (only_buyer_1, only_hills) in [(false, false), (true, false), (false, true), (true, true)] {
+    shown = everyone.filter(
+      each => (each.records.has(1) or not only_buyer_1) and (each.in_hills or not only_hills)
+    )
+    buyer: Str? = if only_buyer_1 { "buyer1" } else { none }
+    project: Str? = if only_hills { "HILLS" } else { none }
+    drawn = filled.statement(time_on(today, true), buyer, project)
+    lines = expected_statement(shown, everyone, terms)
+    expect described_statement(drawn) == lines
+  }
+}
+
 // The line and the unit of each cancellation that no reservation comes before, by any merge.
 fn expected_strays(steps: [Step], merges: [Merge]) -> List<(Int, Text)> {
   var strays = List<(Int, Text)>()
@@ -397,6 +525,7 @@ test "the ledger agrees with the model" (
   today: StoryDay,
 ) {
   expect_agreement(steps, merges, terms, today)
+  expect_statements_agree(steps, merges, terms, today)
 }
 
 // Generated lists are mostly short, so these are longer.
@@ -434,6 +563,7 @@ test "the ledger agrees with the model on busy histories" {
 
   for today in [rng.below(21), 20, 21 + rng.below(13)] {
     expect_agreement(steps, merges, terms, today)
+    expect_statements_agree(steps, merges, terms, today)
   }
 }
 

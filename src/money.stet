@@ -6,6 +6,17 @@ pub type Dirhams = Decimal(2)
 pub type Amount = Dirhams where -1_000_000_000_000 < it < 1_000_000_000_000
 pub type Price = Amount where it > 0
 
+// A sum of amounts. It isn't Dirhams, which a hundred thousand of the largest would overflow.
+pub data Total { fils: i128 }
+
+// Prints dirhams with two decimals, as in "-0.50".
+pub Total is Shown {
+  fn text(self) -> Text {
+    sign = if @fils < 0 { "-" } else { "" }
+    "{sign}{@fils.abs() / 100}.{Int(@fils.abs() % 100).zero_pad(2)}"
+  }
+}
+
 // Reads digits with up to two decimals, and perhaps a leading minus. `Dirhams.read` alone would
 // also take "1.500", which some people write for fifteen hundred, and a spreadsheet's rounded
 // "1.23E+06".

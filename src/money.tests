@@ -22,3 +22,8 @@ test "money is under a trillion" {
 test "every amount reads back as it's printed" (amount: Amount) {
   expect read("{amount}") == amount
 }
+
+test "a total is printed as an amount is, however large" (amount: Amount) {
+  expect "{Total { fils: amount.units }}" == "{amount}"
+  expect "{Total { fils: -10_000_000_000_000_000_005 }}" == "-100000000000000000.05"
+}
