@@ -1,5 +1,5 @@
 // The command that drives the library. It reads a policy and a sheet of events, and prints where
-// the brokers stand.
+// the brokers stand or what they're due.
 import cli
 import io
 import system
@@ -9,7 +9,6 @@ import ./ledger { Ledger }
 import ./policy { Policy }
 import ./report
 import ./sheet
-import ./standing { Standing }
 
 // Says which broker holds each buyer in each project, until when, and who is owed a share.
 data Options {
@@ -19,6 +18,7 @@ data Options {
   buyer: Text?,      // show only this buyer
   project: Text?,    // show only this project
   history: Bool,     // show what each event did
+  statement: Bool,   // show what each broker has earned, has been paid and is due
 }
 
 Options is cli.Cli {
@@ -68,11 +68,22 @@ fn load(options: Options) -> Ledger {
 }
 
 fn run(options: Options) {
+  if options.statement and options.history {
+    fail Failure.bad_command("--statement can't be used with --history")
+  }
+
   at = chosen_time(options.at)
   filled = load(options)
+  if options.statement {
+    print_statement(filled, options, at)
+  } else {
+    print_list(filled, options, at)
+  }
+}
+
+fn print_list(filled: Ledger, options: Options, at: Time) {
   var standings = filled.standings(at)
   filled.narrow(edit standings, options.buyer, options.project)
-
   io.with_stdout(add => {
     add("As of {at}, Dubai time\n")
     if standings.is_empty() { add("\nNo matching events by then.\n") }
@@ -81,9 +92,25 @@ fn run(options: Options) {
       if options.history { add(report.history(found)) }
     }
   }) catch e {
-    fail Failure.write_failed("the output is incomplete: {e}")
+    fail incomplete(e)
   }
 }
+
+fn print_statement(filled: Ledger, options: Options, at: Time) {
+  drawn = filled.statement(at, options.buyer, options.project) catch e {
+    fail Failure.bad_input("{options.policy.text()}: {e}")
+  }
+
+  io.with_stdout(add => {
+    add("Statement as of {at}, Dubai time, in AED\n")
+    for account in drawn.accounts { add("\n{report.account(account)}") }
+    add("\n{report.totals(drawn)}")
+  }) catch e {
+    fail incomplete(e)
+  }
+}
+
+fn incomplete(e: io.Error) -> Failure { :write_failed("the output is incomplete: {e}") }
 
 fn main() -> u8 {
   options = cli.read<Options>("protection") catch e { return cli.report(e) }

@@ -463,6 +463,8 @@ fn expect_statements_agree(steps: [Step], merges: [Merge], terms: Terms, today: 
     drawn = filled.statement(time_on(today, true), buyer, project)
     lines = expected_statement(shown, everyone, terms)
     expect described_statement(drawn) == lines
+    expect drawn.accounts.map(report.account).join("") + report.totals(drawn)
+      == "{lines.join("\n")}\n"
   }
 }
 

@@ -1,9 +1,10 @@
-// Words a standing for the sales office.
+// Words a standing or a statement for the sales office.
 import ./contest { Lapse, Outcome }
 import ./dubai
 import ./events { Action }
 import ./shares { Credit, Percent }
 import ./standing { Standing }
+import ./statement { Account, Balance, Statement }
 
 pub fn summary(found: Standing) -> Text {
   var text = "{found.buyers.join(" + ")} in {found.project}\n"
@@ -91,3 +92,24 @@ fn division(credit: Credit) -> Text {
 }
 
 fn percentage(percent: Percent) -> Text { "{percent.text().without_trailing_zeros()}%" }
+
+pub fn account(own: Account) -> Text {
+  var text = "{own.broker}: {figures(own.balance)}\n"
+  for line in own.lines {
+    text.add(
+      "  {line.project}, unit {line.unit}, {line.buyers.join(" + ")}: {figures(line.balance)}"
+    )
+    if line.is_held_twice { text.add(", CHECK: another person also holds this unit") }
+    text.add("\n")
+  }
+
+  text
+}
+
+pub fn totals(drawn: Statement) -> Text {
+  "Commission: {drawn.commission}, of which the developer keeps {drawn.developer_keeps}\n"
+}
+
+fn figures(balance: Balance) -> Text {
+  "earned {balance.earned}, paid {balance.paid}, due {balance.due()}"
+}
