@@ -48,6 +48,9 @@ if [ -c /dev/full ]; then
   expect_exit 3 sh -c '"$PROGRAM" policy.json events.csv --at 2026-02-01 > /dev/full'
   expect_text err 'the output is incomplete'
 
+  echo '{"registration_days": 30, "activity_days": {"viewing": 45}, "commission_percent": 4}' > paid.json
+  expect_exit 3 sh -c '"$PROGRAM" paid.json events.csv --statement > /dev/full'
+
   # But a warning that's lost changes nothing.
   printf 'at,event,buyer,same_as\n2026-01-05 10:00,same_person,Ann,Anne\n' > merged.csv
   expect_exit 0 sh -c '"$PROGRAM" policy.json merged.csv --at 2026-02-01 2> /dev/full'

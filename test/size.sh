@@ -47,3 +47,45 @@ awk 'BEGIN {
 }' > units.csv
 timeout 60 "$PROGRAM" policy.json units.csv --at 2026-01-15 > out
 test "$(grep -c 'Reserved: ' out)" = 200000
+
+echo '{"registration_days": 30, "activity_days": {}, "commission_percent": 100}' > policy.json
+
+# 100,000 people, who all hold one unit at the largest price, each with the largest amount
+# recovered. The totals don't fit in 64 bits.
+awk 'BEGIN {
+  print "at,event,buyer,project,broker,unit,price,amount"
+  for (i = 0; i < 100000; i++) {
+    printf "2026-01-01 10:00,registration,b%d,Marina,Palm,,,\n", i
+    printf "2026-01-02 10:00,reservation,b%d,Marina,,7,999999999999.99,\n", i
+    printf "2026-01-03 10:00,payout,b%d,Marina,Palm,7,,-999999999999.99\n", i
+  }
+}' > largest.csv
+timeout 60 "$PROGRAM" policy.json largest.csv --at 2026-01-15 --statement > out
+test "$(grep -c CHECK out)" = 100000
+grep -qx 'Palm: earned 99999999999999000.00, paid -99999999999999000.00, due 199999999999998000.00' out
+grep -qx 'Commission: 99999999999999000.00, of which the developer keeps 0.00' out
+
+# One person, who reserves 100,000 units, cancels them all and reserves them again.
+awk 'BEGIN {
+  print "at,event,buyer,project,broker,unit,price,amount"
+  print "2026-01-01 10:00,registration,a,Marina,Palm,,,"
+  for (i = 0; i < 100000; i++) {
+    printf "2026-01-02 10:00,reservation,a,Marina,,%d,5,\n", i
+    printf "2026-01-03 10:00,cancellation,a,Marina,,%d,,\n", i
+    printf "2026-01-04 10:00,reservation,a,Marina,,%d,3,\n", i
+    printf "2026-01-05 10:00,payout,a,Marina,Palm,%d,,1\n", i
+  }
+}' > resold.csv
+timeout 60 "$PROGRAM" policy.json resold.csv --at 2026-01-15 --statement > out
+test "$(grep -c 'a: earned 3.00, paid 1.00, due 2.00$' out)" = 100000
+
+# One person, under a chain of 100,000 records that each cancel a unit which nobody reserved.
+awk 'BEGIN {
+  print "at,event,buyer,project,unit,same_as"
+  for (i = 0; i < 100000; i++) {
+    printf "2026-01-01 10:00,cancellation,b%d,Marina,%d,\n", i, i
+    printf "2026-01-02 10:00,same_person,b%d,,,b%d\n", i, i + 1
+  }
+}' > strays.csv
+timeout 60 "$PROGRAM" policy.json strays.csv --at 2026-01-15 --statement > out 2> err
+test "$(grep -c 'no earlier reservation' err)" = 100000
