@@ -113,8 +113,9 @@ internal fn replay(
   var state = Contest.new(events.first()?.at.day else at.day)
   var history = List<Entry>(), reservations = List<Reservation>(), payouts = List<Payout>()
 
-  // For each unit, where its latest sale is in `reservations`.
+  // For each unit, where its latest sale is in `reservations`. Only a cancellation needs this.
   var latest = Map<Name, Size>()
+  has_cancellations = events.any(event => event.action is :cancellation(_))
   for done, event in events {
     // The state, the reservations and the payouts are what the rules give for the events so far.
     invariant state.follows(steps[..done], policy)
@@ -129,7 +130,7 @@ internal fn replay(
     outcome = state.apply(event.action, policy)
     proof contest.follows_step(before_event, state, steps[..done], steps[done], policy)
     if event.action is :reservation(unit, price) and outcome is :credited(credit) {
-      latest[unit] = reservations.size
+      if has_cancellations { latest[unit] = reservations.size }
       reservations.push(Reservation { at: event.at, unit, price, credit })
     }
 
