@@ -212,8 +212,8 @@ pub proof fn request_is_honored(
   holder_stays(steps, count, request.at.day, at.day, broker, last_day, ledger.policy)
 }
 
-// Unless a merge brings in another record, nothing that happens later changes a reservation's
-// credit.
+// Unless a merge brings in another record, nothing that happens later changes a sale's price or
+// credit, or undoes its cancellation.
 pub proof fn credit_is_kept(
   ledger: Ledger,
   before: Standing,
@@ -224,7 +224,7 @@ pub proof fn credit_is_kept(
 ) {
   require ledger.is_later_answer(before, then, after, now, buyer)
 
-  claim before.reservations.is_prefix_of(after.reservations)
+  claim are_kept(before.reservations, after.reservations)
 
   history_grows(ledger.events, before.buyers, before.project, then, now)
   reservations_grow(
@@ -234,6 +234,13 @@ pub proof fn credit_is_kept(
     ledger.history_for(after, now),
     ledger.policy,
   )
+}
+
+// True if `after` begins with the sales in `before`, though more of them may have been cancelled.
+pub spec fn are_kept(before: [Reservation], after: [Reservation]) -> Bool {
+  before.size <= after.size and every i, sale in before {
+    after[i] == sale or sale == Reservation { ..after[i], cancelled_at: none }
+  }
 }
 
 pub spec fn Ledger.is_later_answer(
@@ -251,17 +258,17 @@ pub spec fn Ledger.is_later_answer(
     and before.project == after.project
 }
 
-// However often a person's reservation of a unit is entered, it's one sale, at its earliest entry.
-// `are_credited` says who gets it.
+// However often a person's reservation of a unit is entered, it's one sale until it's cancelled, at
+// the time and the price of its earliest entry. `are_credited` says who gets it.
 pub proof fn each_unit_is_sold_once(ledger: Ledger, found: Standing, buyer: Name, at: Time) {
   require ledger.is_answer(found, buyer, at)
 
-  claim found.reservations.all_distinct(sale => sale.unit)
+  claim take_turns(found.reservations)
   claim every event in ledger.events {
     if covers(found, event)
         and event.at.moment <= at.moment
         and event.action is :reservation(unit, _) {
-      any sale in found.reservations { sale.unit == unit and sale.at.moment <= event.at.moment }
+      any sale in found.reservations { sale.unit == unit and stood_at(sale, event.at) }
     }
   }
 
@@ -273,10 +280,65 @@ pub proof fn each_unit_is_sold_once(ledger: Ledger, found: Standing, buyer: Name
     }
   }
 
+  steps = ledger.history_for(found, at)
   in_order(ledger.events, found.buyers, found.project, at)
   has_every_event(ledger.events, found.buyers, found.project, at)
   has_only_events(ledger.events, found.buyers, found.project, at)
-  sales_are_earliest_entries(found.reservations, ledger.history_for(found, at), ledger.policy)
+  sales_are_earliest_entries(found.reservations, steps, ledger.policy)
+  sales_are_recorded(found.reservations, steps, ledger.policy)
+  sales_take_turns(found.reservations, steps, ledger.policy)
+}
+
+// A unit is sold again only once its earlier sale was cancelled, so at most one is uncancelled.
+pub spec fn take_turns(sales: [Reservation]) -> Bool {
+  every j, later in sales {
+    every i in 0..j {
+      if sales[i].unit == later.unit {
+        sales[i].cancelled_at is some(ended) and ended.moment <= later.at.moment
+      }
+    }
+  }
+}
+
+// True if the sale was made by `at`, and wasn't cancelled before it.
+pub spec fn stood_at(sale: Reservation, at: Time) -> Bool {
+  sale.at.moment <= at.moment and if sale.cancelled_at is some(ended) { at.moment <= ended.moment }
+}
+
+// No sale outlasts a cancellation of its unit, and nothing else ends one.
+pub proof fn only_cancellations_end_sales(ledger: Ledger, found: Standing, buyer: Name, at: Time) {
+  require ledger.is_answer(found, buyer, at)
+
+  claim every event in ledger.events {
+    every sale in found.reservations {
+      if covers(found, event)
+          and event.at.moment <= at.moment
+          and event.action == :cancellation(sale.unit) {
+        not outlasts(sale, event.at)
+      }
+    }
+  }
+
+  claim every sale in found.reservations {
+    if sale.cancelled_at is some(ended) {
+      sale.at.moment <= ended.moment <= at.moment and any event in ledger.events {
+        covers(found, event) and event.at == ended and event.action == :cancellation(sale.unit)
+      }
+    }
+  }
+
+  steps = ledger.history_for(found, at)
+  in_order(ledger.events, found.buyers, found.project, at)
+  has_every_event(ledger.events, found.buyers, found.project, at)
+  has_only_events(ledger.events, found.buyers, found.project, at)
+  cancellations_end_sales(found.reservations, steps, ledger.policy)
+  sales_are_recorded(found.reservations, steps, ledger.policy)
+  sales_take_turns(found.reservations, steps, ledger.policy)
+}
+
+// True if the sale was made before `at`, and still stood after it.
+pub spec fn outlasts(sale: Reservation, at: Time) -> Bool {
+  sale.at.moment < at.moment and if sale.cancelled_at is some(ended) { at.moment < ended.moment }
 }
 
 // No broker is in a reservation twice. That its shares add up to 100% is a claim on `Credit`.

@@ -98,6 +98,26 @@ pub spec fn latest_sale(unit: Name, sales: [Reservation]) -> Int? {
   sales.find_last_where(sale => sale.unit == unit)
 }
 
+// A person holds a unit just when its latest sale is uncancelled, and no other sale is.
+pub proof fn held_units(sales: [Reservation], steps: [Step], policy: Policy) {
+  require are_credited(sales, steps, policy)
+
+  claim every unit: Name {
+    if rules.holds(unit, steps) { latest_sale(unit, sales) is not none }
+  }
+
+  claim every i, sale in sales {
+    (sale.cancelled_at is none)
+      == (rules.holds(sale.unit, steps) and latest_sale(sale.unit, sales) == i)
+  }
+
+  decreases steps.size
+
+  last = steps.last() else return
+  earlier = steps[..steps.size - 1]
+  held_units(sales_before(last, earlier, sales), earlier, policy)
+}
+
 // The events have to be in order of time, and none may be after `at`.
 internal fn replay(
   take buyers: List<Name>,
@@ -120,12 +140,17 @@ internal fn replay(
     // The state, the reservations and the payouts are what the rules give for the events so far.
     invariant state.follows(steps[..done], policy)
     invariant are_credited(reservations, steps[..done], policy)
+    invariant if has_cancellations {
+      every unit: Name { latest.get(unit) == latest_sale(unit, reservations) }
+    }
+
     invariant payouts == rules.payouts_in(steps[..done])
 
     spec before_silence = state
     for lapse in state.advance_to(event.at.day, policy) { history.push(:lapse(lapse)) }
     proof contest.follows_silence(before_silence, state, steps[..done], policy)
 
+    proof held_units(reservations, steps[..done], policy)
     spec before_event = state
     outcome = state.apply(event.action, policy)
     proof contest.follows_step(before_event, state, steps[..done], steps[done], policy)

@@ -104,12 +104,17 @@ proof fn one_list_of_reservations(
 
   last = steps.last() else return
   earlier = steps[..steps.size - 1]
+  one_list_of_reservations(
+    standing.sales_before(last, earlier, first),
+    standing.sales_before(last, earlier, second),
+    earlier,
+    policy,
+  )
+  one_more_step(first, steps, policy)
+  one_more_step(second, steps, policy)
   if rules.is_sale(last, earlier) {
     end = first.size - 1
-    one_list_of_reservations(first[..end], second[..second.size - 1], earlier, policy)
     one_division(first[end].credit.former, second[end].credit.former, earlier, last.at.day, policy)
-  } else {
-    one_list_of_reservations(first, second, earlier, policy)
   }
 }
 

@@ -25,7 +25,7 @@ proof fn stranger_is_unpaid(broker: Name, sales: [Reservation], steps: [Step], p
 
   last = steps.last() else return
   earlier = steps[..steps.size - 1]
-  fewer = if rules.is_sale(last, earlier) { sales[..sales.size - 1] } else { sales }
+  fewer = standing.sales_before(last, earlier, sales)
   stranger_has_nothing(broker, last.at.day, earlier, policy)
   stranger_is_unpaid(broker, fewer, earlier, policy)
 }

@@ -123,7 +123,7 @@ proof fn reservations_grow(
   require early.is_prefix_of(steps)
   require standing.are_credited(before, early, policy), standing.are_credited(after, steps, policy)
 
-  claim before.is_prefix_of(after)
+  claim are_kept(before, after)
   decreases steps.size
 
   if early.size == steps.size {
@@ -131,12 +131,8 @@ proof fn reservations_grow(
     return
   }
 
-  fewer = if rules.is_sale(steps[steps.size - 1], steps[..steps.size - 1]) {
-    after[..after.size - 1]
-  } else {
-    after
-  }
-
+  fewer = standing.sales_before(steps[steps.size - 1], steps[..steps.size - 1], after)
+  one_more_step(after, steps, policy)
   reservations_grow(before, early, fewer, steps[..steps.size - 1], policy)
 }
 
@@ -147,11 +143,6 @@ proof fn credits_pay_once(reservations: [Reservation], steps: [Step], policy: Po
   decreases steps.size
 
   last = steps.last() else return
-  fewer = if rules.is_sale(last, steps[..steps.size - 1]) {
-    reservations[..reservations.size - 1]
-  } else {
-    reservations
-  }
-
+  fewer = standing.sales_before(last, steps[..steps.size - 1], reservations)
   credits_pay_once(fewer, steps[..steps.size - 1], policy)
 }

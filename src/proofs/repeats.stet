@@ -114,6 +114,7 @@ proof fn standing_ignores_repeat(
 
   rules_ignore_repeat(steps, position, today, policy)
   reservations_ignore_repeat(found.reservations, steps, position, policy)
+  holdings_ignore_repeat(steps, position)
   prove every each in found.former { epoch_day(each.expires) == each.expires.day_number() }
 }
 
@@ -172,11 +173,24 @@ proof fn reservations_ignore_repeat(
 
   prove fewer[..fewer.size - 1] == earlier.without(position) and fewer.last() == last
   rules_ignore_repeat(earlier, position, last.at.day, policy)
-  before = if rules.is_sale(last, earlier) {
-    reservations[..reservations.size - 1]
-  } else {
-    reservations
+  holdings_ignore_repeat(earlier, position)
+  before = standing.sales_before(last, earlier, reservations)
+  reservations_ignore_repeat(before, earlier, position, policy)
+}
+
+proof fn holdings_ignore_repeat(steps: [Step], position: Int) {
+  require 0 <= position < steps.size, steps[position].action is :registration(_)
+
+  claim every unit: Name {
+    rules.holds(unit, steps) == rules.holds(unit, steps.without(position))
   }
 
-  reservations_ignore_repeat(before, earlier, position, policy)
+  claim rules.payouts_in(steps) == rules.payouts_in(steps.without(position))
+  decreases steps.size
+
+  (earlier, fewer) = (steps[..steps.size - 1], steps.without(position))
+  if position == earlier.size { return }
+
+  prove fewer[..fewer.size - 1] == earlier.without(position) and fewer.last() == steps.last()
+  holdings_ignore_repeat(earlier, position)
 }

@@ -1,19 +1,12 @@
-// Shows which of a history's reservations are sales.
+// Shows which of a history's reservations are sales, and which of those are cancelled.
 part of ledger
 
 proof fn sales_are_earliest_entries(sales: [Reservation], steps: [Step], policy: Policy) {
   require standing.are_credited(sales, steps, policy), is_in_order(steps)
 
-  claim sales.all_distinct(sale => sale.unit)
   claim every step in steps {
     if step.action is :reservation(unit, _) {
-      any sale in sales { sale.unit == unit and sale.at.moment <= step.at.moment }
-    }
-  }
-
-  claim every sale in sales {
-    any step in steps {
-      step.at == sale.at and step.action == :reservation(sale.unit, sale.price)
+      any sale in sales { sale.unit == unit and stood_at(sale, step.at) }
     }
   }
 
@@ -21,6 +14,98 @@ proof fn sales_are_earliest_entries(sales: [Reservation], steps: [Step], policy:
 
   last = steps.last() else return
   earlier = steps[..steps.size - 1]
-  fewer = if rules.is_sale(last, earlier) { sales[..sales.size - 1] } else { sales }
+  fewer = standing.sales_before(last, earlier, sales)
   sales_are_earliest_entries(fewer, earlier, policy)
+  sales_are_recorded(fewer, earlier, policy)
+  standing.held_units(fewer, earlier, policy)
+  one_more_step(sales, steps, policy)
+  prove every i, sale in fewer {
+    every step in steps {
+      if stood_at(sale, step.at) { stood_at(sales[i], step.at) }
+    }
+  }
+}
+
+proof fn sales_are_recorded(sales: [Reservation], steps: [Step], policy: Policy) {
+  require standing.are_credited(sales, steps, policy)
+
+  claim every sale in sales {
+    any step in steps {
+      step.at == sale.at and step.action == :reservation(sale.unit, sale.price)
+    }
+  }
+
+  claim every sale in sales {
+    if sale.cancelled_at is some(ended) {
+      any step in steps { step.at == ended and step.action == :cancellation(sale.unit) }
+    }
+  }
+
+  decreases steps.size
+
+  last = steps.last() else return
+  earlier = steps[..steps.size - 1]
+  sales_are_recorded(standing.sales_before(last, earlier, sales), earlier, policy)
+  one_more_step(sales, steps, policy)
+}
+
+proof fn sales_take_turns(sales: [Reservation], steps: [Step], policy: Policy) {
+  require standing.are_credited(sales, steps, policy), is_in_order(steps)
+
+  claim take_turns(sales)
+  claim every sale in sales {
+    if sale.cancelled_at is some(ended) { sale.at.moment <= ended.moment }
+  }
+
+  decreases steps.size
+
+  last = steps.last() else return
+  earlier = steps[..steps.size - 1]
+  fewer = standing.sales_before(last, earlier, sales)
+  sales_take_turns(fewer, earlier, policy)
+  sales_are_recorded(fewer, earlier, policy)
+  standing.held_units(fewer, earlier, policy)
+  one_more_step(sales, steps, policy)
+}
+
+proof fn cancellations_end_sales(sales: [Reservation], steps: [Step], policy: Policy) {
+  require standing.are_credited(sales, steps, policy), is_in_order(steps)
+
+  claim every step in steps {
+    every sale in sales {
+      if step.action == :cancellation(sale.unit) { not outlasts(sale, step.at) }
+    }
+  }
+
+  decreases steps.size
+
+  last = steps.last() else return
+  earlier = steps[..steps.size - 1]
+  fewer = standing.sales_before(last, earlier, sales)
+  cancellations_end_sales(fewer, earlier, policy)
+  sales_are_recorded(fewer, earlier, policy)
+  standing.held_units(fewer, earlier, policy)
+  one_more_step(sales, steps, policy)
+}
+
+// The last step adds at most one sale, and changes another only by cancelling it.
+proof fn one_more_step(sales: [Reservation], steps: [Step], policy: Policy) {
+  require standing.are_credited(sales, steps, policy), not steps.is_empty()
+
+  spec last = steps[steps.size - 1]
+  spec earlier = steps[..steps.size - 1]
+  spec fewer = standing.sales_before(last, earlier, sales)
+
+  claim standing.are_credited(fewer, earlier, policy)
+  claim sales.size == fewer.size + Int(rules.is_sale(last, earlier))
+  claim every i, sale in fewer {
+    sales[i]
+      == if last.action == :cancellation(sale.unit) and sale.cancelled_at is none {
+        Reservation { ..sale, cancelled_at: last.at }
+      } else {
+        sale
+      }
+  }
+
+  standing.held_units(fewer, earlier, policy)
 }
