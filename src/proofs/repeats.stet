@@ -1,4 +1,5 @@
-// Shows that a repeated registration can be taken out of a history.
+// Shows that a repeated registration, a cancellation or a payout can be taken out of a history
+// without moving any broker.
 part of ledger
 
 // Where the event at `index` comes in its history.
@@ -100,6 +101,12 @@ spec fn is_repeat_at(steps: [Step], position: Int) -> Bool {
     and rules.has_registered(broker, steps[..position])
 }
 
+spec fn is_idle_at(steps: [Step], position: Int) -> Bool {
+  0 <= position < steps.size
+    and is_in_order(steps)
+    and (is_repeat_at(steps, position) or steps[position].action is :cancellation(_) | :payout(_))
+}
+
 proof fn standing_ignores_repeat(
   found: Standing,
   steps: [Step],
@@ -112,14 +119,30 @@ proof fn standing_ignores_repeat(
 
   claim found.follows(steps.without(position), today, policy)
 
-  rules_ignore_repeat(steps, position, today, policy)
+  rules_ignore_idle_step(steps, position, today, policy)
   reservations_ignore_repeat(found.reservations, steps, position, policy)
   holdings_ignore_repeat(steps, position)
-  prove every each in found.former { epoch_day(each.expires) == each.expires.day_number() }
+  former_ignore_idle_step(found.former, steps, position, today, policy)
 }
 
-proof fn rules_ignore_repeat(steps: [Step], position: Int, today: Day, policy: Policy) {
-  require is_repeat_at(steps, position), steps[position].at.day <= today
+proof fn former_ignore_idle_step(
+  former: [FormerBroker],
+  steps: [Step],
+  position: Int,
+  today: Day,
+  policy: Policy,
+) {
+  require is_idle_at(steps, position), steps[position].at.day <= today
+  require standing.are_former(former, steps, today, policy)
+
+  claim standing.are_former(former, steps.without(position), today, policy)
+
+  rules_ignore_idle_step(steps, position, today, policy)
+  prove every each in former { epoch_day(each.expires) == each.expires.day_number() }
+}
+
+proof fn rules_ignore_idle_step(steps: [Step], position: Int, today: Day, policy: Policy) {
+  require is_idle_at(steps, position), steps[position].at.day <= today
 
   spec fewer = steps.without(position)
 
@@ -146,7 +169,7 @@ proof fn rules_ignore_repeat(steps: [Step], position: Int, today: Day, policy: P
       rules.shares_as_time_passes(broker, day, last.at.day, today, line, policy)
     }
   } else {
-    rules_ignore_repeat(earlier, position, last.at.day, policy)
+    rules_ignore_idle_step(earlier, position, last.at.day, policy)
     prove every broker: Name {
       rules.has_registered(broker, earlier)
         == rules.has_registered(broker, earlier.without(position))
@@ -172,7 +195,7 @@ proof fn reservations_ignore_repeat(
   if position == earlier.size { return }
 
   prove fewer[..fewer.size - 1] == earlier.without(position) and fewer.last() == last
-  rules_ignore_repeat(earlier, position, last.at.day, policy)
+  rules_ignore_idle_step(earlier, position, last.at.day, policy)
   holdings_ignore_repeat(earlier, position)
   before = standing.sales_before(last, earlier, reservations)
   reservations_ignore_repeat(before, earlier, position, policy)
