@@ -1,15 +1,15 @@
 import ./events { Name }
 import ./shares { Pool }
 
-fn commission_on(price: Price, rate: Rate) -> Dirhams {
+fn commission_for(price: Price, rate: Rate) -> Dirhams {
   divide(price, rate, Credit.whole("palm")).commission
 }
 
 test "a commission is to the nearest fils, with a half rounded up" {
-  expect commission_on(1_234_567.40, 2.5) == 30_864.19
-  expect commission_on(0.49, 1) == 0 and commission_on(0.50, 1) == 0.01
-  expect commission_on(2.50, 1) == 0.03
-  expect commission_on(999_999_999_999.99, 100) == 999_999_999_999.99
+  expect commission_for(1_234_567.40, 2.5) == 30_864.19
+  expect commission_for(0.49, 1) == 0 and commission_for(0.50, 1) == 0.01
+  expect commission_for(2.50, 1) == 0.03
+  expect commission_for(999_999_999_999.99, 100) == 999_999_999_999.99
 }
 
 test "former brokers' shares are rounded down, and the odd fils go with the rest" {
