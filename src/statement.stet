@@ -1,8 +1,12 @@
 // The statement of account: what each broker has earned, has been paid and is due.
+part proofs/statement
+
 import ./commission { Division }
-import ./events { Name }
+import ./events { Name, Payout }
 import ./money { Dirhams, Total }
+import ./money_rules { commission_of, earned, paid, part_for, rest_of, share_of }
 import ./policy { Rate }
+import ./shares { Share }
 import ./standing { Reservation, Standing }
 
 pub data Statement {
@@ -46,37 +50,71 @@ internal fn count_holders(everyone: [Standing]) -> Holders {
 
 // `holders` has to count everyone, and not just those who are `chosen`.
 internal fn draw_up(chosen: [Standing], holders: Holders, rate: Rate) -> Statement {
+  claim result.follows(chosen, rate) and result.adds_up()
+
   var lines = List<Line>(), total: i128 = 0, kept: i128 = 0
-  for found in chosen {
-    var entries = List<Entry>()
-    for sale in found.reservations {
-      if sale.cancelled_at is not none { continue }
+  for done, found in chosen {
+    invariant total == money_rules.total_commission(chosen[..done], rate)
+    invariant kept == money_rules.total_kept(chosen[..done], rate)
+    invariant earned_in(lines) + kept == total
+    invariant are_lines_of(lines, chosen[..done], rate)
 
-      price = sale.price else panic("with a commission, every reservation has a price")
-      division = commission.divide(price, rate, sale.credit)
-      total += division.commission.units
-      if sale.credit.broker is none { kept += division.rest.units }
-      entries.append(earnings(sale, division))
-    }
-
-    for payout in found.payouts {
-      entries.push(Entry { broker: payout.broker, unit: payout.unit, paid: payout.amount })
-    }
-
-    lines.append(lines_of(found, entries, holders))
+    own = tally(found, rate)
+    total += own.commission
+    kept += own.kept
+    added = lines_of(found, own.entries, holders)
+    proof one_more_standing(lines, chosen[..done], added, found, own.entries, rate)
+    lines.append(added)
   }
 
-  Statement {
-    accounts: accounts_of(lines),
-    commission: Total { fils: total },
-    developer_keeps: Total { fils: kept },
-  }
+  accounts = accounts_of(lines)
+  Statement { accounts, commission: Total { fils: total }, developer_keeps: Total { fils: kept } }
 }
 
 // One amount that a broker earned or was paid.
 data Entry { broker: Name, unit: Name, earned: Dirhams = 0, paid: Dirhams = 0 }
 
+// One person's money in one project. The totals are in fils.
+data Tally { entries: List<Entry>, commission: i128, kept: i128 }
+
+fn tally(found: Standing, rate: Rate) -> Tally {
+  claim result.commission == found.reservations.sum(sale => commission_of(sale, rate))
+  claim result.kept == found.reservations.sum(sale => part_for(none, sale, rate))
+  claim result.entries.sum(entry => entry.earned.units) + result.kept == result.commission
+  claim are_entries_of(result.entries, found.reservations, found.payouts, rate)
+
+  var entries = List<Entry>(), total: i128 = 0, kept: i128 = 0
+  for done, sale in found.reservations {
+    invariant total == found.reservations[..done].sum(each => commission_of(each, rate))
+    invariant kept == found.reservations[..done].sum(each => part_for(none, each, rate))
+    invariant entries.sum(entry => entry.earned.units) + kept == total
+    invariant are_entries_of(entries, found.reservations[..done], [], rate)
+
+    proof parts_of(sale, rate)
+    if sale.cancelled_at is not none { continue }
+
+    price = sale.price else panic("with a commission, every reservation has a price")
+    division = commission.divide(price, rate, sale.credit)
+    total += division.commission.units
+    if sale.credit.broker is none { kept += division.rest.units }
+    added = earnings(sale, division)
+    proof one_more_sale(entries, found.reservations[..done], added, sale, division, rate)
+    entries.append(added)
+  }
+
+  for done, payout in found.payouts {
+    invariant entries.sum(entry => entry.earned.units) + kept == total
+    invariant are_entries_of(entries, found.reservations, found.payouts[..done], rate)
+
+    entries.push(Entry { broker: payout.broker, unit: payout.unit, paid: payout.amount })
+  }
+
+  Tally { entries, commission: total, kept }
+}
+
 fn earnings(sale: Reservation, division: Division) -> List<Entry> {
+  claim are_earnings(result, sale, division)
+
   var entries = List<Entry>()
   for i, share in sale.credit.former {
     entries.push(Entry { broker: share.broker, unit: sale.unit, earned: division.former[i] })
@@ -90,14 +128,37 @@ fn earnings(sale: Reservation, division: Division) -> List<Entry> {
 }
 
 fn lines_of(found: Standing, entries: [Entry], holders: Holders) -> List<Line> {
+  claim earned_in(result) == entries.sum(entry => entry.earned.units)
+  claim sum_up(result, found, entries)
+
   held_twice = units_held_twice(found, holders)
+  groups = entries.group_by(entry => (entry.broker, entry.unit))
+  proof sum_by_groups(
+    entries,
+    entry => (entry.broker, entry.unit),
+    groups,
+    entry => entry.earned.units,
+  )
   var lines = List<Line>()
-  for (broker, unit), group in entries.group_by(entry => (entry.broker, entry.unit)) {
+  for (broker, unit), group in groups {
+    invariant earned_in(lines)
+        + _rest.entry_list().sum(each => each.value.sum(entry => entry.earned.units))
+      == entries.sum(entry => entry.earned.units)
+    invariant every line in lines { sums_entries(line, found, entries) }
+    invariant every key, _ in groups {
+      _rest.has(key)
+        or come_to_nothing(key.0, key.1, entries)
+        or any line in lines { is_about(line, key.0, key.1, found) }
+    }
+
+    prove identical(group, entries.filter(entry => (entry.broker, entry.unit) == (broker, unit)))
     balance = Balance {
       earned: Total { fils: group.sum(entry => i128(entry.earned.units)) },
       paid: Total { fils: group.sum(entry => i128(entry.paid.units)) },
     }
 
+    prove balance.earned.fils == earned_by(broker, unit, entries)
+    prove balance.paid.fils == paid_to(broker, unit, entries)
     if balance.earned.fils == 0 and balance.paid.fils == 0 { continue }
 
     lines.push(Line {
@@ -125,16 +186,29 @@ fn units_held_twice(found: Standing, holders: Holders) -> Set<Name> {
 }
 
 fn accounts_of(take lines: List<Line>) -> List<Account> {
-  lines.sort_by(line => (line.broker[..], line.project[..], line.unit[..], line.buyers[0][..]))
-  var accounts = List<Account>()
-  for broker, own in lines.group_by(line => line.broker) {
-    balance = Balance {
-      earned: Total { fils: own.sum(line => line.balance.earned.fils) },
-      paid: Total { fils: own.sum(line => line.balance.paid.fils) },
-    }
+  claim result.sum(account => account.balance.earned.fils) == earned_in(old lines)
+  claim are_accounts_of(result, old lines)
 
-    accounts.push(Account { broker, balance, lines: own })
+  lines.sort_by(line => (line.broker[..], line.project[..], line.unit[..], line.buyers[0][..]))
+  groups = lines.group_by(line => line.broker)
+  proof sum_by_groups(lines, line => line.broker, groups, line => line.balance.earned.fils)
+  accounts = groups.map((broker, own) => Account { broker, balance: balance_of(own), lines: own })
+  prove every i, account in accounts {
+    account.broker == groups.entry_list()[i].key
+      and identical(account.lines, groups.entry_list()[i].value)
   }
 
+  prove every account in accounts {
+    identical(account.lines, lines.filter(line => line.broker == account.broker))
+  }
+
+  prove are_accounts_of(accounts, lines)
   accounts
+}
+
+fn balance_of(lines: [Line]) -> Balance {
+  Balance {
+    earned: Total { fils: lines.sum(line => line.balance.earned.fils) },
+    paid: Total { fils: lines.sum(line => line.balance.paid.fils) },
+  }
 }
