@@ -23,6 +23,7 @@ pub proof fn merged_records_act_as_one(
   }
 
   claim give_same_answer(found, alone)
+  claim if merged.policy.commission_percent is some(rate) { give_same_figures(found, alone, rate) }
 
   prove every each: Name { alone.buyers.has(each) == (each == record) }
 
@@ -373,6 +374,15 @@ pub spec fn outlasts(sale: Reservation, at: Time) -> Bool {
   sale.at.moment < at.moment and if sale.cancelled_at is some(ended) { at.moment < ended.moment }
 }
 
+// With a commission, no sale goes without one for want of a price.
+pub proof fn sales_have_prices(ledger: Ledger, found: Standing, buyer: Name, at: Time) {
+  require ledger.is_answer(found, buyer, at), ledger.policy.commission_percent is not none
+
+  claim every sale in found.reservations { sale.price is not none }
+
+  each_unit_is_sold_once(ledger, found, buyer, at)
+}
+
 // No broker is in a reservation twice. That its shares add up to 100% is a claim on `Credit`.
 pub proof fn nobody_is_paid_twice(ledger: Ledger, found: Standing, buyer: Name, at: Time) {
   require ledger.is_answer(found, buyer, at)
@@ -421,4 +431,18 @@ pub spec fn give_same_answer(first: Standing, second: Standing) -> Bool {
     and first.former == second.former
     and first.reservations == second.reservations
     and first.payouts == second.payouts
+}
+
+// All that a statement takes from one person in one project.
+pub spec fn give_same_figures(first: Standing, second: Standing, rate: Rate) -> Bool {
+  money_rules.total_commission([first], rate) == money_rules.total_commission([second], rate)
+    and money_rules.total_kept([first], rate) == money_rules.total_kept([second], rate)
+    and every broker: Name {
+      every unit: Name {
+        money_rules.earned(broker, unit, first.reservations, rate)
+            == money_rules.earned(broker, unit, second.reservations, rate)
+          and money_rules.paid(broker, unit, first.payouts)
+            == money_rules.paid(broker, unit, second.payouts)
+      }
+    }
 }

@@ -11,8 +11,9 @@ import time { epoch_day }
 import unicode
 import ./dubai { Day, Time }
 import ./events { Event, Name }
+import ./money_rules
 import ./people { Merge, People }
-import ./policy { Policy }
+import ./policy { Policy, Rate }
 import ./rules { Spot, Step, broker_in }
 import ./shares { Credit, Share }
 import ./standing { FormerBroker, Period, Reservation, Standing }
@@ -235,14 +236,27 @@ pub fn Ledger.standings(self, at: Time) -> List<Standing> {
 
 // Keeps the standings of the person who has this record, in the project that has this spelling.
 internal fn Ledger.narrow(self, edit standings: List<Standing>, buyer: Str?, project: Str?) {
-  if buyer is some(asked) {
-    standings.retain(found => found.buyers.any(record => record == asked))
+  claim identical(standings, (old standings).filter(found => @is_chosen(found, buyer, project)))
+
+  recorded = if project is some(asked) and Name.of(asked) is some(name) {
+    @recorded_spelling(name)
+  } else {
+    none
   }
 
-  if project is some(asked) {
-    recorded = Name.of(asked).map(name => @recorded_spelling(name))
-    standings.retain(found => found.project == recorded)
-  }
+  standings.retain(found => {
+    (buyer is none or found.buyers.any(record => record == buyer))
+      and (project is none or found.project == recorded)
+  })
+}
+
+pub spec fn Ledger.is_chosen(self, found: Standing, buyer: Str?, project: Str?) -> Bool {
+  (if buyer is some(asked) {
+    any record in found.buyers { record == asked }
+  })
+    and if project is some(asked) {
+      Name.of(asked) is some(name) and found.project == @recorded_spelling(name)
+    }
 }
 
 pub data NoCommission {}
@@ -255,6 +269,12 @@ pub NoCommission is Shown {
 // record `buyer`, or to a project by any of its spellings.
 pub fn Ledger.statement(self, at: Time, buyer: Str? = none, project: Str? = none) -> Statement
     fails NoCommission {
+  claim fails == (@policy.commission_percent is none)
+  claim if succeeds and @policy.commission_percent is some(percent) {
+    result.adds_up()
+      and result.follows(@standings(at).filter(found => @is_chosen(found, buyer, project)), percent)
+  }
+
   rate = @policy.commission_percent else fail NoCommission {}
   var standings = @standings(at)
   holders = statement.count_holders(standings)
