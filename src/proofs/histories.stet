@@ -110,8 +110,6 @@ proof fn one_list_of_reservations(
     earlier,
     policy,
   )
-  one_more_step(first, steps, policy)
-  one_more_step(second, steps, policy)
   if rules.is_sale(last, earlier) {
     end = first.size - 1
     one_division(first[end].credit.former, second[end].credit.former, earlier, last.at.day, policy)

@@ -132,7 +132,6 @@ proof fn reservations_grow(
   }
 
   fewer = standing.sales_before(steps[steps.size - 1], steps[..steps.size - 1], after)
-  one_more_step(after, steps, policy)
   reservations_grow(before, early, fewer, steps[..steps.size - 1], policy)
 }
 

@@ -214,6 +214,5 @@ proof fn holdings_ignore_repeat(steps: [Step], position: Int) {
   (earlier, fewer) = (steps[..steps.size - 1], steps.without(position))
   if position == earlier.size { return }
 
-  prove fewer[..fewer.size - 1] == earlier.without(position) and fewer.last() == steps.last()
   holdings_ignore_repeat(earlier, position)
 }

@@ -18,12 +18,6 @@ proof fn sales_are_earliest_entries(sales: [Reservation], steps: [Step], policy:
   sales_are_earliest_entries(fewer, earlier, policy)
   sales_are_recorded(fewer, earlier, policy)
   standing.held_units(fewer, earlier, policy)
-  one_more_step(sales, steps, policy)
-  prove every i, sale in fewer {
-    every step in steps {
-      if stood_at(sale, step.at) { stood_at(sales[i], step.at) }
-    }
-  }
 }
 
 proof fn sales_are_recorded(sales: [Reservation], steps: [Step], policy: Policy) {
@@ -46,7 +40,6 @@ proof fn sales_are_recorded(sales: [Reservation], steps: [Step], policy: Policy)
   last = steps.last() else return
   earlier = steps[..steps.size - 1]
   sales_are_recorded(standing.sales_before(last, earlier, sales), earlier, policy)
-  one_more_step(sales, steps, policy)
 }
 
 proof fn sales_take_turns(sales: [Reservation], steps: [Step], policy: Policy) {
@@ -65,7 +58,6 @@ proof fn sales_take_turns(sales: [Reservation], steps: [Step], policy: Policy) {
   sales_take_turns(fewer, earlier, policy)
   sales_are_recorded(fewer, earlier, policy)
   standing.held_units(fewer, earlier, policy)
-  one_more_step(sales, steps, policy)
 }
 
 proof fn cancellations_end_sales(sales: [Reservation], steps: [Step], policy: Policy) {
@@ -84,28 +76,5 @@ proof fn cancellations_end_sales(sales: [Reservation], steps: [Step], policy: Po
   fewer = standing.sales_before(last, earlier, sales)
   cancellations_end_sales(fewer, earlier, policy)
   sales_are_recorded(fewer, earlier, policy)
-  standing.held_units(fewer, earlier, policy)
-  one_more_step(sales, steps, policy)
-}
-
-// The last step adds at most one sale, and changes another only by cancelling it.
-proof fn one_more_step(sales: [Reservation], steps: [Step], policy: Policy) {
-  require standing.are_credited(sales, steps, policy), not steps.is_empty()
-
-  spec last = steps[steps.size - 1]
-  spec earlier = steps[..steps.size - 1]
-  spec fewer = standing.sales_before(last, earlier, sales)
-
-  claim standing.are_credited(fewer, earlier, policy)
-  claim sales.size == fewer.size + Int(rules.is_sale(last, earlier))
-  claim every i, sale in fewer {
-    sales[i]
-      == if last.action == :cancellation(sale.unit) and sale.cancelled_at is none {
-        Reservation { ..sale, cancelled_at: last.at }
-      } else {
-        sale
-      }
-  }
-
   standing.held_units(fewer, earlier, policy)
 }
