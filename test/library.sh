@@ -8,4 +8,5 @@ stet new caller tool empty
 cd caller
 stet add "$library" office/protection
 sed 's|^import protection |import office/protection |' "$library/example/demo.stet" > src/main.stet
-test "$(stet run)" = 'Palm Realty, through 2026-02-04'
+test "$(stet run)" = 'Palm Realty, through 2026-02-04
+Palm Realty is due 40000.00'
