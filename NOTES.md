@@ -44,7 +44,8 @@ Each has the answer that the program gives today.
   how long activities can keep protection going.
 - A qualifying activity that adds no days still counts toward a share after a lapse.
 - An activity from before the broker's registration earns nothing.
-- A broker who lapsed, or whom the buyer left, rejoins at the end of the line by a qualifying activity.
+- A broker who lapsed, or whom the buyer left, rejoins at the end of the line by a qualifying
+  activity.
 - A switch counts as the new broker's registration, and they keep a longer period if they had one.
   In a tie it isn't one of the registrations that count first.
 - A request for the broker who is already protected gives them `registration_days` from that day,
@@ -53,7 +54,8 @@ Each has the answer that the program gives today.
 - A former broker's percentage is for the moment asked about. It changes as others become former
   brokers or stop being owed, even in silence.
 - The protected broker is never also paid as a former one.
-- Shares are in hundredths of a percent. Odd hundredths go to the former brokers who are first by name.
+- Shares are in hundredths of a percent. Odd hundredths go to the former brokers who are first by
+  name.
 - A reservation neither ends nor extends protection.
 - A reservation of a unit of which the person has an uncancelled sale in that project, under any of
   their records, is a repeat. It shows only in the history, and its price counts for nothing, though

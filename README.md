@@ -1,7 +1,7 @@
 # Broker Client Protection
 
-Works out which property broker holds a buyer in a project, until when, and which former brokers are
-owed a share. It's a library, with a small command that drives it.
+Works out which property broker holds a buyer in a project, until when, which former brokers are
+owed a share, and what each broker is due. It's a library, with a small command that drives it.
 
 ## Running it
 `stet build` writes the command to tmp/main.
@@ -32,6 +32,7 @@ bad command or an unreadable file, and 3 if output was lost.
 | `activity_days` | Each qualifying activity, with the period that it earns |
 | `other_activities` | Optional. Activities that earn nothing. One that's in neither list is refused |
 | `former_share` | Optional. The `percent` that former brokers divide, and for how many `days_after_switch` and `days_after_lapse` |
+| `commission_percent` | Optional. The percentage of a sale's price that is its commission, above 0 and at most 100, with up to two decimals |
 | `brokers`, `projects` | Each optional. A list of names. Even if it's empty, an event is refused unless its broker or project is exactly one of them |
 
 Without those lists any name is accepted, so "Palm Realty" can renew its protection as "Palm Realty
@@ -47,12 +48,22 @@ seconds and an offset, as in `2026-03-01T10:30:00Z`.
 | `registration` | `project`, `broker` | Starts the broker's period, the first time only |
 | an activity, such as `viewing` | `project`, `broker` | If it qualifies and the broker has registered the buyer, extends or restarts their period |
 | `switch` | `project`, `broker` | Gives protection to that broker, at the buyer's request, or renews it if they have it |
-| `reservation` | `project`, `unit` | Is credited to the protected broker, or else is a direct sale. Entering it again changes nothing |
+| `reservation` | `project`, `unit`, and `price` if the policy has a commission | Is credited to the protected broker, or else is a direct sale. Entering it again changes nothing, until it's cancelled |
+| `cancellation` | `project`, `unit` | Ends the person's sale of that unit, so nobody earns from it. Their next reservation of it is a new sale |
+| `payout` | `project`, `unit`, `broker`, `amount` | Records money paid to the broker for the person's unit or, with a leading minus, recovered |
 | `same_person` | `same_as` | Combines two buyers' records, in every project |
 
+Money is in dirhams, under a trillion, and is written as digits with up to two decimals, as in
+`1500000` or `5000.50`. A price is above zero.
+
+**A duplicate under a second record needs a merge, not a cancellation.** If one person's reservation
+was entered under two records, add a `same_person` row, and the later entry becomes a repeat. A
+cancellation applies to all of a person's records, so once they're merged it would end the real sale.
+
 A record that's only in `same_person` rows may be mistyped, so the command writes one warning for it
-on standard error, with its first line. That goes by the whole sheet, whatever the options, and
-changes neither the answer nor the exit code. Buyers are compared exactly, and other typing slips in
+on standard error, with its first line. It also warns of a cancellation whose person has no earlier
+reservation of that unit. Warnings go by the whole sheet and all its merges, whatever the options, and
+change neither the answer nor the exit code. Buyers are compared exactly, and other typing slips in
 a buyer aren't caught: a reservation under "b-101" for "B-101" is a direct sale.
 
 Brokers whose periods are running stand in line, in the order in which they arrived. The first is
@@ -60,20 +71,45 @@ protected and the rest are contesting. After enough silence a period lapses, and
 takes over. Periods end at midnight in Dubai, so 30 days from January 1 lasts through January 31.
 [NOTES.md](NOTES.md) has the finer rules, and the open questions.
 
+## The statement
+`--statement` prints, in place of the list, what each broker has earned, has been paid and is due as
+of `--at`. It exits with 1 if the policy has no `commission_percent`, and with 2 if it's given with
+`--history`. Here Dune Homes was paid for a sale that a later merge gave to Palm Realty.
+
+    Statement as of 2026-02-28 23:59:59, Dubai time, in AED
+
+    Dune Homes: earned 0.00, paid 60000.00, due -60000.00
+      Marina Gate, unit 1204, B-101 + B-207: earned 0.00, paid 60000.00, due -60000.00
+
+    Palm Realty: earned 60000.00, paid 0.00, due 60000.00
+      Marina Gate, unit 1204, B-101 + B-207: earned 60000.00, paid 0.00, due 60000.00
+
+    Commission: 60000.00, of which the developer keeps 0.00
+
+A broker has a line for each project, unit and person where earned or paid isn't zero. The order is by
+broker, project, unit and the person's first record, each as text. The last line gives the commission
+on the uncancelled sales. `--buyer` and `--project` narrow the statement and its totals.
+
+A line ends `, CHECK: another person also holds this unit` if its person and another both have an
+uncancelled sale of that unit, even if `--buyer` hides the other. Both sales count until they're
+merged or one is cancelled.
+
 ## The library
 Add this folder to a project with `stet add DIR office/protection`, and `import office/protection`,
 which has the types in [protection.stet](protection.stet).
 
-Make a `Ledger` ([src/ledger.stet](src/ledger.stet)) from a `Policy`, give it events with `record` and
-`merge`, and ask for `standing(buyer, project, at)` or `standings(at)`. A `Standing`
-([src/standing.stet](src/standing.stet)) has all that the command reports. The library reads no files
-and no clock. [example/demo.stet](example/demo.stet) is a whole program that uses it.
+Make a `Ledger` ([src/ledger.stet](src/ledger.stet)) from a `Policy`, give it events with `record`
+and `merge`, and ask for `standing(buyer, project, at)` or `standings(at)`. A `Standing`
+([src/standing.stet](src/standing.stet)) has all that the command lists. `statement(at)` gives a
+`Statement` ([src/statement.stet](src/statement.stet)), and takes an optional `buyer` and `project`.
+The library reads no files and no clock. [example/demo.stet](example/demo.stet) is a whole program
+that uses it.
 
 ## What's proved
 These are proved of what `Ledger.standing` and `Ledger.standings` return, for any policy, any events
 and merges in any order, and any moment. "The answer" is who is protected and contesting and until
-when, what each former broker would get at that moment and until when they have a share, and each
-reservation with its shares.
+when, what each former broker would get at that moment and until when they have a share, each
+sale with its price, its shares and any cancellation, and the payouts.
 
 - **The answer is the one that the rules give** for that person's events in that project up to that
   moment, in order of time, with registrations first in a tie. [src/rules.stet](src/rules.stet)
@@ -87,40 +123,53 @@ reservation with its shares.
   another broker or a merge brings in another record.
 - **The buyer gets the broker whom they ask for** for `registration_days`, unless they ask for
   another, whatever a merge brings in.
-- **A person's reservation of a unit is credited exactly once,** to the broker who was protected at
-  its earliest entry, or to no broker if none was. Later events don't change that, unless a merge
-  brings in another record.
-- **Its shares add up to exactly 100%,** none is negative, and no broker is in it twice.
-- **With the office's lists, nobody outside them is protected, contesting or paid,** and nobody at
-  all is in a project that they leave out.
-- **Merged records give the answer that one record would have.** A person is exactly the records that
-  the merges found by then connect.
+- **No cancellation or payout changes who is protected,** contesting or owed a share, or until when.
+- **A person has at most one uncancelled sale of a unit.** A sale has the price of its earliest entry,
+  and is credited to the broker who was protected then, or to no broker if none was. Later events can
+  cancel it but change nothing else about it, unless a merge brings in another record.
+- **No sale outlasts a cancellation** of that person's unit, and nothing else ends one.
+- **A sale's shares add up to exactly 100%,** none is negative, and no broker is in it twice.
+- **With the office's lists, nobody outside them is protected, contesting or in a sale's shares,** and
+  nobody at all is in a project that they leave out. A payout outside them is refused.
+- **Merged records give the answer, and the figures, that one record would have.** A person is exactly
+  the records that the merges found by then connect.
 - **A broker or a project has one spelling.** An event of any kind is refused if it would add a
-  second. The only other reasons are an unlisted activity, broker or project and the end of the
-  calendar, and a refused event changes nothing. `Ledger.standing` finds a project by any spelling,
-  and answers under the recorded one.
+  second. The only other reasons are an unlisted activity, broker or project, a missing price under a
+  commission and the end of the calendar, and a refused event changes nothing. `Ledger.standing` finds
+  a project by any spelling, and answers under the recorded one.
 - **A day ends at midnight in Dubai.**
+
+These are proved of what `Ledger.statement` returns, narrowed or not.
+
+- **What the brokers earn and the developer keeps adds up to exactly the commission** on the
+  uncancelled sales, to the fils.
+- **Each line's earned and paid are those that the rules give** for that broker, unit and person, with
+  the rounding in [src/money_rules.stet](src/money_rules.stet). There's a line just where one of them
+  isn't zero, and a broker's totals are the sums of their lines.
+- **No part of a commission is negative,** and a commission is never more than its price.
 
 The proofs take the names and events as they're given. A broker or a project under two names that
 don't count as one spelling is two, and so is a unit under any two names. A registration at the very
-moment of a broker's first switch counts as their first, and not as registering again.
-"Kept" and "later events" compare two moments in one ledger. An event that's recorded late, for an
-earlier moment, can change what the answer was then. Most of these claims are in
-[src/guarantees.stet](src/guarantees.stet) and [src/ledger.stet](src/ledger.stet). They cover the calls
-that return, and don't rule out a panic.
+moment of a broker's first switch counts as their first, and not as registering again. "Kept" and
+"later events" compare two moments in one ledger. An event that's recorded late, for an earlier
+moment, can change what the answer was then. Most of these claims are in
+[src/guarantees.stet](src/guarantees.stet) and [src/ledger.stet](src/ledger.stet). They cover the
+calls that return, and don't rule out a panic.
 
 ## What's only tested
-The proofs start at `Ledger.record` and `Ledger.merge`, and stop at a `Standing`.
+The proofs start at `Ledger.record` and `Ledger.merge`, and stop at a `Standing` or a `Statement`.
 
 - **Reading the sheet and printing the summary** are compared with an independent day-by-day model,
   which also checks the rules themselves and the order of the list. The printed shares are read back
   and added up, and every percentage from 0 to 100 is tried.
+- **The statement's order, its CHECK marks, that no line is in it twice, working out what's due and
+  the wording** are compared with that model too, as is narrowing by another spelling of a project.
 - **Which names count as two spellings of one** is tried with every invisible character and every
   letter's other case, and with examples of spaces and accents.
-- **The warnings about merges** are compared with those expected of generated sheets.
+- **The warnings** are compared with those expected of generated sheets.
 - **Examples** cover which activities a policy lists, how near the calendar's end an event may be,
-  reading the policy and its lists, reading and printing times, the command's options and exit codes,
-  and a standing's `history` with its order and wording. An event whose outcome is "no change" is
-  proved to have changed nothing, but listing the outcomes is only tested.
+  reading the policy and its lists, reading and printing times and money, the command's options and
+  exit codes, and a standing's `history` with its order and wording. An event whose outcome is "no
+  change" is proved to have changed nothing, but listing the outcomes is only tested.
 
-**Checked at run time:** that names and policies are valid, and that dates fit the calendar.
+**Checked at run time:** that names, amounts and policies are valid, and that dates fit the calendar.
