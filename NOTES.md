@@ -3,12 +3,12 @@
 ## Open questions for the owner
 Each has the answer that the program gives today.
 
-1. **What should happen when the commission changes?** One `commission_percent` covers all dates, so
-   a new one reprices every earlier sale, and brokers who were paid in full show as owed or overpaid.
-   The alternative is a percentage for each range of dates.
-2. **Should a unit that two people hold be flagged when no broker has a line for it?** It isn't. CHECK
-   goes on a broker's line, so two direct sales of one unit both count in the last line, unmarked.
-   The alternative is a warning.
+1. **Should a unit that's reserved again after a cancellation earn `sale_days`?** It doesn't, though
+   it's a new sale and earns its commission. Without the cancellation that row would be a repeat, which
+   earns no days, so giving it days would let a cancellation change who is protected, against rule 9.
+   A broker could also keep a buyer forever by cancelling and reserving one unit. The price is that a
+   broker who really sells that unit again gets no days, even if the first sale was direct or another
+   broker's. The alternative is to relax rule 9.
 
 ## Rules that must always hold
 1. A buyer has at most one protected broker per project at any moment.
@@ -23,6 +23,8 @@ Each has the answer that the program gives today.
 8. What the brokers earn and the developer keeps adds up to exactly the commission on the uncancelled
    sales, to the fils.
 9. No cancellation or payout changes who is protected, or until when.
+10. A sale gives days only to the broker who is credited with it, and never shortens anyone's period.
+11. Without `sale_days`, no reservation changes who is protected, or until when.
 
 ## Other rules
 - A merge can change who is credited with an earlier reservation, since the records are replayed as
@@ -56,12 +58,18 @@ Each has the answer that the program gives today.
 - The protected broker is never also paid as a former one.
 - Shares are in hundredths of a percent. Odd hundredths go to the former brokers who are first by
   name.
-- A reservation neither ends nor extends protection.
+- With `sale_days`, a sale protects the credited broker for that many days from its own day, unless
+  their period is longer. That's only for that person in that project, and only for the person's first
+  reservation of the unit, under any of their records. A direct sale earns nobody any days.
+- A sale isn't a qualifying activity. A broker who had one keeps it, so their share after a lapse is
+  counted from the end of the longer period.
+- A broker keeps a sale's days if it's cancelled. A merge that changes who is credited moves the days
+  too, and one that makes the sale a repeat takes them away.
 - A reservation of a unit of which the person has an uncancelled sale in that project, under any of
   their records, is a repeat. It shows only in the history, and its price counts for nothing, though
   it needs one like any other. Units are compared exactly. Two people who reserve one unit are two
   sales.
-- A cancellation ends the person's sale of that unit, and nobody earns anything from that sale. Their
+- A cancellation ends the person's sale of that unit, and nobody earns any money from that sale. Their
   next reservation of it is a new sale, at its own price, credited to whoever is protected then. With
   no sale to end, a cancellation changes nothing.
 - A cancellation and a reservation at one moment count in the order of their rows, so a new sale's row
@@ -88,7 +96,7 @@ Each has the answer that the program gives today.
   recorded one. Text that isn't a name, such as one with outer spaces, finds nothing.
 - A policy's `brokers` or `projects` may repeat a name, and `null` is the same as no list. If a list
   has two spellings of one name, a sheet can still use only one of them.
-- A `commission_percent` of `null` is the same as none.
+- A `commission_percent` or a `sale_days` of `null` is the same as none.
 - One bad row fails the whole sheet. So does an event whose periods could run past the year 9999.
 - Warnings come in the order of their lines, and only for a sheet that's accepted.
 - Extra columns are ignored, and so are cells that a row doesn't use, apart from `same_as`.
