@@ -92,7 +92,11 @@ on the uncancelled sales. `--buyer` and `--project` narrow the statement and its
 
 A line ends `, CHECK: another person also holds this unit` if its person and another both have an
 uncancelled sale of that unit, even if `--buyer` hides the other. Both sales count until they're
-merged or one is cancelled.
+merged or one is cancelled. CHECK goes only on a broker's line, so **two direct sales of one unit may
+go unmarked,** and both count in the last line.
+
+**Changing `commission_percent` reprices earlier sales,** since one percentage covers all dates.
+Brokers who were paid in full then show as owed or overpaid.
 
 ## The library
 Add this folder to a project with `stet add DIR office/protection`, and `import office/protection`,
