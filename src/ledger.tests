@@ -315,6 +315,12 @@ test "the last event that's accepted still has room for its period and its share
   expect former.map(each => "{each.broker} {each.expires}") == ["dune 9999-12-{24 + after_lapse}"]
 }
 
+test "a sale's period and its share have to fit the calendar too" {
+  var ledger = Ledger.new(Policy { ..terms, sale_days: 90 })
+  expect ledger.add("9999-08-04 00:00", "ann", :reservation("7", none)) fails :past_the_calendar
+  expect ledger.add("9999-08-03 23:59", "ann", :reservation("7", none)) succeeds
+}
+
 test "a merge shows who came first, from the moment that it's found" {
   var ledger = Ledger.new(terms)
   ledger.add("2026-01-01 10:00", "ann", :registration("palm"))

@@ -22,6 +22,8 @@ pub data Policy {
   projects: List<Name>? = none,
   // With this, each reservation needs a price. Without it, there's no statement of account.
   commission_percent: Rate? = none,
+  // The period that a sale earns for the credited broker. Without this, it earns none.
+  sale_days: Days? = none,
 }
   where not other_activities.any(kind => activity_days.has(kind)),
     "an activity can't be in both activity_days and other_activities",
@@ -57,6 +59,7 @@ pub fn Policy.allows_project(self, name: Name) -> Bool { @projects?.has(name) el
 pub fn Policy.longest_reach(self) -> Int {
   var longest_period = @registration_days
   for _, days in @activity_days { longest_period = max(longest_period, days) }
+  if @sale_days is some(days) { longest_period = max(longest_period, days) }
 
   terms = @former_share else return longest_period
   longest_period + max(terms.days_after_switch, terms.days_after_lapse)

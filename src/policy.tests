@@ -27,6 +27,18 @@ test "a commission is above 0% and at most 100%, with up to two decimals" {
     .contains("commission_percent")
 }
 
+test "sale_days is optional, and is checked like the other periods" {
+  with_days = `{"registration_days": 30, "activity_days": {}, "sale_days": D}`
+  expect Policy.from_json(with_days.replace("D", "90")).sale_days == 90
+  expect Policy.from_json(with_days.replace("D", "0")).sale_days == 0
+  expect Policy.from_json(with_days.replace("D", "null")).sale_days is none
+
+  bad = each("-1", "1.5", `"90"`, "true", "99999999999999999999")
+  expect refusal(with_days.replace("D", bad))
+    == refusal(`{"registration_days": D, "activity_days": {}}`.replace("D", bad))
+      .replace("registration_days", "sale_days")
+}
+
 test "a policy that is wrong or unclear is refused" {
   expect refusal(`{"registration_days": -1, "activity_days": {}}`).contains("registration_days")
   expect refusal(`{"registration_days": 30}`).contains("activity_days")
