@@ -50,6 +50,8 @@ pub type Contest {
   registered: Set<Name> = Set(),
   // The units of which the buyer has an uncancelled sale.
   reserved: Set<Name> = Set(),
+  // The units of which a sale was ever cancelled. None is removed, or it could earn days again.
+  cancelled: Set<Name> = Set(),
   // For each former broker, the last day on which a reservation owes them a share.
   pub readonly share_days: Map<Name, Day> = Map(),
 }
@@ -205,10 +207,14 @@ pub fn Contest.apply(edit self, action: Action, policy: Policy) -> Outcome {
       and after.last_day >= @today + policy.registration_days
   }
 
-  // A reservation is credited to whoever is protected, and a repeat to nobody. Neither changes
-  // where the brokers stand.
+  // A reservation is credited to whoever is protected, and a repeat to nobody. Neither changes the
+  // line, but for the protected broker's date.
   claim if action is :reservation(unit, _) {
-    identical(self, Contest { ..old self, reserved: @reserved })
+    identical(self, Contest { ..old self, reserved: @reserved, line: @line })
+      and @line.size == (old @line).size
+      and (every i, was in old @line {
+        @line[i] == if i == 0 { Place { ..was, last_day: @line[0].last_day } } else { was }
+      })
       and if (old @reserved).has(unit) {
         result is :no_effect(:already_reserved)
       } else {
@@ -218,21 +224,21 @@ pub fn Contest.apply(edit self, action: Action, policy: Policy) -> Outcome {
       }
   }
 
-  // Nor does a cancellation, which ends a sale if there's one to end.
+  // A cancellation ends a sale if there's one to end, and moves no broker.
   claim if action is :cancellation(unit) {
-    identical(self, Contest { ..old self, reserved: @reserved })
+    identical(self, Contest { ..old self, reserved: @reserved, cancelled: @cancelled })
       and (result is :cancelled) == (old @reserved).has(unit)
   }
 
   claim if action is :payout(_) { identical(self, old self) }
 
   // Unless the buyer asks for someone else, the protected broker stays protected, and only their
-  // own qualifying activity or the buyer's request for them moves their date.
+  // own qualifying activity, a sale or the buyer's request for them moves their date.
   claim if (old self).holder() is some(before) and not asks_to_leave(before.broker, action) {
     @holder() is some(after)
       and after.broker == before.broker
       and after.last_day
-        == max(before.last_day, @today + days_earned(before.broker, action, policy))
+        == max(before.last_day, @today + (old self).days_earned(before.broker, action, policy))
   }
 
   match action {
@@ -253,13 +259,17 @@ spec fn asks_to_leave(broker: Name, action: Action) -> Bool {
 }
 
 // The period that `action` earns for `broker`, who is already protected, or 0 if it earns none.
-spec fn days_earned(broker: Name, action: Action, policy: Policy) -> Int {
+spec fn Contest.days_earned(self, broker: Name, action: Action, policy: Policy) -> Int {
   match action {
     :activity(by, kind) if by == broker => policy.activity_days.get(kind) else 0
     :switch(to) if to == broker => policy.registration_days
+    :reservation(unit, _) if not @has_reserved(unit) => policy.sale_days else 0
     else => 0
   }
 }
+
+// True if the buyer has ever reserved this unit.
+fn Contest.has_reserved(self, unit: Name) -> Bool { @reserved.has(unit) or @cancelled.has(unit) }
 
 fn Contest.register(edit self, broker: Name, days: Days) -> Outcome {
   if @registered.has(broker) { return :no_effect(:already_registered) }
@@ -334,16 +344,27 @@ fn Contest.renew_holder(edit self, days: Days) -> Outcome {
   :extended(last_day)
 }
 
+// Only the first sale of a unit earns days. A later one would be a repeat but for a cancellation,
+// which mustn't change who is protected.
 fn Contest.reserve(edit self, unit: Name, policy: Policy) -> Outcome {
   if @reserved.has(unit) { return :no_effect(:already_reserved) }
 
   credit = @credit(policy)
+  if policy.sale_days is some(days) and not @has_reserved(unit) { @reward_sale(days) }
   @reserved.add(unit)
   :credited(credit)
 }
 
+// A sale earns the protected broker days, but isn't a qualifying activity.
+fn Contest.reward_sale(edit self, days: Days) {
+  if not @line.is_empty() { @line[0].last_day = max(@line[0].last_day, @today + days) }
+}
+
 fn Contest.cancel(edit self, unit: Name) -> Outcome {
-  if @reserved.swap_remove(unit) { :cancelled } else { :no_effect(:no_sale_to_cancel) }
+  if not @reserved.swap_remove(unit) { return :no_effect(:no_sale_to_cancel) }
+
+  @cancelled.add(unit)
+  :cancelled
 }
 
 fn Contest.outcome_at(self, position: Size, if_first: Outcome) -> Outcome {

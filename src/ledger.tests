@@ -118,6 +118,46 @@ test "with a commission, a reservation needs a price, and a repeat's counts for 
     == [100, 300]
 }
 
+test "a sale protects its broker from its own day, and never shortens their period" {
+  (days, expires) = each((0, "01-31"), (11, "01-31"), (12, "02-01"), (90, "04-20"))
+  var ledger = Ledger.new(Policy { ..terms, sale_days: days })
+  ledger.add("2026-01-01 10:00", "ann", :registration("palm"))
+  ledger.add("2026-01-01 10:00", "bo", :registration("palm"))
+  ledger.add("2026-01-20 23:59", "ann", :reservation("7", none))
+  ledger.add("2026-01-20 23:59", "ann", :reservation("8", none))
+  expect ledger.protected("2026-01-21 10:00", "ann") == "palm 2026-{expires}"
+  expect ledger.protected("2026-01-21 10:00", "bo") == "palm 2026-01-31"
+}
+
+test "a cancellation takes no days away, and doesn't let its unit earn them again" {
+  var ledger = Ledger.new(Policy { ..terms, sale_days: 90 })
+  ledger.add("2026-01-01 10:00", "ann", :registration("palm"))
+  ledger.add("2026-01-20 10:00", "ann", :reservation("7", none))
+  is_cancelled = each(false, true)
+  if is_cancelled { ledger.add("2026-01-25 10:00", "ann", :cancellation("7")) }
+  ledger.add("2026-04-01 10:00", "ann", :reservation("7", none))
+  expect ledger.protected("2026-04-01 10:00", "ann") == "palm 2026-04-20"
+  expect ledger.standing("ann", "Marina", when("2026-04-01 10:00")).reservations.size
+    == 1 + Int(is_cancelled)
+}
+
+test "a unit that was first sold directly earns no days when a broker sells it again" {
+  var ledger = Ledger.new(Policy { ..terms, sale_days: 90 })
+  ledger.add("2026-01-01 10:00", "ann", :reservation("7", none))
+  ledger.add("2026-01-02 10:00", "ann", :cancellation("7"))
+  ledger.add("2026-01-03 10:00", "ann", :registration("palm"))
+  ledger.add("2026-01-04 10:00", "ann", :reservation("7", none))
+  expect ledger.protected("2026-01-04 10:00", "ann") == "palm 2026-02-02"
+}
+
+test "a cancellation with no sale to end doesn't cost the first sale its days" {
+  var ledger = Ledger.new(Policy { ..terms, sale_days: 90 })
+  ledger.add("2026-01-01 10:00", "ann", :registration("palm"))
+  ledger.add("2026-01-02 10:00", "ann", :cancellation("7"))
+  ledger.add("2026-01-20 10:00", "ann", :reservation("7", none))
+  expect ledger.protected("2026-01-20 10:00", "ann") == "palm 2026-04-20"
+}
+
 test "there's no statement without a commission" {
   expect Ledger.new(terms).statement(when("2026-01-01 10:00")) fails NoCommission {}
 }
@@ -318,7 +358,17 @@ test "the last event that's accepted still has room for its period and its share
 test "a sale's period and its share have to fit the calendar too" {
   var ledger = Ledger.new(Policy { ..terms, sale_days: 90 })
   expect ledger.add("9999-08-04 00:00", "ann", :reservation("7", none)) fails :past_the_calendar
-  expect ledger.add("9999-08-03 23:59", "ann", :reservation("7", none)) succeeds
+  for action in [
+    Action.registration("palm"),
+    :activity("palm", "viewing"),
+    :reservation("7", none),
+  ] {
+    ledger.add("9999-08-03 23:59", "ann", action)
+  }
+
+  expect ledger.protected("9999-11-01 23:59", "ann") == "palm 9999-11-01"
+  former = ledger.standing("ann", "Marina", when("9999-11-02 00:00")).former
+  expect former.map(each => "{each.broker} {each.expires}") == ["palm 9999-11-16"]
 }
 
 test "a merge shows who came first, from the moment that it's found" {

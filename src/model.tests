@@ -46,6 +46,7 @@ data Terms {
   after_switch: Short,
   after_lapse: Short,
   commission: Rate,
+  sale: Short?,
 }
 
 const pool = 2501  // in hundredths of a percent, and odd so that it doesn't divide evenly
@@ -106,6 +107,12 @@ fn Model.take_step(edit self, step: Step) {
   @rows[step.broker] = row
 }
 
+fn Model.give_sale_days(edit self, day: Int) {
+  if @terms.sale is some(days) and @line().first() is some(seller) {
+    @rows[seller].last_day = max(@rows[seller].last_day, day + days)
+  }
+}
+
 fn Model.leave(edit self, broker: Int) {
   @rows[broker] = Row { is_registered: true, owed_through: @rows[broker].owed_through }
 }
@@ -162,6 +169,7 @@ fn walk(steps: [Step], terms: Terms, today: Int) -> (Model, List<Sale>) {
         held = sales.find_where(sale => sale.unit == step.unit and sale.cancellation is none)
         if step.kind is :cancellation and held is some(i) { sales[i].cancellation = step }
         if step.kind is :reservation and held is none {
+          if not sales.any(sale => sale.unit == step.unit) { model.give_sale_days(day) }
           sales.push(Sale {
             unit: step.unit,
             price: step.price,
@@ -292,6 +300,7 @@ fn policy_of(terms: Terms) -> Policy {
       days_after_lapse: terms.after_lapse,
     },
     commission_percent: Percent.units(terms.commission),
+    sale_days: terms.sale,
   }
 }
 
@@ -540,6 +549,7 @@ test "the ledger agrees with the model on busy histories" {
     after_switch: rng.below(7),
     after_lapse: rng.below(7),
     commission: 1 + rng.below(10_000),
+    sale: if each(false, true) { rng.below(7) } else { none },
   }
 
   // With few units, they're often cancelled and sold again.

@@ -67,8 +67,9 @@ pub spec fn line_at_end(steps: [Step], policy: Policy) -> [Spot] {
   last = steps.last() else return []
   earlier = steps[..steps.size - 1]
   is_registered = broker_in(last.action) is some(broker) and has_registered(broker, earlier)
+  was_reserved = last.action is :reservation(unit, _) and has_reserved(unit, earlier)
   before = still_running(last.at.day, line_at_end(earlier, policy))
-  line_after(last.action, last.at.day, before, is_registered, policy)
+  line_after(last.action, last.at.day, before, is_registered, was_reserved, policy)
 }
 
 pub spec fn holder_on(day: Int, steps: [Step], policy: Policy) -> Name? {
@@ -82,12 +83,14 @@ pub spec fn still_running(day: Int, line: [Spot]) -> [Spot] {
 // Who heads `line` on `day`, if nothing more happens.
 pub spec fn protected_on(day: Int, line: [Spot]) -> Spot? { still_running(day, line).first() }
 
-// `is_registered` says whether the action's broker had registered the buyer before.
+// `is_registered` says whether the action's broker had registered the buyer before, and
+// `was_reserved` whether the buyer had reserved its unit before, even if that was cancelled.
 pub spec fn line_after(
   action: Action,
   day: Int,
   line: [Spot],
   is_registered: Bool,
+  was_reserved: Bool,
   policy: Policy,
 ) -> [Spot] {
   match action {
@@ -99,6 +102,10 @@ pub spec fn line_after(
       after_activity(broker, day + days, line)
     }
     :switch(broker) => after_switch(broker, day + policy.registration_days, line)
+    :reservation(_, _) if not was_reserved => {
+      days = policy.sale_days else return line
+      after_sale(day + days, line)
+    }
     else => line
   }
 }
@@ -119,6 +126,11 @@ pub spec fn after_switch(broker: Name, last_day: Int, line: [Spot]) -> [Spot] {
 
   displaced = line.first()?.broker
   [chosen] + line.filter(spot => spot.broker != broker and spot.broker != displaced)
+}
+
+pub spec fn after_sale(last_day: Int, line: [Spot]) -> [Spot] {
+  credited = line.first() else return line
+  line.with_item_at(0, Spot { ..credited, last_day: max(last_day, credited.last_day) })
 }
 
 // True if these are what former brokers get of a reservation on `day`.
@@ -195,6 +207,10 @@ pub spec fn has_registered(broker: Name, steps: [Step]) -> Bool {
 
 pub spec fn registers(broker: Name, action: Action) -> Bool {
   action == :registration(broker) or action == :switch(broker)
+}
+
+pub spec fn has_reserved(unit: Name, steps: [Step]) -> Bool {
+  steps.any(step => reserves(unit, step.action))
 }
 
 // True if the person has an uncancelled sale of `unit`.

@@ -9,6 +9,7 @@ pub spec fn Contest.follows(self, steps: [Step], policy: Policy) -> Bool {
       @registered.has(broker) == rules.has_registered(broker, steps)
     })
     and (every unit: Name { @reserved.has(unit) == rules.holds(unit, steps) })
+    and (every unit: Name { @has_reserved(unit) == rules.has_reserved(unit, steps) })
     and every broker: Name {
       every day: Int {
         owes(@share_days, broker, day) == rules.has_share(broker, day, @today, steps, policy)
@@ -28,6 +29,7 @@ pub spec fn Contest.is_after_silence(self, before: Contest, policy: Policy) -> B
     and spots_of(@line) == rules.still_running(@today, spots_of(before.line))
     and identical(@registered, before.registered)
     and identical(@reserved, before.reserved)
+    and identical(@cancelled, before.cancelled)
     and every broker: Name {
       every day: Int {
         owes(@share_days, broker, day)
@@ -41,9 +43,16 @@ pub spec fn Contest.is_after_silence(self, before: Contest, policy: Policy) -> B
 pub spec fn Contest.is_after(self, before: Contest, action: Action, policy: Policy) -> Bool {
   opaque
   is_registered = rules.broker_in(action) is some(broker) and before.registered.has(broker)
+  was_reserved = action is :reservation(unit, _) and before.has_reserved(unit)
   @today == before.today
-    and spots_of(@line)
-      == rules.line_after(action, @today, spots_of(before.line), is_registered, policy)
+    and spots_of(@line) == rules.line_after(
+      action,
+      @today,
+      spots_of(before.line),
+      is_registered,
+      was_reserved,
+      policy,
+    )
     and (every broker: Name {
       every day: Int {
         owes(@share_days, broker, day)
@@ -53,6 +62,7 @@ pub spec fn Contest.is_after(self, before: Contest, action: Action, policy: Poli
     })
     and (every unit: Name {
       @reserved.has(unit) == rules.holds_after(unit, action, before.reserved.has(unit))
+        and @has_reserved(unit) == (before.has_reserved(unit) or rules.reserves(unit, action))
     })
     and every broker: Name {
       @registered.has(broker) == (before.registered.has(broker) or rules.registers(broker, action))
