@@ -29,7 +29,7 @@ pub type Outcome =
   | already_covered(last_day: Day)  // an activity that adds no days, but counts toward a share
   | waiting(behind: Name, last_day: Day)
   | switched(from: Name, last_day: Day)
-  | credited(Credit)
+  | credited(Credit, extended_through: Day?)  // a sale, with its broker's last day if it added any
   | cancelled
   | recorded  // a payout
   | no_effect(Reason)
@@ -218,9 +218,10 @@ pub fn Contest.apply(edit self, action: Action, policy: Policy) -> Outcome {
       and if (old @reserved).has(unit) {
         result is :no_effect(:already_reserved)
       } else {
-        result is :credited(credit)
+        result is :credited(credit, extended_through)
           and credit.broker == (old self).holder()?.broker
           and credit == (old self).credit(policy)
+          and extended_through == if @line == old @line { none } else { @holder()?.last_day }
       }
   }
 
@@ -350,14 +351,22 @@ fn Contest.reserve(edit self, unit: Name, policy: Policy) -> Outcome {
   if @reserved.has(unit) { return :no_effect(:already_reserved) }
 
   credit = @credit(policy)
-  if policy.sale_days is some(days) and not @has_reserved(unit) { @reward_sale(days) }
+  extended_through = if policy.sale_days is some(days) and not @has_reserved(unit) {
+    @reward_sale(days)
+  } else {
+    none
+  }
+
   @reserved.add(unit)
-  :credited(credit)
+  :credited(credit, extended_through)
 }
 
-// A sale earns the protected broker days, but isn't a qualifying activity.
-fn Contest.reward_sale(edit self, days: Days) {
-  if not @line.is_empty() { @line[0].last_day = max(@line[0].last_day, @today + days) }
+// A sale isn't a qualifying activity. Returns the protected broker's last day, if it has moved.
+fn Contest.reward_sale(edit self, days: Days) -> Day? {
+  if @line.is_empty() or @today + days <= @line[0].last_day { return none }
+
+  @line[0].last_day = @today + days
+  @line[0].last_day
 }
 
 fn Contest.cancel(edit self, unit: Name) -> Outcome {

@@ -20,7 +20,7 @@ fn Contest.holder_on(self, day: Day) -> (Text, Int)? {
 // Who would get what for a reservation on `day`, if nothing more happened.
 fn Contest.credit_on(self, day: Day) -> Text {
   var later = copy self
-  :credited(credit) = later.on(day, :reservation("1204", none)) else return "not credited"
+  :credited(credit, _) = later.on(day, :reservation("1204", none)) else return "not credited"
   former = credit.former.map(share => ", {share.broker} {share.percent}").join("")
   "{credit.broker else "direct"} {credit.percent}{former}"
 }

@@ -646,6 +646,55 @@ test "a statement needs a commission, and has no history" with scenarios {
   })
 }
 
+test "the history says how long a sale protects its broker" with scenarios {
+  with_example(() => {
+    add_to_policy(`"sale_days": 90`)
+    rows = """
+      2026-01-05 10:00,registration,B-101,Marina Gate,Palm Realty,,,,
+      2026-01-30 14:00,reservation,B-101,Marina Gate,,1204,,1500000,
+      2026-02-10 11:00,reservation,B-101,Marina Gate,,1205,,1800000,
+      """
+    expect run_with_money(rows, "--at 2026-02-28 --history") == printing("""
+      As of 2026-02-28 23:59:59, Dubai time
+
+      B-101 in Marina Gate
+        Protected: Palm Realty, through 2026-05-11
+        Reserved: unit 1204 on 2026-01-30 14:00, 100% to Palm Realty
+        Reserved: unit 1205 on 2026-02-10 11:00, 100% to Palm Realty
+        History:
+          2026-01-05 10:00  registration by Palm Realty: protected through 2026-02-04
+          2026-01-30 14:00  reservation of unit 1204: 100% to Palm Realty; Palm Realty is protected through 2026-04-30
+          2026-02-10 11:00  reservation of unit 1205: 100% to Palm Realty; Palm Realty is protected through 2026-05-11
+      """)
+  })
+}
+
+test "former and contesting brokers get no days from a sale" with scenarios {
+  with_example(() => {
+    add_to_policy(`"sale_days": 90`)
+    rows = """
+      2026-01-05 10:00,registration,B-101,Marina Gate,Palm Realty,,,,
+      2026-01-10 10:00,switch,B-101,Marina Gate,Dune Homes,,,,
+      2026-01-20 10:00,registration,B-101,Marina Gate,Oasis Estates,,,,
+      2026-01-30 14:00,reservation,B-101,Marina Gate,,1204,,,
+      """
+    expect run_with_money(rows, "--at 2026-02-15 --history") == printing("""
+      As of 2026-02-15 23:59:59, Dubai time
+
+      B-101 in Marina Gate
+        Protected: Dune Homes, through 2026-04-30
+        Contesting: Oasis Estates, through 2026-02-19
+        Former: Palm Realty, owed 25% of a reservation made now, and a share through 2026-03-11
+        Reserved: unit 1204 on 2026-01-30 14:00, 75% to Dune Homes, 25% to Palm Realty
+        History:
+          2026-01-05 10:00  registration by Palm Realty: protected through 2026-02-04
+          2026-01-10 10:00  request to switch to Dune Homes: replaces Palm Realty, protected through 2026-02-09
+          2026-01-20 10:00  registration by Oasis Estates: contesting Dune Homes through 2026-02-19
+          2026-01-30 14:00  reservation of unit 1204: 75% to Dune Homes, 25% to Palm Realty; Dune Homes is protected through 2026-04-30
+      """)
+  })
+}
+
 test "a sale's days last through midnight, and earn the next sale's commission" with scenarios {
   with_example(() => {
     add_to_policy(`"commission_percent": 4, "sale_days": 90`)

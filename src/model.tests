@@ -154,6 +154,7 @@ data Sale {
   price: Cost,
   seller: Int?,
   shares: List<(Int, Int)>,
+  extended_through: Int?,
   cancellation: Step? = none,
 }
 
@@ -169,12 +170,16 @@ fn walk(steps: [Step], terms: Terms, today: Int) -> (Model, List<Sale>) {
         held = sales.find_where(sale => sale.unit == step.unit and sale.cancellation is none)
         if step.kind is :cancellation and held is some(i) { sales[i].cancellation = step }
         if step.kind is :reservation and held is none {
+          seller = model.line().first()
+          before = seller.map(broker => model.rows[broker].last_day)
           if not sales.any(sale => sale.unit == step.unit) { model.give_sale_days(day) }
+          after = seller.map(broker => model.rows[broker].last_day)
           sales.push(Sale {
             unit: step.unit,
             price: step.price,
-            seller: model.line().first(),
+            seller,
             shares: model.shares(day),
+            extended_through: if after == before { none } else { after },
           })
         }
       }
@@ -272,6 +277,20 @@ fn expect_promises_kept(summary: Str, steps: [Step], terms: Terms, today: Int) {
     (broker, last_day) = (words[1], day_in(words[words.size - 1]))
     expect expected(past, terms, last_day)
       .any(fact => fact.starts_with("former {broker} ") or fact.starts_with("protected {broker} "))
+  }
+}
+
+// Just the sales that added days say so in the history, each with its broker and their new date.
+fn expect_days_explained(history: Str, sales: [Sale]) {
+  lines = history.lines().filter(line => line.contains("% to "))
+  expect lines.size == sales.size
+  for i, sale in sales {
+    ending = lines[i].cut_text("; ").1
+    if sale.seller is some(broker) and sale.extended_through is some(day) {
+      expect ending == "broker{broker} is protected through {time.Date.from_day_number(day)}"
+    } else {
+      expect ending is none
+    }
   }
 }
 
@@ -521,6 +540,7 @@ fn expect_agreement(steps: [Step], merges: [Merge], terms: Terms, today: Int) {
       expect described(found) == lines
       expect read_back(report.summary(found)) == lines
       expect_promises_kept(report.summary(found), own, terms, today)
+      expect_days_explained(report.history(found), walk(own, terms, today).1)
 
       // The full list has this person once in this project, or not at all before their first event.
       expect all.filter(each => each.project == found.project and each.buyers.has("buyer{buyer}"))

@@ -72,7 +72,11 @@ fn describe_outcome(outcome: Outcome) -> Text {
       "qualifies, but the period already runs through {dubai.date(last_day)}"
     :waiting(holder, last_day) => "contesting {holder} through {dubai.date(last_day)}"
     :switched(from, last_day) => "replaces {from}, protected through {dubai.date(last_day)}"
-    :credited(credit) => division(credit)
+    :credited(credit, none) => division(credit)
+    :credited(credit, some(last_day)) => {
+      broker = credit.broker else panic("a direct sale earns no days")
+      "{division(credit)}; {broker} is protected through {dubai.date(last_day)}"
+    }
     :cancelled => "sale cancelled"
     :recorded => "recorded"
     :no_effect(reason) => "no change, since {reason.message}"

@@ -49,7 +49,7 @@ fn standing_with(sales: [Sale]) -> Standing {
     history: reservations.map(
       each => :event(
         Event { at, buyer: "ann", project: "Marina", action: :reservation(each.unit, none) },
-        :credited(each.credit),
+        :credited(each.credit, none),
       )
     ),
   }

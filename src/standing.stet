@@ -154,7 +154,7 @@ internal fn replay(
     spec before_event = state
     outcome = state.apply(event.action, policy)
     proof contest.follows_step(before_event, state, steps[..done], steps[done], policy)
-    if event.action is :reservation(unit, price) and outcome is :credited(credit) {
+    if event.action is :reservation(unit, price) and outcome is :credited(credit, _) {
       if has_cancellations { latest[unit] = reservations.size }
       reservations.push(Reservation { at: event.at, unit, price, credit })
     }
