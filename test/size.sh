@@ -89,3 +89,15 @@ awk 'BEGIN {
 }' > strays.csv
 timeout 60 "$PROGRAM" policy.json strays.csv --at 2026-01-15 --statement > out 2> err
 test "$(grep -c 'no earlier reservation' err)" = 100000
+
+echo '{"registration_days": 30, "activity_days": {}, "sale_days": 90}' > policy.json
+
+# One person, whose 100,000 units earn days at their first sale, and not at their second.
+timeout 60 "$PROGRAM" policy.json resold.csv --at 2026-01-15 --history > out
+grep -qx '  Protected: Palm, through 2026-04-02' out
+test "$(grep -c '; Palm is protected through' out)" = 1
+test "$(grep -c 'Reserved: ' out)" = 200000
+
+# 100,000 people, who are each kept by a sale.
+timeout 60 "$PROGRAM" policy.json largest.csv --at 2026-03-15 --history > out
+test "$(grep -c '; Palm is protected through 2026-04-02$' out)" = 100000
