@@ -153,24 +153,45 @@ pub proof fn protection_is_earned(
     spot.broker == period.broker and spot.last_day == epoch_day(period.expires)
   }
 
-  in_order(ledger.events, found.buyers, found.project, at)
   spots_are_earned(steps, ledger.policy)
-  has_every_event(ledger.events, found.buyers, found.project, at)
-  has_only_events(ledger.events, found.buyers, found.project, at)
+  earned = Spot { broker: period.broker, last_day: epoch_day(period.expires), has_activity: false }
+  prove any i in 0..steps.size { step_earns(steps, i, earned, ledger.policy) }
+  prove every i in 0..steps.size {
+    if step_earns(steps, i, earned, ledger.policy) {
+      any event in ledger.events {
+        covers(found, event) and event.at.moment <= at.moment and ledger.earns(event, period, found)
+      }
+    }
+  } by {
+    earning_step_is_recorded(ledger, found, at, period, i)
+  }
 }
 
-// A period ends a fixed time after a qualifying activity, a switch or the broker's first
-// registration.
+// A period ends a fixed time after a qualifying activity, a switch, the broker's first registration
+// or a unit's first sale that's credited to them.
 pub spec fn Ledger.earns(self, event: Event, period: Period, found: Standing) -> Bool {
   days = epoch_day(period.expires) - event.at.day
-  broker_in(event.action) == period.broker and match event.action {
-    :activity(_, kind) => @policy.activity_days.get(kind) is some(earned) and days == earned
-    :switch(_) => days == @policy.registration_days
-    :registration(_) => days == @policy.registration_days and not any other in @events {
-      covers(found, other) and other.action == event.action and other.at.moment < event.at.moment
-    }
-    :reservation(_, _) | :cancellation(_) | :payout(_) => false
+  match event.action {
+    :activity(broker, kind) =>
+      broker == period.broker and @policy.activity_days.get(kind) is some(earned) and days == earned
+    :switch(broker) => broker == period.broker and days == @policy.registration_days
+    :registration(broker) => broker == period.broker
+      and days == @policy.registration_days
+      and not any other in @events {
+        covers(found, other) and other.action == event.action and other.at.moment < event.at.moment
+      }
+    :reservation(unit, _) => @policy.sale_days is some(earned)
+      and days == earned
+      and is_first_sold_by(period.broker, unit, event.at, found.reservations)
+    :cancellation(_) | :payout(_) => false
   }
+}
+
+// True if the first sale of `unit` was made at `at`, and is credited to the broker.
+pub spec fn is_first_sold_by(broker: Name, unit: Name, at: Time, sales: [Reservation]) -> Bool {
+  sales.first_where(sale => sale.unit == unit) is some(first)
+    and first.at == at
+    and first.credit.broker == broker
 }
 
 // Unless the buyer asks for another broker, or a merge brings in another record, the protected

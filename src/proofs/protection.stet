@@ -16,13 +16,26 @@ proof fn has_only_events(events: [Event], person: [Name], project: Name, at: Tim
 }
 
 spec fn step_earns(steps: [Step], i: Int, spot: Spot, policy: Policy) -> Bool {
-  0 <= i < steps.size and broker_in(steps[i].action) == spot.broker and match steps[i].action {
-    :activity(_, kind) =>
-      policy.activity_days.get(kind) is some(days) and spot.last_day == steps[i].at.day + days
-    :switch(_) => spot.last_day == steps[i].at.day + policy.registration_days
-    :registration(_) => spot.last_day == steps[i].at.day + policy.registration_days
-      and every j in 0..i { steps[j].action != steps[i].action }
-    :reservation(_, _) | :cancellation(_) | :payout(_) => false
+  0 <= i < steps.size
+    and earner_of(steps[i], steps[..i], policy) == spot.broker
+    and match steps[i].action {
+      :activity(_, kind) =>
+        policy.activity_days.get(kind) is some(days) and spot.last_day == steps[i].at.day + days
+      :switch(_) => spot.last_day == steps[i].at.day + policy.registration_days
+      :registration(_) => spot.last_day == steps[i].at.day + policy.registration_days
+        and every j in 0..i { steps[j].action != steps[i].action }
+      :reservation(unit, _) => policy.sale_days is some(days)
+        and spot.last_day == steps[i].at.day + days
+        and not rules.has_reserved(unit, steps[..i])
+      :cancellation(_) | :payout(_) => false
+    }
+}
+
+spec fn earner_of(step: Step, earlier: [Step], policy: Policy) -> Name? {
+  if step.action is :reservation(_, _) {
+    rules.holder_on(step.at.day, earlier, policy)
+  } else {
+    broker_in(step.action)
   }
 }
 
@@ -37,6 +50,40 @@ proof fn spots_are_earned(steps: [Step], policy: Policy) {
   prove every spot in rules.line_at_end(steps, policy) {
     step_earns(steps, earlier.size, spot, policy) or any was in rules.line_at_end(earlier, policy) {
       was.broker == spot.broker and was.last_day == spot.last_day
+    }
+  }
+}
+
+proof fn earning_step_is_recorded(
+  ledger: Ledger,
+  found: Standing,
+  at: Time,
+  period: Period,
+  i: Int,
+) {
+  spec steps = ledger.history_for(found, at)
+  spec spot = Spot {
+    broker: period.broker,
+    last_day: epoch_day(period.expires),
+    has_activity: false,
+  }
+
+  require standing.are_credited(found.reservations, steps, ledger.policy)
+  require step_earns(steps, i, spot, ledger.policy)
+
+  claim any event in ledger.events {
+    covers(found, event) and event.at.moment <= at.moment and ledger.earns(event, period, found)
+  }
+
+  has_only_events(ledger.events, found.buyers, found.project, at)
+  prove every event in ledger.events {
+    if rules.step_of(event) == steps[i] { ledger.earns(event, period, found) }
+  } by {
+    if steps[i].action is :reservation(_, _) {
+      first_entries_are_first_sales(found.reservations, steps, ledger.policy)
+    } else {
+      in_order(ledger.events, found.buyers, found.project, at)
+      has_every_event(ledger.events, found.buyers, found.project, at)
     }
   }
 }

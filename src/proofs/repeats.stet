@@ -174,6 +174,10 @@ proof fn rules_ignore_idle_step(steps: [Step], position: Int, today: Day, policy
       rules.has_registered(broker, earlier)
         == rules.has_registered(broker, earlier.without(position))
     }
+
+    prove every unit: Name {
+      rules.has_reserved(unit, earlier) == rules.has_reserved(unit, earlier.without(position))
+    }
   }
 }
 

@@ -78,3 +78,25 @@ proof fn cancellations_end_sales(sales: [Reservation], steps: [Step], policy: Po
   sales_are_recorded(fewer, earlier, policy)
   standing.held_units(fewer, earlier, policy)
 }
+
+// A unit's first reservation is its first sale.
+proof fn first_entries_are_first_sales(sales: [Reservation], steps: [Step], policy: Policy) {
+  require standing.are_credited(sales, steps, policy)
+
+  claim every i, step in steps {
+    if step.action is :reservation(unit, _)
+        and not rules.has_reserved(unit, steps[..i])
+        and rules.holder_on(step.at.day, steps[..i], policy) is some(broker) {
+      is_first_sold_by(broker, unit, step.at, sales)
+    }
+  }
+
+  decreases steps.size
+
+  last = steps.last() else return
+  earlier = steps[..steps.size - 1]
+  fewer = standing.sales_before(last, earlier, sales)
+  first_entries_are_first_sales(fewer, earlier, policy)
+  sales_are_recorded(fewer, earlier, policy)
+  standing.held_units(fewer, earlier, policy)
+}
