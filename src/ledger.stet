@@ -10,7 +10,7 @@ part proofs/lists
 import time { epoch_day }
 import unicode
 import ./dubai { Day, Time }
-import ./events { Event, Name }
+import ./events { Action, Event, Name }
 import ./money_rules
 import ./people { Merge, People }
 import ./policy { Policy, Rate }

@@ -1,4 +1,4 @@
-import ./events { Action, Payout }
+import ./events { Payout }
 import ./policy { FormerShare }
 import ./shares { Credit }
 
