@@ -138,6 +138,51 @@ pub proof fn sales_need_sale_days(
   idle_event_moves_no_broker(ledger, found, without_it, plain, buyer, at, index)
 }
 
+// A sale gives days only to the broker who is credited with it, and shortens nobody's period.
+// `before` and `after` are the answers at a reservation's moment, without it and with it.
+pub proof fn sale_moves_only_its_broker(
+  ledger: Ledger,
+  before: Standing,
+  with_it: Ledger,
+  after: Standing,
+  buyer: Name,
+  event: Event,
+  unit: Name,
+) {
+  require ledger.is_answer(before, buyer, event.at), with_it.is_answer(after, buyer, event.at)
+  require before.project == after.project, identical(ledger.policy, with_it.policy)
+  require ledger.people.merges == with_it.people.merges, with_it.events == ledger.events + [event]
+  require covers(before, event), rules.reserves(unit, event.action)
+
+  claim after.contesting == before.contesting and after.former == before.former
+  claim after.protected?.broker == before.protected?.broker
+
+  // Only a unit's first sale earns days, and they're counted from its own day.
+  claim if before.protected is some(was) and after.protected is some(now) {
+    if ledger.policy.sale_days is some(days)
+        and before.reservations.all(sale => sale.unit != unit) {
+      epoch_day(now.expires) == max(epoch_day(was.expires), event.at.day + days)
+        and after.reservations.last()?.credit.broker == now.broker
+    } else {
+      now == was
+    }
+  }
+
+  same_records(before.buyers, after.buyers, buyer, ledger.people.merges, event.at)
+  (earlier, step) = (ledger.history_for(before, event.at), rules.step_of(event))
+  in_order(ledger.events, before.buyers, before.project, event.at)
+  prove with_it.history_for(after, event.at) == earlier + [step]
+  reservation_moves_only_the_first(earlier, step, unit, ledger.policy)
+  reserved_units_were_sold(before.reservations, earlier, ledger.policy)
+  standing.held_units(before.reservations, earlier, ledger.policy)
+  former_ignore_reservation(after.former, earlier, step, unit, ledger.policy)
+  prove if before.protected is some(was) and not rules.holds(unit, earlier) {
+    after.reservations.last()?.credit.broker == was.broker
+  }
+
+  one_list_of_former(after.former, before.former, earlier, event.at.day, ledger.policy)
+}
+
 // Nobody is protected on an expired period, or on one that they didn't earn for this person in this
 // project.
 pub proof fn protection_is_earned(

@@ -88,6 +88,43 @@ proof fn earning_step_is_recorded(
   }
 }
 
+proof fn reservation_moves_only_the_first(earlier: [Step], step: Step, unit: Name, policy: Policy) {
+  require rules.reserves(unit, step.action)
+
+  spec today = step.at.day
+  spec before = rules.line_on(today, earlier, policy)
+
+  claim rules.line_on(today, earlier + [step], policy)
+    == if policy.sale_days is some(days) and not rules.has_reserved(unit, earlier) {
+      rules.after_sale(today + days, before)
+    } else {
+      before
+    }
+
+  claim every broker: Name {
+    every day: Int {
+      rules.has_share(broker, day, today, earlier + [step], policy)
+        == rules.has_share(broker, day, today, earlier, policy)
+    }
+  }
+}
+
+proof fn former_ignore_reservation(
+  former: [FormerBroker],
+  earlier: [Step],
+  step: Step,
+  unit: Name,
+  policy: Policy,
+) {
+  require rules.reserves(unit, step.action)
+  require standing.are_former(former, earlier + [step], step.at.day, policy)
+
+  claim standing.are_former(former, earlier, step.at.day, policy)
+
+  reservation_moves_only_the_first(earlier, step, unit, policy)
+  prove every each in former { epoch_day(each.expires) == each.expires.day_number() }
+}
+
 // A later history only adds to the end of an earlier one.
 proof fn history_grows(events: [Event], person: [Name], project: Name, then: Time, now: Time) {
   require then.moment <= now.moment

@@ -100,3 +100,14 @@ proof fn first_entries_are_first_sales(sales: [Reservation], steps: [Step], poli
   sales_are_recorded(fewer, earlier, policy)
   standing.held_units(fewer, earlier, policy)
 }
+
+proof fn reserved_units_were_sold(sales: [Reservation], steps: [Step], policy: Policy) {
+  require standing.are_credited(sales, steps, policy), is_in_order(steps)
+
+  claim every unit: Name {
+    rules.has_reserved(unit, steps) == sales.any(sale => sale.unit == unit)
+  }
+
+  sales_are_earliest_entries(sales, steps, policy)
+  sales_are_recorded(sales, steps, policy)
+}
