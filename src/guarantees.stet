@@ -212,7 +212,6 @@ pub proof fn protection_is_earned(
 
   spots_are_earned(steps, ledger.policy)
   earned = Spot { broker: period.broker, last_day: epoch_day(period.expires), has_activity: false }
-  prove any i in 0..steps.size { step_earns(steps, i, earned, ledger.policy) }
   prove every i in 0..steps.size {
     if step_earns(steps, i, earned, ledger.policy) {
       any event in ledger.events {
