@@ -30,6 +30,7 @@ bad command or an unreadable file, and 3 if output was lost.
 |-|-|
 | `registration_days` | The period that a first registration or a switch earns |
 | `activity_days` | Each qualifying activity, with the period that it earns |
+| `sale_days` | Optional. The period that a sale earns for the broker who is credited with it |
 | `other_activities` | Optional. Activities that earn nothing. One that's in neither list is refused |
 | `former_share` | Optional. The `percent` that former brokers divide, and for how many `days_after_switch` and `days_after_lapse` |
 | `commission_percent` | Optional. The percentage of a sale's price that is its commission, above 0 and at most 100, with up to two decimals |
@@ -48,8 +49,8 @@ seconds and an offset, as in `2026-03-01T10:30:00Z`.
 | `registration` | `project`, `broker` | Starts the broker's period, the first time only |
 | an activity, such as `viewing` | `project`, `broker` | If it qualifies and the broker has registered the buyer, extends or restarts their period |
 | `switch` | `project`, `broker` | Gives protection to that broker, at the buyer's request, or renews it if they have it |
-| `reservation` | `project`, `unit`, and `price` if the policy has a commission | Is credited to the protected broker, or else is a direct sale. Entering it again changes nothing, until it's cancelled |
-| `cancellation` | `project`, `unit` | Ends the person's sale of that unit, so nobody earns from it. Their next reservation of it is a new sale |
+| `reservation` | `project`, `unit`, and `price` if the policy has a commission | Is credited to the protected broker, who earns any `sale_days`, or else is a direct sale. Entering it again changes nothing, until it's cancelled |
+| `cancellation` | `project`, `unit` | Ends the person's sale of that unit, so nobody earns money from it. Their next reservation of it is a new sale, but earns no days |
 | `payout` | `project`, `unit`, `broker`, `amount` | Records money paid to the broker for the person's unit or, with a leading minus, recovered |
 | `same_person` | `same_as` | Combines two buyers' records, in every project |
 
@@ -69,6 +70,15 @@ a buyer aren't caught: a reservation under "b-101" for "B-101" is a direct sale.
 Brokers whose periods are running stand in line, in the order in which they arrived. The first is
 protected and the rest are contesting. After enough silence a period lapses, and the next in line
 takes over. Periods end at midnight in Dubai, so 30 days from January 1 lasts through January 31.
+
+With `sale_days`, a sale protects the credited broker for that many days from the day of the sale,
+unless their period is already longer. If it adds days, its line in the history ends as in `; Palm
+Realty is protected through 2026-04-30`. A sale isn't a qualifying activity, and the buyer can still
+ask for another broker. **A cancellation never changes who is protected,** so a cancelled sale keeps
+its days, and only a person's first reservation of a unit earns any. One policy covers all dates, so
+adding or changing `sale_days` applies to earlier sales too, and can change who is credited with those
+that followed them.
+
 [NOTES.md](NOTES.md) has the finer rules, and the open questions.
 
 ## The statement
@@ -122,7 +132,14 @@ sale with its price, its shares and any cancellation, and the payouts.
   each person and project with an event by then, and asking by any of their records gives that answer.
 - **Registering again changes no answer,** before or after a lapse, under any of the person's records.
 - **Protection is earned.** Nobody is protected or contesting past their date, and that date is the
-  policy's period after their first registration, a qualifying activity of theirs or a switch to them.
+  policy's period after their first registration, a qualifying activity of theirs, a switch to them or
+  the person's first sale of a unit, if it's credited to them.
+- **A sale gives days only to the broker who is credited with it, and shortens nobody's period.** At
+  its moment, a person's first sale of a unit moves that broker's date to `sale_days` from that day,
+  unless it's already later. No other reservation moves a date, and none changes who is protected,
+  contesting or owed a share at that moment.
+- **Without `sale_days`, no reservation changes who is protected,** contesting or owed a share, or
+  until when.
 - **Protection is kept** through its date, which never moves earlier, unless the buyer asks for
   another broker or a merge brings in another record.
 - **The buyer gets the broker whom they ask for** for `registration_days`, unless they ask for
@@ -165,7 +182,8 @@ The proofs start at `Ledger.record` and `Ledger.merge`, and stop at a `Standing`
 
 - **Reading the sheet and printing the summary** are compared with an independent day-by-day model,
   which also checks the rules themselves and the order of the list. The printed shares are read back
-  and added up, and every percentage from 0 to 100 is tried.
+  and added up, and every percentage from 0 to 100 is tried. The history's lines are compared with the
+  model for the days that each sale added.
 - **The statement's order, its CHECK marks, that no line is in it twice, working out what's due and
   the wording** are compared with that model too, as is narrowing by another spelling of a project.
 - **Which names count as two spellings of one** is tried with every invisible character and every
