@@ -123,7 +123,8 @@ that uses it.
 These are proved of what `Ledger.standing` and `Ledger.standings` return, for any policy, any events
 and merges in any order, and any moment. "The answer" is who is protected and contesting and until
 when, what each former broker would get at that moment and until when they have a share, each
-sale with its price, its shares and any cancellation, and the payouts.
+sale with its price, its shares and any cancellation, and the payouts. A "person" is exactly the
+records that the merges found by then connect.
 
 - **The answer is the one that the rules give** for that person's events in that project up to that
   moment, in order of time, with registrations first in a tie. [src/rules.stet](src/rules.stet)
@@ -131,33 +132,34 @@ sale with its price, its shares and any cancellation, and the payouts.
 - **One protected broker.** A standing has room for only one. The list has exactly one standing for
   each person and project with an event by then, and asking by any of their records gives that answer.
 - **Registering again changes no answer,** before or after a lapse, under any of the person's records.
-- **Protection is earned.** Nobody is protected or contesting past their date, and that date is the
-  policy's period after their first registration, a qualifying activity of theirs, a switch to them or
-  the person's first sale of a unit, if it's credited to them.
-- **A sale gives days only to the broker who is credited with it, and shortens nobody's period.** At
-  its moment, a person's first sale of a unit moves that broker's date to `sale_days` from that day,
-  unless it's already later. No other reservation moves a date, and none changes who is protected,
-  contesting or owed a share at that moment.
+- **Protection is earned.** Nobody is protected or contesting past their date. That date is counted,
+  by the policy's period, from one of four things: their first registration, a qualifying activity of
+  theirs, a switch to them, or the person's first sale of a unit if it's credited to them.
+- **A sale gives days only to the broker who is credited with it, and shortens nobody's period.** A
+  person's first sale of a unit moves that broker's date to `sale_days` from that day, unless it's
+  already later. At its own moment, a reservation changes no other date, nor who is protected,
+  contesting or owed a share. Later on it can still cost a rival, whose period may run out while they
+  wait.
 - **Without `sale_days`, no reservation changes who is protected,** contesting or owed a share, or
   until when.
 - **Protection is kept** through its date, which never moves earlier, unless the buyer asks for
   another broker or a merge brings in another record.
-- **The buyer gets the broker whom they ask for** for `registration_days`, unless they ask for
-  another, whatever a merge brings in.
+- **The buyer gets the broker whom they ask for.** That broker is protected for `registration_days`,
+  even after a merge, unless the buyer asks for another under any of their records.
 - **No cancellation or payout changes who is protected,** contesting or owed a share, or until when.
 - **A person has at most one uncancelled sale of a unit.** A sale has the price of its earliest entry,
   and is credited to the broker who was protected then, or to no broker if none was. Later events can
   cancel it but change nothing else about it, unless a merge brings in another record.
-- **No sale outlasts a cancellation** of that person's unit, and nothing else ends one.
+- **A cancellation ends the person's sale of that unit,** and nothing else ends a sale.
 - **A sale's shares add up to exactly 100%,** none is negative, and no broker is in it twice.
 - **With the office's lists, nobody outside them is protected, contesting or in a sale's shares,** and
   nobody at all is in a project that they leave out. A payout outside them is refused.
-- **Merged records give the answer, and the figures, that one record would have.** A person is exactly
-  the records that the merges found by then connect.
-- **A broker or a project has one spelling.** An event of any kind is refused if it would add a
-  second. The only other reasons are an unlisted activity, broker or project, a missing price under a
-  commission and the end of the calendar, and a refused event changes nothing. `Ledger.standing` finds
-  a project by any spelling, and answers under the recorded one.
+- **Merged records give the answer, and the figures, that one record would have.**
+- **A broker or a project has one spelling.** An event that would add a second is refused.
+  `Ledger.standing` finds a project by any spelling, and answers under the recorded one.
+- **A refused event changes nothing.** Besides a second spelling, the only reasons to refuse one are an
+  unlisted activity, broker or project, a missing price when the policy has a commission, and periods
+  that could run past the year 9999.
 - **A day ends at midnight in Dubai.**
 
 These are proved of what `Ledger.statement` returns, narrowed or not.
@@ -167,15 +169,21 @@ These are proved of what `Ledger.statement` returns, narrowed or not.
 - **Each line's earned and paid are those that the rules give** for that broker, unit and person, with
   the rounding in [src/money_rules.stet](src/money_rules.stet). There's a line just where one of them
   isn't zero, and a broker's totals are the sums of their lines.
-- **No part of a commission is negative,** and a commission is never more than its price.
+- **No part of a commission is negative,** and a commission is never more than the sale's price.
 
-The proofs take the names and events as they're given. A broker or a project under two names that
-don't count as one spelling is two, and so is a unit under any two names. A registration at the very
-moment of a broker's first switch counts as their first, and not as registering again. "Kept" and
-"later events" compare two moments in one ledger. An event that's recorded late, for an earlier
-moment, can change what the answer was then. Most of these claims are in
-[src/guarantees.stet](src/guarantees.stet) and [src/ledger.stet](src/ledger.stet). They cover the
-calls that return, and don't rule out a panic.
+All of these have the same limits.
+
+- **Names are taken as they're given.** A buyer's two records are two people until they're merged, and
+  a unit under two names is two units. The same goes for a broker or a project, unless the names count
+  as spellings of one. So a slip can protect two brokers for one buyer, or credit one sale twice.
+- **An event that's entered late can change the past.** Protection and sales are proved to be kept as
+  time passes, and not when an event is added for an earlier moment.
+- **A registration at the very moment of the first switch to that broker** counts as their first
+  registration, and not as registering again.
+- **A panic isn't ruled out.** The proofs cover the calls that return.
+
+Most of the claims are in [src/guarantees.stet](src/guarantees.stet) and
+[src/ledger.stet](src/ledger.stet).
 
 ## What's only tested
 The proofs start at `Ledger.record` and `Ledger.merge`, and stop at a `Standing` or a `Statement`.
