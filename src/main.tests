@@ -631,6 +631,48 @@ test "--project narrows the statement's totals, but not the warnings" with scena
   })
 }
 
+test "a unit's second spelling fails the sheet, whatever the buyer and the date" with scenarios {
+  with_example(() => {
+    add_to_policy(`"commission_percent": 4`)
+    twice = """
+      2026-01-05 10:00,registration,B-1,Marina Gate,Palm Realty,,,,
+      2026-01-30 10:00,reservation,B-1,Marina Gate,,A-7,,1500000,
+      2026-01-30 10:05,reservation,B-1,Marina Gate,,a-7,,1500000,
+      """
+    expect run_with_money(twice, "--at 2026-02-28 --statement")
+      == failing(1, `sheet: line 4: "a-7" was spelled "A-7" earlier`)
+
+    paid_later = """
+      2026-01-05 10:00,registration,B-1,Marina Gate,Palm Realty,,,,
+      2026-01-30 10:00,reservation,B-1,Marina Gate,,Villa 7,,1500000,
+      2026-03-10 12:00,payout,B-2,Marina Gate,Palm Realty,VILLA  7,,,60000
+      """
+    expect run_with_money(paid_later, "--at 2026-02-28")
+      == failing(1, `sheet: line 4: "VILLA  7" was spelled "Villa 7" earlier`)
+  })
+}
+
+test "A7 and A-7 are two units, and another project may spell one otherwise" with scenarios {
+  with_example(() => {
+    add_to_policy(`"commission_percent": 4`)
+    rows = """
+      2026-01-05 10:00,registration,B-1,Marina Gate,Palm Realty,,,,
+      2026-01-30 10:00,reservation,B-1,Marina Gate,,A-7,,1500000,
+      2026-01-31 10:00,reservation,B-1,Marina Gate,,A7,,1000000,
+      2026-02-01 10:00,reservation,B-1,Creek Views,,a-7,,900000,
+      """
+    expect run_with_money(rows, "--at 2026-02-28 --statement") == printing("""
+      Statement as of 2026-02-28 23:59:59, Dubai time, in AED
+
+      Palm Realty: earned 100000.00, paid 0.00, due 100000.00
+        Marina Gate, unit A-7, B-1: earned 60000.00, paid 0.00, due 60000.00
+        Marina Gate, unit A7, B-1: earned 40000.00, paid 0.00, due 40000.00
+
+      Commission: 136000.00, of which the developer keeps 36000.00
+      """)
+  })
+}
+
 test "a statement needs a commission, and has no history" with scenarios {
   with_example(() => {
     rows = """
