@@ -399,6 +399,26 @@ pub proof fn each_unit_is_sold_once(ledger: Ledger, found: Standing, buyer: Name
   sales_take_turns(found.reservations, steps, ledger.policy)
 }
 
+// No slip in a unit's spelling gives a person two sales of it that both earn a commission.
+pub proof fn no_spelling_sells_a_unit_twice(
+  ledger: Ledger,
+  found: Standing,
+  buyer: Name,
+  at: Time,
+) {
+  require ledger.is_answer(found, buyer, at)
+
+  claim every j, later in found.reservations {
+    every i in 0..j {
+      if spelling_key(found.reservations[i].unit) == spelling_key(later.unit) {
+        found.reservations[i].cancelled_at is not none
+      }
+    }
+  }
+
+  each_unit_is_sold_once(ledger, found, buyer, at)
+}
+
 // A unit is sold again only once its earlier sale was cancelled, so at most one is uncancelled.
 pub spec fn take_turns(sales: [Reservation]) -> Bool {
   every j, later in sales {

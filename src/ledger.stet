@@ -14,7 +14,7 @@ import ./events { Action, Event, Name }
 import ./money_rules
 import ./people { Merge, People }
 import ./policy { Policy, Rate }
-import ./rules { Spot, Step, broker_in }
+import ./rules { Spot, Step, broker_in, unit_in }
 import ./shares { Credit, Share }
 import ./standing { FormerBroker, Period, Reservation, Standing }
 import ./statement { Statement }
@@ -57,11 +57,11 @@ pub type Ledger {
     own.all_distinct(position => position)
       and every position in own { position < @events.size and @events[position].buyer == buyer }
   }
-  // No broker and no project is in the ledger under two spellings.
+  // No broker, no project and no unit of a project is in the ledger under two spellings.
   claim every first in @events {
     every second in @events { not spellings_clash(first, second) }
   }
-  // Nor is one that the office's lists leave out.
+  // No broker or project is one that the office's lists leave out.
   claim every event in @events { rules.has_listed_names(event, @policy) }
   // With a commission, every reservation has a price.
   claim every event in @events { not rules.lacks_price(event, @policy) }
@@ -428,6 +428,10 @@ spec fn spellings_clash(first: Event, second: Event) -> Bool {
     or broker_in(first.action) is some(one)
       and broker_in(second.action) is some(other)
       and is_respelled(one, other)
+    or first.project == second.project
+      and unit_in(first.action) is some(unit)
+      and unit_in(second.action) is some(other_unit)
+      and is_respelled(unit, other_unit)
 }
 
 spec fn is_respelled(one: Name, other: Name) -> Bool {

@@ -250,6 +250,15 @@ pub spec fn broker_in(action: Action) -> Name? {
   }
 }
 
+pub spec fn unit_in(action: Action) -> Name? {
+  match action {
+    :reservation(unit, _) => unit
+    :cancellation(unit) => unit
+    :payout(payout) => payout.unit
+    :registration(_) | :activity(_, _) | :switch(_) => none
+  }
+}
+
 pub spec fn lacks_price(event: Event, policy: Policy) -> Bool {
   policy.commission_percent is not none and event.action is :reservation(_, none)
 }
