@@ -25,6 +25,7 @@ Each has the answer that the program gives today.
 9. No cancellation or payout changes who is protected, or until when.
 10. A sale gives days only to the broker who is credited with it, and never shortens anyone's period.
 11. Without `sale_days`, no reservation changes who is protected, or until when.
+12. A unit has one spelling in each project.
 
 ## Other rules
 - A merge can change who is credited with an earlier reservation, since the records are replayed as
@@ -67,8 +68,7 @@ Each has the answer that the program gives today.
   too, and one that makes the sale a repeat takes them away.
 - A reservation of a unit of which the person has an uncancelled sale in that project, under any of
   their records, is a repeat. It shows only in the history, and its price counts for nothing, though
-  it needs one like any other. Units are compared exactly. Two people who reserve one unit are two
-  sales.
+  it needs one like any other. Two people who reserve one unit are two sales.
 - A cancellation ends the person's sale of that unit, and nobody earns any money from that sale. Their
   next reservation of it is a new sale, at its own price, credited to whoever is protected then. With
   no sale to end, a cancellation changes nothing.
@@ -92,6 +92,8 @@ Each has the answer that the program gives today.
   typed or in those joiners and selectors is refused. Any other difference makes another broker or
   project, but I, i and the Turkish İ and ı count as one letter. Buyers that differ in any way are
   separate records.
+- A reservation, cancellation or payout is refused if its unit differs in just those ways from an
+  earlier one in the same project, whoever the buyer is. "Earlier" goes by the rows, not their times.
 - Asking about a project by a spelling that a row would be refused for gives the answer under the
   recorded one. Text that isn't a name, such as one with outer spaces, finds nothing.
 - A policy's `brokers` or `projects` may repeat a name, and `null` is the same as no list. If a list

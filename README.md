@@ -54,6 +54,9 @@ seconds and an offset, as in `2026-03-01T10:30:00Z`.
 | `payout` | `project`, `unit`, `broker`, `amount` | Records money paid to the broker for the person's unit or, with a leading minus, recovered |
 | `same_person` | `same_as` | Combines two buyers' records, in every project |
 
+A unit has one spelling in each project. Once a row has "A-7", one with "a-7" fails the sheet, as a
+broker's second spelling does. "A7" is another unit.
+
 Money is in dirhams, under a trillion, and is written as digits with up to two decimals, as in
 `1500000` or `5000.50`. A price is above zero.
 
@@ -155,7 +158,8 @@ records that the merges found by then connect.
 - **With the office's lists, nobody outside them is protected, contesting or in a sale's shares,** and
   nobody at all is in a project that they leave out. A payout outside them is refused.
 - **Merged records give the answer, and the figures, that one record would have.**
-- **A broker or a project has one spelling.** An event that would add a second is refused.
+- **A broker or a project has one spelling, and so does a unit in each project.** An event that would
+  add a second is refused, so no person has two uncancelled sales under spellings of one unit.
   `Ledger.standing` finds a project by any spelling, and answers under the recorded one.
 - **A refused event changes nothing.** Besides a second spelling, the only reasons to refuse one are an
   unlisted activity, broker or project, a missing price when the policy has a commission, and periods
@@ -173,9 +177,9 @@ These are proved of what `Ledger.statement` returns, narrowed or not.
 
 All of these have the same limits.
 
-- **Names are taken as they're given.** A buyer's two records are two people until they're merged, and
-  a unit under two names is two units. The same goes for a broker or a project, unless the names count
-  as spellings of one. So a slip can protect two brokers for one buyer, or credit one sale twice.
+- **Names are taken as they're given.** A buyer's two records are two people until they're merged. A
+  broker, a project or a unit under two names is two of them, unless the names count as spellings of
+  one. So a slip can protect two brokers for one buyer, or credit one sale twice.
 - **An event that's entered late can change the past.** Protection and sales are proved to be kept as
   time passes, and not when an event is added for an earlier moment.
 - **A registration at the very moment of the first switch to that broker** counts as their first

@@ -47,6 +47,14 @@ pub fn Action.broker(self) -> Name? {
   }
 }
 
+pub fn Action.unit(self) -> Name? {
+  match self {
+    :reservation(unit, _) | :cancellation(unit) => unit
+    :payout(payout) => payout.unit
+    :registration(_) | :activity(_, _) | :switch(_) => none
+  }
+}
+
 pub data Event { at: Time, buyer: Name, project: Name, action: Action }
 
 test "a name can't be mistaken for another by what doesn't show" {

@@ -48,6 +48,7 @@ pub type Ledger {
   people: People = People.new(),
   brokers: Spellings = Spellings {},
   projects: Spellings = Spellings {},
+  units: Map<Name, Spellings> = Map(),  // by project
 }
   // Each event is listed once, under its own buyer.
   claim every position, event in @events {
@@ -75,6 +76,17 @@ pub type Ledger {
   }
   claim every key, broker in @brokers.by_key {
     key == spelling_key(broker) and any event in @events { broker_in(event.action) == broker }
+  }
+  claim every event in @events {
+    if unit_in(event.action) is some(unit) {
+      @units.get(event.project) is some(spellings) and spellings.has(unit)
+    }
+  }
+  claim every project, spellings in @units {
+    every key, unit in spellings.by_key {
+      key == spelling_key(unit)
+        and any event in @events { event.project == project and unit_in(event.action) == unit }
+    }
   }
 
 pub fn Ledger.new(take policy: Policy) -> Ledger {
@@ -113,8 +125,12 @@ pub fn Ledger.record(edit self, take event: Event) fails Refusal {
     fail :unknown_broker(name)
   }
 
+  unit = event.action.unit()
+  if unit is some(name) and @units.get(event.project) is some(known) { _ = known.check(name) }
+
   @projects.add(event.project)
   if broker is some(name) { @brokers.add(name) }
+  if unit is some(name) { @units.get_or_insert(event.project, Spellings {}).add(name) }
   @positions.get_or_insert(event.buyer, []).push(@events.size)
   @events.push(event)
 }
@@ -391,7 +407,7 @@ fn Ledger.positions_of(self, person: [Name], at: Time) -> List<Size> {
 }
 
 // If "Palm" and "PALM" were both accepted, one broker could register a buyer twice, or two brokers
-// could be protected in one project.
+// could be protected in one project. With "A-7" and "a-7", one sale could be paid twice.
 type Spellings { by_key: Map<Text, Name> = Map() }
 
 // Two names have the same key if they differ only in case, in the spaces between their words, in

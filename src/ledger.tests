@@ -68,13 +68,13 @@ test "entering a sale again doesn't move it, but another unit or person is anoth
   ledger.add("2026-01-01 10:00", "ann", :reservation("12a", none))
   ledger.add("2026-01-02 10:00", "ann", :registration("palm"))
   ledger.add("2026-01-03 10:00", "ann", :reservation("12a", none))
-  ledger.add("2026-01-03 10:00", "ann", :reservation("12A", none))
+  ledger.add("2026-01-03 10:00", "ann", :reservation("12b", none))
   ledger.add("2026-01-04 10:00", "bo", :reservation("12a", none))
   expect ledger.standings(when("2026-01-05 10:00")).flat_map(found => {
     found.reservations.map(
       each => "{found.buyers[0]} {each.unit} {each.credit.broker else "direct"}"
     )
-  }) == ["ann 12a direct", "ann 12A palm", "bo 12a direct"]
+  }) == ["ann 12a direct", "ann 12b palm", "bo 12a direct"]
 }
 
 test "a cancellation ends only its own sale, and the next reservation is a new one" {
@@ -191,9 +191,8 @@ test "an event of any kind needs exactly the names on the office's lists" {
   expect ledger.add(at, "ann", action) succeeds
 }
 
-test "a broker's second spelling is refused, whichever events the two are in" {
-  var ledger = Ledger.new(terms)
-  (first, second) = each(
+fn each_two_spellings() -> (Name, Name) {
+  each(
     ("Palm", "PALM"),
     ("Işık Emlak", "IŞIK EMLAK"),
     ("İpek", "ipek"),
@@ -202,7 +201,11 @@ test "a broker's second spelling is refused, whichever events the two are in" {
     ("Palm Realty", "Palm  Realty"),
     ("Palm Realty", "Palm\u{a0}Realty"),
   )
+}
 
+test "a broker's second spelling is refused, whichever events the two are in" {
+  var ledger = Ledger.new(terms)
+  (first, second) = each_two_spellings()
   ledger.add("2026-01-01 10:00", "ann", each_action_by(first))
 
   // It's refused for another buyer and in another project too, since records can be merged later.
@@ -213,6 +216,21 @@ test "a broker's second spelling is refused, whichever events the two are in" {
     each_action_by(second),
     project,
   ) fails :spelled_two_ways(first, second)
+}
+
+fn each_action_on(unit: Name) -> Action {
+  payout = Payout { unit, broker: "palm", amount: 100 }
+  each(Action.reservation(unit, none), :cancellation(unit), :payout(payout))
+}
+
+test "a unit's second spelling is refused in its own project, whichever events the two are in" {
+  var ledger = Ledger.new(terms)
+  (first, second) = each_two_spellings()
+  at = "2026-01-01 10:00"
+  ledger.add(at, "ann", each_action_on(first))
+  action = each_action_on(second)
+  expect ledger.add(at, each("ann", "bo"), action) fails :spelled_two_ways(first, second)
+  expect ledger.add(at, "ann", action, "Hills") succeeds
 }
 
 test "a switch to another spelling neither renews protection nor pays the broker twice" {

@@ -250,6 +250,7 @@ pub spec fn broker_in(action: Action) -> Name? {
   }
 }
 
+// Nor do they use `Action.unit`.
 pub spec fn unit_in(action: Action) -> Name? {
   match action {
     :reservation(unit, _) => unit
