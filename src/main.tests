@@ -567,7 +567,7 @@ test "a cancelled sale earns nothing, and the next is at its own price" with sce
       2026-02-10 11:00,cancellation,B-2,Marina Gate,,1204,,,
       2026-02-28 12:00,payout,B-2,Marina Gate,Oasis Estates,1204,,,-62000
       """
-    expect run_with_money(rows, "--at 2026-03-31 --statement") == printing("""
+    answer = printing("""
       Statement as of 2026-03-31 23:59:59, Dubai time, in AED
 
       Dune Homes: earned 64000.00, paid 0.00, due 64000.00
@@ -578,6 +578,11 @@ test "a cancelled sale earns nothing, and the next is at its own price" with sce
 
       Commission: 64000.00, of which the developer keeps 0.00
       """)
+    expect run_with_money(rows, "--at 2026-03-31 --statement") == warned(
+      answer,
+      9,
+      `this repeats a sale of unit "1204" at another price, which is ignored, so check which price is right`,
+    )
   })
 }
 
@@ -670,6 +675,59 @@ test "A7 and A-7 are two units, and another project may spell one otherwise" wit
 
       Commission: 136000.00, of which the developer keeps 36000.00
       """)
+  })
+}
+
+fn warned(answer: CommandResult, line: Int, message: Str) -> CommandResult {
+  CommandResult { ..answer, stderr: "protection: warning: sheet: line {line}: {message}\n" }
+}
+
+const nothing_sold = """
+  Statement as of 2026-02-28 23:59:59, Dubai time, in AED
+
+  Commission: 0.00, of which the developer keeps 0.00
+  """
+
+test "a rebooking that's above its cancellation gets one warning, at any price" with scenarios {
+  with_example(() => {
+    add_to_policy(`"commission_percent": 4`)
+    rows = """
+      2026-02-01 10:00,reservation,B-1,Marina Gate,,1204,,{each(1_500_000, 1_400_000)},
+      2026-02-01 10:00,cancellation,B-1,Marina Gate,,1204,,,
+      2026-01-30 10:00,reservation,B-1,Marina Gate,,1204,,1500000,
+      2026-01-05 10:00,registration,B-1,Marina Gate,Palm Realty,,,,
+      """
+    expect run_with_money(rows, "--at 2026-02-28 --statement") == warned(
+      printing(nothing_sold),
+      2,
+      `this repeats a sale of unit "1204" that's cancelled at the same time, so check whether it's a rebooking, which belongs below the cancellation`,
+    )
+  })
+}
+
+test "a repeat at another price gets a warning, unless there's no commission" with scenarios {
+  with_example(() => {
+    rows = """
+      2026-01-05 10:00,registration,B-1,Marina Gate,Palm Realty,,,,
+      2026-01-30 10:00,reservation,B-1,Marina Gate,,1204,,150000,
+      2026-01-30 10:05,reservation,B-1,Marina Gate,,1204,,1500000,
+      """
+    expect run_with_money(rows, "--at 2026-02-28").stderr == ""
+
+    add_to_policy(`"commission_percent": 4`)
+    answer = printing("""
+      Statement as of 2026-02-28 23:59:59, Dubai time, in AED
+
+      Palm Realty: earned 6000.00, paid 0.00, due 6000.00
+        Marina Gate, unit 1204, B-1: earned 6000.00, paid 0.00, due 6000.00
+
+      Commission: 6000.00, of which the developer keeps 0.00
+      """)
+    expect run_with_money(rows, "--at 2026-02-28 --statement") == warned(
+      answer,
+      4,
+      `this repeats a sale of unit "1204" at another price, which is ignored, so check which price is right`,
+    )
   })
 }
 
