@@ -496,26 +496,63 @@ fn expect_statements_agree(steps: [Step], merges: [Merge], terms: Terms, today: 
   }
 }
 
-// The line and the unit of each cancellation that no reservation comes before, by any merge.
-fn expected_strays(steps: [Step], merges: [Merge]) -> List<(Int, Text)> {
-  var strays = List<(Int, Text)>()
-  for i, step in steps {
-    if step.kind is not :cancellation { continue }
+// The rows that are about the same unit, project and person as `steps[i]`, by any merge. First come
+// those that count before it, and then those after it, each in order.
+fn rows_around(i: Int, steps: [Step], merges: [Merge]) -> (List<Step>, List<Step>) {
+  step = steps[i]
+  rows = List
+    .filled_by(steps.size, j => j)
+    .filter(j => {
+      (steps[j].unit, steps[j].in_hills) == (step.unit, step.in_hills)
+        and is_same_person(steps[j].buyer, step.buyer, merges, 20)
+    })
+    .sorted_by(j => (steps[j].day, steps[j].is_late))
+  own = rows.find(i) else panic("a row is about its own unit")
+  (rows[..own].map(j => steps[j]), rows[own + 1..].map(j => steps[j]))
+}
 
-    var was_reserved = false
-    for j, other in steps {
-      if other.kind is :reservation
-          and (other.unit, other.in_hills) == (step.unit, step.in_hills)
-          and is_same_person(other.buyer, step.buyer, merges, 20)
-          and (other.day, other.is_late, j) < (step.day, step.is_late, i) {
-        was_reserved = true
+fn Step.ties_with(self, other: Step) -> Bool { (@day, @is_late) == (other.day, other.is_late) }
+
+// Some words of the warning that `step` should get, if any.
+fn expected_warning(step: Step, before: [Step], after: [Step], has_prices: Bool) -> Text? {
+  // The sale that stands just before this row, and its repeats.
+  since = before.find_last_where(row => row.kind is :cancellation) else 0
+  entries = before[since..].filter(row => row.kind is :reservation)
+  if step.kind is :reservation and entries.first() is some(sale) {
+    if after.any(row => row.kind is :cancellation and row.ties_with(step)) { return "same time" }
+    if has_prices and step.price != sale.price { return "another price" }
+  }
+
+  if step.kind is :cancellation {
+    if not before.any(row => row.kind is :reservation) { return "no earlier reservation" }
+  }
+
+  none
+}
+
+// Just the right rows get a warning, one each and in order, which names the unit and the doubt.
+fn expect_warnings_agree(steps: [Step], merges: [Merge], terms: Terms) {
+  first_line = 2 + merges.size
+  for has_prices in [true, false] {
+    var wanted = List<(Int, Text)>()
+    for i, step in steps {
+      (before, after) = rows_around(i, steps, merges)
+      if expected_warning(step, before, after, has_prices) is some(words) {
+        wanted.push((first_line + i, words))
       }
     }
 
-    if not was_reserved { strays.push((2 + merges.size + i, "{step.unit}")) }
+    var office = policy_of(terms)
+    if not has_prices { office.commission_percent = none }
+    given = sheet.read(sheet_of(steps, merges), office).warnings
+      .filter(warning => warning.line >= first_line)
+    expect given.map(warning => warning.line) == wanted.map(((line, _)) => line)
+    for i, (line, words) in wanted {
+      message = "{given[i]}"
+      expect message.contains(words)
+        and message.contains("unit \"{steps[line - first_line].unit}\"")
+    }
   }
-
-  strays
 }
 
 fn expect_agreement(steps: [Step], merges: [Merge], terms: Terms, today: Int) {
@@ -524,11 +561,6 @@ fn expect_agreement(steps: [Step], merges: [Merge], terms: Terms, today: Int) {
   all = filled.standings(at)
   loaded = sheet.read(sheet_of(steps, merges), policy_of(terms))
   expect loaded.ledger.standings(at) == all
-  expect loaded.warnings.filter_map(warning => match warning.doubt {
-    :never_reserved(unit) => (warning.line, "{unit}")
-    :only_in_merges(_) => none
-  }) == expected_strays(steps, merges)
-
   expect all.map(each => (each.buyers[0], each.project)).is_sorted()
   for buyer in 0..3 {
     for in_hills in [false, true] {
@@ -557,6 +589,7 @@ test "the ledger agrees with the model" (
 ) {
   expect_agreement(steps, merges, terms, today)
   expect_statements_agree(steps, merges, terms, today)
+  expect_warnings_agree(steps, merges, terms)
 }
 
 // Generated lists are mostly short, so these are longer.
@@ -593,10 +626,52 @@ test "the ledger agrees with the model on busy histories" {
     merges.push(Merge { day: rng.below(21), buyer: rng.below(3), same_as: rng.below(3) })
   }
 
+  expect_warnings_agree(steps, merges, terms)
   for today in [rng.below(21), 20, 21 + rng.below(13)] {
     expect_agreement(steps, merges, terms, today)
     expect_statements_agree(steps, merges, terms, today)
   }
+}
+
+const plain_terms = Terms {
+  registration: 6,
+  viewing: 6,
+  meeting: 2,
+  after_switch: 3,
+  after_lapse: 3,
+  commission: 400,
+  sale: none,
+}
+
+// A short sheet with so few times, units and amounts that its rows often tie or say the same thing.
+fn crowded_sheet(edit rng: random.Rng) -> (List<Step>, List<Merge>) {
+  kinds = [Kind.registration, :reservation, :reservation, :cancellation, :payout, :payout]
+  var steps = List<Step>(), merges = List<Merge>()
+  for _ in 0..2 + rng.below(24) {
+    steps.push(Step {
+      day: rng.below(2),
+      is_late: rng.below(4) == 0,
+      buyer: rng.below(3),
+      in_hills: rng.below(4) == 0,
+      broker: rng.below(2),
+      unit: rng.below(2),
+      kind: kinds[rng.below(kinds.size)],
+      price: 10_000 + rng.below(2),
+      paid: (rng.below(3) - 1) * 75,
+    })
+  }
+
+  for _ in 0..rng.below(4) {
+    merges.push(Merge { day: rng.below(4), buyer: rng.below(3), same_as: rng.below(3) })
+  }
+
+  (steps, merges)
+}
+
+test "the warnings agree with the model on crowded sheets" {
+  var rng = random.new(each(0..1000))
+  (steps, merges) = crowded_sheet(edit rng)
+  expect_warnings_agree(steps, merges, plain_terms)
 }
 
 test "a broker gains nothing by registering every day, under any of the buyer's records" (
