@@ -101,6 +101,8 @@ Each has the answer that the program gives today.
 - A `commission_percent` or a `sale_days` of `null` is the same as none.
 - One bad row fails the whole sheet. So does an event whose periods could run past the year 9999.
 - Warnings come in the order of their lines, and only for a sheet that's accepted.
+- A repeat's price is compared with its sale's, and not with another repeat's. One that also has the
+  time of the sale's cancellation is warned of for its time alone.
 - Extra columns are ignored, and so are cells that a row doesn't use, apart from `same_as`.
 - An event's kind is matched exactly, so `Registration` is refused. A policy can't list a built-in
   event as an activity, with or without capitals.

@@ -64,11 +64,16 @@ Money is in dirhams, under a trillion, and is written as digits with up to two d
 was entered under two records, add a `same_person` row, and the later entry becomes a repeat. A
 cancellation applies to all of a person's records, so once they're merged it would end the real sale.
 
-A record that's only in `same_person` rows may be mistyped, so the command writes one warning for it
-on standard error, with its first line. It also warns of a cancellation whose person has no earlier
-reservation of that unit. Warnings go by the whole sheet and all its merges, whatever the options, and
-change neither the answer nor the exit code. Buyers are compared exactly, and other typing slips in
-a buyer aren't caught: a reservation under "b-101" for "B-101" is a direct sale.
+**The command warns,** on standard error, of a row that may be a slip, and gives its line:
+- The first row of a record that's only in `same_person` rows, which may be mistyped.
+- A cancellation whose person has no earlier reservation of that unit.
+- A repeat whose price isn't its sale's, if the policy has a commission. The sale's price stands.
+- A repeat at the same time as the cancellation that ends its sale. If it's a rebooking, its row
+  belongs below the cancellation's.
+
+Warnings go by the whole sheet and all its merges, whatever the options, and change neither the answer
+nor the exit code. Buyers are compared exactly, and other typing slips in a buyer aren't caught: a
+reservation under "b-101" for "B-101" is a direct sale.
 
 Brokers whose periods are running stand in line, in the order in which they arrived. The first is
 protected and the rest are contesting. After enough silence a period lapses, and the next in line

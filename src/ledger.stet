@@ -9,6 +9,7 @@ part proofs/lists
 
 import time { epoch_day }
 import unicode
+import ./doubts { Doubt }
 import ./dubai { Day, Time }
 import ./events { Action, Event, Name }
 import ./money_rules
@@ -150,26 +151,18 @@ internal fn Ledger.needs_prices(self) -> Bool { @policy.commission_percent is no
 // True if any event, at any time, is under this very record.
 internal fn Ledger.has_events(self, record: Name) -> Bool { @positions.has(record) }
 
-// The cancellations whose person has no earlier reservation of the unit in that project, going by
-// every merge. Each is given by its position among the recorded events, with its unit.
-internal fn Ledger.stray_cancellations(self) -> List<(Size, Name)> {
-  var strays = List<(Size, Name)>(), seen = Set<Name>()
-  for cancellation in @events {
-    if cancellation.action is not :cancellation(_) or seen.has(cancellation.buyer) { continue }
+// The events that may be slips, going by every event and every merge.
+internal fn Ledger.doubts(self) -> List<Doubt> {
+  var all = List<Doubt>(), seen = Set<Name>()
+  for event in @events {
+    if event.action.unit() is none or seen.has(event.buyer) { continue }
 
-    person = @people.records_of(cancellation.buyer, Time.latest())
+    person = @people.records_of(event.buyer, Time.latest())
     seen.extend(person)
-    var reserved = Set<(Name, Name)>()
-    for position in @positions_of(person, Time.latest()) {
-      event = @events[position]
-      if event.action is :reservation(unit, _) { reserved.add((event.project, unit)) }
-      if event.action is :cancellation(unit) and not reserved.has((event.project, unit)) {
-        strays.push((position, unit))
-      }
-    }
+    all.append(doubts.about(@positions_of(person, Time.latest()), @events))
   }
 
-  strays
+  all
 }
 
 // True if `found` is what the rules give for all of this buyer's records, in its project.

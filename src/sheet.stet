@@ -1,6 +1,7 @@
 // Reads the sales office's events from CSV.
 import csv
 import unicode
+import ./doubts
 import ./dubai { Time }
 import ./events { Action, Event, Name, Payout }
 import ./ledger { Ledger }
@@ -15,14 +16,16 @@ pub data Warning { line: Int, doubt: Doubt }
 pub type Doubt =
   // This isn't an error, since a new record may have no events yet. It's given at its first row.
   | only_in_merges(record: Name)
-  | never_reserved(unit: Name)
+  | about_event(doubts.Kind, unit: Name)
 
 pub Warning is Shown {
   fn text(self) -> Text {
     message: Text = match @doubt {
       :only_in_merges(record) => "\"{record}\" is only in same_person rows, so it may be mistyped"
-      :never_reserved(unit) =>
+      :about_event(:never_reserved, unit) =>
         "this buyer has no earlier reservation of unit \"{unit}\", so nothing is cancelled"
+      :about_event(:another_price, unit) => "this repeats a sale of unit \"{unit}\" at another price, which is ignored, so check which price is right"
+      :about_event(:cancelled_at_once, unit) => "this repeats a sale of unit \"{unit}\" that's cancelled at the same time, so check whether it's a rebooking, which belongs below the cancellation"
     }
 
     "line {@line}: {message}"
@@ -96,8 +99,9 @@ fn warnings_about(filled: Ledger, lines: Lines) -> List<Warning> {
     }
   }
 
-  for (position, unit) in filled.stray_cancellations() {
-    warnings.push(Warning { line: lines.events[position], doubt: :never_reserved(unit) })
+  for found in filled.doubts() {
+    line = lines.events[found.position]
+    warnings.push(Warning { line, doubt: :about_event(found.kind, found.unit) })
   }
 
   warnings.sort_by(warning => warning.line)
