@@ -731,6 +731,34 @@ test "a repeat at another price gets a warning, unless there's no commission" wi
   })
 }
 
+test "cancelling a sale that was entered under two records gets a warning, even before the merge"
+    with scenarios {
+  with_example(() => {
+    add_to_policy(`"commission_percent": 4`)
+    (first, second) = each(("B-1", "B-2"), ("B-2", "B-1"))
+    rows = """
+      2026-01-05 10:00,registration,B-1,Marina Gate,Palm Realty,,,,
+      2026-01-30 10:00,reservation,{first},Marina Gate,,1204,,1500000,
+      2026-01-30 10:20,reservation,{second},Marina Gate,,1204,,1500000,
+      2026-01-31 09:00,cancellation,B-2,Marina Gate,,1204,,,
+      2026-02-10 09:00,same_person,B-2,,,,B-1,,
+      """
+    doubt = `this ends the whole sale of unit "1204", which was entered under more than one record, so check that it wasn't meant only for a duplicate`
+    expect run_with_money(rows, "--at 2026-02-28 --statement")
+      == warned(printing(nothing_sold), 5, doubt)
+
+    before_the_merge = printing("""
+      Statement as of 2026-02-05 23:59:59, Dubai time, in AED
+
+      Palm Realty: earned 60000.00, paid 0.00, due 60000.00
+        Marina Gate, unit 1204, B-1: earned 60000.00, paid 0.00, due 60000.00
+
+      Commission: 60000.00, of which the developer keeps 0.00
+      """)
+    expect run_with_money(rows, "--at 2026-02-05 --statement") == warned(before_the_merge, 5, doubt)
+  })
+}
+
 test "a statement needs a commission, and has no history" with scenarios {
   with_example(() => {
     rows = """
