@@ -525,6 +525,7 @@ fn expected_warning(step: Step, before: [Step], after: [Step], has_prices: Bool)
 
   if step.kind is :cancellation {
     if not before.any(row => row.kind is :reservation) { return "no earlier reservation" }
+    if Set.of(entries.map(row => row.buyer)).size > 1 { return "more than one record" }
   }
 
   none
@@ -672,6 +673,36 @@ test "the warnings agree with the model on crowded sheets" {
   var rng = random.new(each(0..1000))
   (steps, merges) = crowded_sheet(edit rng)
   expect_warnings_agree(steps, merges, plain_terms)
+}
+
+// Leaves out each cancellation that, with no merges, would have no sale to end.
+fn without_idle_cancellations(steps: [Step]) -> List<Step> {
+  var kept = List<Step>()
+  for i, step in steps {
+    (before, _) = rows_around(i, steps, [])
+    latest = before.last_where(row => row.kind is :reservation | :cancellation)
+    if step.kind is not :cancellation or latest?.kind == :reservation { kept.push(step) }
+  }
+
+  kept
+}
+
+test "if each record cancels only its own sales, no merge ends a sale without a warning" {
+  var rng = random.new(each(0..1000))
+  (drawn, merges) = crowded_sheet(edit rng)
+  steps = without_idle_cancellations(drawn)
+  loaded = sheet.read(sheet_of(steps, merges), policy_of(plain_terms))
+  at = time_on(20, true)
+  for apart in ledger_of(steps, [], plain_terms).standings(at) {
+    merged = loaded.ledger.standing(apart.buyers[0], apart.project, at)
+    for sale in apart.reservations.filter(each => each.cancelled_at is none) {
+      expect merged.reservations.any(each => each.unit == sale.unit and each.cancelled_at is none)
+        or loaded.warnings.any(warning => {
+          "{warning}".contains("unit \"{sale.unit}\"")
+            and steps[warning.line - 2 - merges.size].kind is :cancellation
+        })
+    }
+  }
 }
 
 test "a broker gains nothing by registering every day, under any of the buyer's records" (
