@@ -70,6 +70,8 @@ cancellation applies to all of a person's records, so once they're merged it wou
 - A repeat whose price isn't its sale's, if the policy has a commission. The sale's price stands.
 - A repeat at the same time as the cancellation that ends its sale. If it's a rebooking, its row
   belongs below the cancellation's.
+- A cancellation that ends a sale which, counting its repeats, was entered under more than one record.
+  The whole sale ends, whichever record the cancellation is under.
 
 Warnings go by the whole sheet and all its merges, whatever the options, and change neither the answer
 nor the exit code. Buyers are compared exactly, and other typing slips in a buyer aren't caught: a

@@ -9,6 +9,7 @@ pub type Kind =
   | never_reserved     // a cancellation with no reservation before it
   | another_price      // a repeat whose price isn't its sale's
   | cancelled_at_once  // a repeat at the moment of the cancellation that ends its sale
+  | several_records    // a cancellation of a sale that was entered under more than one record
 
 // `positions` says where one person's events are in `events`, in the order in which they count. No
 // event gets more than one doubt.
@@ -49,6 +50,10 @@ fn about_sale(unit: Name, entries: [Size], ending: Size?, events: [Event]) -> Li
     } else if price_of(events[position]) != price_of(sale) {
       doubts.push(Doubt { position, unit, kind: :another_price })
     }
+  }
+
+  if ending is some(position) and entries.any(entry => events[entry].buyer != sale.buyer) {
+    doubts.push(Doubt { position, unit, kind: :several_records })
   }
 
   doubts
