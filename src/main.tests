@@ -759,6 +759,32 @@ test "cancelling a sale that was entered under two records gets a warning, even 
   })
 }
 
+test "a payout that's entered twice gets a warning, and still counts" with scenarios {
+  with_example(() => {
+    add_to_policy(`"commission_percent": 4`)
+    rows = """
+      2026-01-05 10:00,registration,B-1,Marina Gate,Palm Realty,,,,
+      2026-01-30 10:00,reservation,B-1,Marina Gate,,1204,,1500000,
+      2026-02-10 12:00,payout,B-1,Marina Gate,Palm Realty,1204,,,60000
+      2026-02-10T08:00:00Z,payout,B-2,Marina Gate,Palm Realty,1204,,,60000.00
+      2026-02-15 09:00,same_person,B-2,,,,B-1,,
+      """
+    answer = printing("""
+      Statement as of 2026-02-28 23:59:59, Dubai time, in AED
+
+      Palm Realty: earned 60000.00, paid 120000.00, due -60000.00
+        Marina Gate, unit 1204, B-1 + B-2: earned 60000.00, paid 120000.00, due -60000.00
+
+      Commission: 60000.00, of which the developer keeps 0.00
+      """)
+    expect run_with_money(rows, "--at 2026-02-28 --statement") == warned(
+      answer,
+      5,
+      `a higher row has the same payout for unit "1204", and both count, so check that it wasn't entered twice`,
+    )
+  })
+}
+
 test "a statement needs a commission, and has no history" with scenarios {
   with_example(() => {
     rows = """
