@@ -528,6 +528,11 @@ fn expected_warning(step: Step, before: [Step], after: [Step], has_prices: Bool)
     if Set.of(entries.map(row => row.buyer)).size > 1 { return "more than one record" }
   }
 
+  if step.kind is :payout {
+    tied = before.filter(row => row.kind is :payout and row.ties_with(step))
+    if tied.any(row => (row.broker, row.paid) == (step.broker, step.paid)) { return "same payout" }
+  }
+
   none
 }
 
@@ -702,6 +707,18 @@ test "if each record cancels only its own sales, no merge ends a sale without a 
             and steps[warning.line - 2 - merges.size].kind is :cancellation
         })
     }
+  }
+}
+
+test "a row of any kind that's pasted below itself changes no figure, or gets a warning" {
+  var rng = random.new(each(0..200))
+  (steps, merges) = crowded_sheet(edit rng)
+  at = time_on(20, true)
+  once = ledger_of(steps, merges, plain_terms).statement(at)
+  for i in 0..steps.size {
+    twice = sheet.read(sheet_of(steps[..i + 1] + steps[i..], merges), policy_of(plain_terms))
+    expect twice.ledger.statement(at) == once
+      or twice.warnings.any(warning => warning.line == 3 + merges.size + i)
   }
 }
 
