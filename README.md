@@ -72,6 +72,8 @@ cancellation applies to all of a person's records, so once they're merged it wou
   belongs below the cancellation's.
 - A cancellation that ends a sale which, counting its repeats, was entered under more than one record.
   The whole sale ends, whichever record the cancellation is under.
+- A payout with the same time, person, project, unit, broker and amount as one on a higher row. Both
+  count, since both could be real.
 
 Warnings go by the whole sheet and all its merges, whatever the options, and change neither the answer
 nor the exit code. Buyers are compared exactly, and other typing slips in a buyer aren't caught: a

@@ -1,5 +1,5 @@
 // Finds the events that count as the rules say, but may not be what the office meant.
-import ./events { Event, Name }
+import ./events { Event, Name, Payout }
 import ./money { Price }
 
 // `position` is where the event is among those that were recorded.
@@ -10,6 +10,7 @@ pub type Kind =
   | another_price      // a repeat whose price isn't its sale's
   | cancelled_at_once  // a repeat at the moment of the cancellation that ends its sale
   | several_records    // a cancellation of a sale that was entered under more than one record
+  | paid_again         // a payout that's just like one that was recorded before it
 
 // `positions` says where one person's events are in `events`, in the order in which they count. No
 // event gets more than one doubt.
@@ -19,6 +20,7 @@ pub fn about(positions: [Size], events: [Event]) -> List<Doubt> {
   // For each project and unit that was ever reserved, the positions of its uncancelled sale and
   // then of that sale's repeats.
   var sales = Map<(Name, Name), List<Size>>()
+  var payouts = Set<(Moment, Name, Payout)>()
   for position in positions {
     event = events[position]
     match event.action {
@@ -29,7 +31,10 @@ pub fn about(positions: [Size], events: [Event]) -> List<Doubt> {
       } else {
         doubts.push(Doubt { position, unit, kind: :never_reserved })
       }
-      :registration(_) | :activity(_, _) | :switch(_) | :payout(_) => {}
+      :payout(payout) => if not payouts.add((event.at.moment, event.project, payout)) {
+        doubts.push(Doubt { position, unit: payout.unit, kind: :paid_again })
+      }
+      :registration(_) | :activity(_, _) | :switch(_) => {}
     }
   }
 

@@ -27,6 +27,7 @@ pub Warning is Shown {
       :about_event(:another_price, unit) => "this repeats a sale of unit \"{unit}\" at another price, which is ignored, so check which price is right"
       :about_event(:cancelled_at_once, unit) => "this repeats a sale of unit \"{unit}\" that's cancelled at the same time, so check whether it's a rebooking, which belongs below the cancellation"
       :about_event(:several_records, unit) => "this ends the whole sale of unit \"{unit}\", which was entered under more than one record, so check that it wasn't meant only for a duplicate"
+      :about_event(:paid_again, unit) => "a higher row has the same payout for unit \"{unit}\", and both count, so check that it wasn't entered twice"
     }
 
     "line {@line}: {message}"
