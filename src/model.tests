@@ -482,17 +482,22 @@ fn described_statement(drawn: Statement) -> List<Text> {
 fn expect_statements_agree(steps: [Step], merges: [Merge], terms: Terms, today: Int) {
   filled = ledger_of(steps, merges, terms)
   everyone = holdings(steps, merges, terms, today)
-  for (only_buyer_1, only_hills) in [(false, false), (true, false), (false, true), (true, true)] {
-    shown = everyone.filter(
-      each => (each.records.has(1) or not only_buyer_1) and (each.in_hills or not only_hills)
-    )
-    buyer: Str? = if only_buyer_1 { "buyer1" } else { none }
-    project: Str? = if only_hills { "HILLS" } else { none }
-    drawn = filled.statement(time_on(today, true), buyer, project)
-    lines = expected_statement(shown, everyone, terms)
-    expect described_statement(drawn) == lines
-    expect drawn.accounts.map(report.account).join("") + report.totals(drawn)
-      == "{lines.join("\n")}\n"
+  choices: [Int?; 4] = [none, 0, 1, 2]
+  for chosen in choices {
+    for only_hills in [false, true] {
+      shown = everyone.filter(each => {
+        (chosen is none or each.records.any(record => record == chosen))
+          and (each.in_hills or not only_hills)
+      })
+
+      buyer = chosen.map(record => "buyer{record}")
+      project: Str? = if only_hills { "HILLS" } else { none }
+      drawn = filled.statement(time_on(today, true), buyer, project)
+      lines = expected_statement(shown, everyone, terms)
+      expect described_statement(drawn) == lines
+      expect drawn.accounts.map(report.account).join("") + report.totals(drawn)
+        == "{lines.join("\n")}\n"
+    }
   }
 }
 
@@ -674,10 +679,11 @@ fn crowded_sheet(edit rng: random.Rng) -> (List<Step>, List<Merge>) {
   (steps, merges)
 }
 
-test "the warnings agree with the model on crowded sheets" {
+test "the warnings and the statements agree with the model on crowded sheets" {
   var rng = random.new(each(0..1000))
   (steps, merges) = crowded_sheet(edit rng)
   expect_warnings_agree(steps, merges, plain_terms)
+  expect_statements_agree(steps, merges, plain_terms, rng.below(4))
 }
 
 // Leaves out each cancellation that, with no merges, would have no sale to end.
