@@ -128,8 +128,8 @@ Make a `Ledger` ([src/ledger.stet](src/ledger.stet)) from a `Policy`, give it ev
 and `merge`, and ask for `standing(buyer, project, at)` or `standings(at)`. A `Standing`
 ([src/standing.stet](src/standing.stet)) has all that the command lists. `statement(at)` gives a
 `Statement` ([src/statement.stet](src/statement.stet)), and takes an optional `buyer` and `project`.
-The library reads no files and no clock. [example/demo.stet](example/demo.stet) is a whole program
-that uses it.
+With a `buyer` it replays only that person, so it's quick to ask for each in turn. The library reads no
+files and no clock. [example/demo.stet](example/demo.stet) is a whole program that uses it.
 
 ## What's proved
 These are proved of what `Ledger.standing` and `Ledger.standings` return, for any policy, any events

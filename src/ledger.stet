@@ -9,6 +9,7 @@ part proofs/lists
 
 import time { epoch_day }
 import unicode
+import ./bookings { Bookings }
 import ./doubts { Doubt }
 import ./dubai { Day, Time }
 import ./events { Action, Event, Name }
@@ -46,6 +47,7 @@ pub type Ledger {
   events: List<Event> = [],
   // For each buyer's record, where its events are in `events`.
   positions: Map<Name, List<Size>> = Map(),
+  bookings: Bookings = Bookings.new(),
   people: People = People.new(),
   brokers: Spellings = Spellings {},
   projects: Spellings = Spellings {},
@@ -133,6 +135,7 @@ pub fn Ledger.record(edit self, take event: Event) fails Refusal {
   if broker is some(name) { @brokers.add(name) }
   if unit is some(name) { @units.get_or_insert(event.project, Spellings {}).add(name) }
   @positions.get_or_insert(event.buyer, []).push(@events.size)
+  @bookings.add(event, @events.size)
   @events.push(event)
 }
 
@@ -243,28 +246,53 @@ pub fn Ledger.standings(self, at: Time) -> List<Standing> {
   all
 }
 
-// Keeps the standings of the person who has this record, in the project that has this spelling.
-internal fn Ledger.narrow(self, edit standings: List<Standing>, buyer: Str?, project: Str?) {
-  claim identical(standings, (old standings).filter(found => @is_chosen(found, buyer, project)))
-
-  recorded = if project is some(asked) and Name.of(asked) is some(name) {
-    @recorded_spelling(name)
-  } else {
-    none
+// The part of `standings(at)` for the person who has the record `buyer`, in the project that has
+// this spelling. With a buyer, nobody else's history is replayed.
+internal fn Ledger.chosen_standings(self, at: Time, buyer: Str?, project: Str?) -> List<Standing> {
+  claim every found in result {
+    @is_listed_rightly(found, at)
+      and any record in found.buyers { @is_chosen(record, found.project, at, buyer, project) }
   }
 
-  standings.retain(found => {
-    (buyer is none or found.buyers.any(record => record == buyer))
-      and (project is none or found.project == recorded)
-  })
+  claim are_apart(result)
+  claim every event in @events {
+    if event.at.moment <= at.moment and @is_chosen(event.buyer, event.project, at, buyer, project) {
+      any found in result { covers(found, event) }
+    }
+  }
+
+  var chosen = if buyer is some(asked) {
+    record = Name.of(asked) else return []
+    var own = @standings_of(@people.records_of(record, at), at)
+    own.sort_by(found => found.project[..])
+    own
+  } else {
+    @standings(at)
+  }
+
+  if project is some(asked) {
+    recorded = @recorded_spelling(Name.of(asked) else return [])
+    chosen.retain(found => found.project == recorded)
+  }
+
+  chosen
 }
 
-pub spec fn Ledger.is_chosen(self, found: Standing, buyer: Str?, project: Str?) -> Bool {
+// True if asking about `buyer` and `project` takes in this record's events in `its_project`.
+pub spec fn Ledger.is_chosen(
+  self,
+  record: Name,
+  its_project: Name,
+  at: Time,
+  buyer: Str?,
+  project: Str?,
+) -> Bool {
   (if buyer is some(asked) {
-    any record in found.buyers { record == asked }
+    Name.of(asked) is some(name)
+      and people.person_of(name, @people.merges, at) == people.person_of(record, @people.merges, at)
   })
     and if project is some(asked) {
-      Name.of(asked) is some(name) and found.project == @recorded_spelling(name)
+      Name.of(asked) is some(name) and its_project == @recorded_spelling(name)
     }
 }
 
@@ -280,15 +308,12 @@ pub fn Ledger.statement(self, at: Time, buyer: Str? = none, project: Str? = none
     fails NoCommission {
   claim fails == (@policy.commission_percent is none)
   claim if succeeds and @policy.commission_percent is some(percent) {
-    result.adds_up()
-      and result.follows(@standings(at).filter(found => @is_chosen(found, buyer, project)), percent)
+    result.adds_up() and result.follows(@chosen_standings(at, buyer, project), percent)
   }
 
   rate = @policy.commission_percent else fail NoCommission {}
-  var standings = @standings(at)
-  holders = statement.count_holders(standings)
-  @narrow(edit standings, buyer, project)
-  statement.draw_up(standings, holders, rate)
+  chosen = @chosen_standings(at, buyer, project)
+  statement.draw_up(chosen, @bookings.held_twice(chosen, @events, @people, at), rate)
 }
 
 // True if `found` is the answer for each of its records, and one of them has an event in it.

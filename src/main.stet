@@ -82,8 +82,7 @@ fn run(options: Options) {
 }
 
 fn print_list(filled: Ledger, options: Options, at: Time) {
-  var standings = filled.standings(at)
-  filled.narrow(edit standings, options.buyer, options.project)
+  standings = filled.chosen_standings(at, options.buyer, options.project)
   io.with_stdout(add => {
     add("As of {at}, Dubai time\n")
     if standings.is_empty() { add("\nNo matching events by then.\n") }

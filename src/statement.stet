@@ -1,6 +1,7 @@
 // The statement of account: what each broker has earned, has been paid and is due.
 part proofs/statement
 
+import ./bookings { Property }
 import ./commission { Division }
 import ./events { Name, Payout }
 import ./money { Dirhams, Total }
@@ -34,22 +35,8 @@ pub data Balance { earned: Total, paid: Total }
 // This is negative after an overpayment.
 pub fn Balance.due(self) -> Total { Total { fils: @earned.fils - @paid.fils } }
 
-// For each project and unit, how many people have an uncancelled sale of it.
-internal type Holders = Map<(Name, Name), Int>
-
-internal fn count_holders(everyone: [Standing]) -> Holders {
-  var holders = Holders()
-  for found in everyone {
-    for sale in found.reservations {
-      if sale.cancelled_at is none { holders.increment((found.project, sale.unit)) }
-    }
-  }
-
-  holders
-}
-
-// `holders` has to count everyone, and not just those who are `chosen`.
-internal fn draw_up(chosen: [Standing], holders: Holders, rate: Rate) -> Statement {
+// `held_twice` has the properties that two people hold, even if only one of them is `chosen`.
+internal fn draw_up(chosen: [Standing], held_twice: Set<Property>, rate: Rate) -> Statement {
   claim result.follows(chosen, rate) and result.adds_up()
 
   var lines = List<Line>(), total: i128 = 0, kept: i128 = 0
@@ -62,7 +49,7 @@ internal fn draw_up(chosen: [Standing], holders: Holders, rate: Rate) -> Stateme
     own = tally(found, rate)
     total += own.commission
     kept += own.kept
-    added = lines_of(found, own.entries, holders)
+    added = lines_of(found, own.entries, held_twice)
     proof one_more_standing(lines, chosen[..done], added, found, own.entries, rate)
     lines.append(added)
   }
@@ -127,11 +114,11 @@ fn earnings(sale: Reservation, division: Division) -> List<Entry> {
   entries
 }
 
-fn lines_of(found: Standing, entries: [Entry], holders: Holders) -> List<Line> {
+fn lines_of(found: Standing, entries: [Entry], held_twice: Set<Property>) -> List<Line> {
   claim earned_in(result) == entries.sum(entry => entry.earned.units)
   claim sum_up(result, found, entries)
 
-  held_twice = units_held_twice(found, holders)
+  marked = units_held_twice(found, held_twice)
   groups = entries.group_by(entry => (entry.broker, entry.unit))
   proof sum_by_groups(
     entries,
@@ -167,17 +154,17 @@ fn lines_of(found: Standing, entries: [Entry], holders: Holders) -> List<Line> {
       unit,
       buyers: found.buyers,
       balance,
-      is_held_twice: held_twice.has(unit),
+      is_held_twice: marked.has(unit),
     })
   }
 
   lines
 }
 
-fn units_held_twice(found: Standing, holders: Holders) -> Set<Name> {
+fn units_held_twice(found: Standing, held_twice: Set<Property>) -> Set<Name> {
   var units = Set<Name>()
   for sale in found.reservations {
-    if sale.cancelled_at is none and holders[(found.project, sale.unit)] > 1 {
+    if sale.cancelled_at is none and held_twice.has((found.project, sale.unit)) {
       units.add(sale.unit)
     }
   }
