@@ -11,16 +11,16 @@ import ./policy { Policy }
 pub data Sheet { ledger: Ledger, warnings: List<Warning> }
 
 // A row that's accepted, but may have a slip in it.
-pub data Warning { line: Int, doubt: Doubt }
+pub data Warning { line: Int, concern: Concern }
 
-pub type Doubt =
+pub type Concern =
   // This isn't an error, since a new record may have no events yet. It's given at its first row.
   | only_in_merges(record: Name)
   | about_event(doubts.Kind, unit: Name)
 
 pub Warning is Shown {
   fn text(self) -> Text {
-    message: Text = match @doubt {
+    message: Text = match @concern {
       :only_in_merges(record) => "\"{record}\" is only in same_person rows, so it may be mistyped"
       :about_event(:never_reserved, unit) =>
         "this buyer has no earlier reservation of unit \"{unit}\", so nothing is cancelled"
@@ -97,13 +97,13 @@ fn warnings_about(filled: Ledger, lines: Lines) -> List<Warning> {
   var warnings = List<Warning>()
   for record, line in lines.merges {
     if not filled.has_events(record) {
-      warnings.push(Warning { line, doubt: :only_in_merges(record) })
+      warnings.push(Warning { line, concern: :only_in_merges(record) })
     }
   }
 
   for found in filled.doubts() {
     line = lines.events[found.position]
-    warnings.push(Warning { line, doubt: :about_event(found.kind, found.unit) })
+    warnings.push(Warning { line, concern: :about_event(found.kind, found.unit) })
   }
 
   warnings.sort_by(warning => warning.line)
