@@ -90,6 +90,36 @@ awk 'BEGIN {
 timeout 60 "$PROGRAM" policy.json strays.csv --at 2026-01-15 --statement > out 2> err
 test "$(grep -c 'no earlier reservation' err)" = 100000
 
+# One person, under a chain of 100,000 records that each enter one sale at a price of their own, and
+# the same payout. The sale is cancelled at the time of the last 50,000 entries.
+awk 'BEGIN {
+  print "at,event,buyer,project,broker,unit,same_as,price,amount"
+  for (i = 0; i < 100000; i++) {
+    printf "2026-01-0%d 10:00,reservation,b%d,Marina,,7,,%d,\n", 1 + (i >= 50000), i, i + 1
+    printf "2026-01-03 10:00,payout,b%d,Marina,Palm,7,,,1\n", i
+    printf "2026-01-04 10:00,same_person,b%d,,,,b%d,,\n", i, (i + 1) % 100000
+  }
+  print "2026-01-02 10:00,cancellation,b0,Marina,,7,,,"
+}' > doubled.csv
+timeout 60 "$PROGRAM" policy.json doubled.csv --at 2026-01-15 --statement > out 2> err
+test "$(grep -c 'another price' err)" = 49999
+test "$(grep -c 'same time' err)" = 50000
+test "$(grep -c 'more than one record' err)" = 1
+test "$(grep -c 'same payout' err)" = 99999
+
+# One buyer's statement, when a person under a chain of 100,000 records holds all the same units.
+awk 'BEGIN {
+  print "at,event,buyer,project,broker,unit,same_as,price"
+  print "2026-01-01 10:00,registration,a,Marina,Palm,,,"
+  for (i = 0; i < 100000; i++) {
+    printf "2026-01-02 10:00,reservation,a,Marina,,%d,,5\n", i
+    printf "2026-01-02 10:00,reservation,b%d,Marina,,%d,,5\n", i, i
+    printf "2026-01-03 10:00,same_person,b%d,,,,b%d,\n", i, (i + 1) % 100000
+  }
+}' > rivals.csv
+timeout 60 "$PROGRAM" policy.json rivals.csv --at 2026-01-15 --statement --buyer a > out
+test "$(grep -c CHECK out)" = 100000
+
 echo '{"registration_days": 30, "activity_days": {}, "sale_days": 90}' > policy.json
 
 # One person, whose 100,000 units earn days at their first sale, and not at their second.
