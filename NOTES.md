@@ -1,14 +1,7 @@
 # Notes
 
 ## Open questions for the owner
-Each has the answer that the program gives today.
-
-1. **Should a unit that's reserved again after a cancellation earn `sale_days`?** It doesn't, though
-   it's a new sale and earns its commission. Without the cancellation that row would be a repeat, which
-   earns no days, so giving it days would let a cancellation change who is protected, against rule 9.
-   A broker could also keep a buyer forever by cancelling and reserving one unit. The price is that a
-   broker who really sells that unit again gets no days, even if the first sale was direct or another
-   broker's. The alternative is to relax rule 9.
+None.
 
 ## Rules that must always hold
 1. A buyer has at most one protected broker per project at any moment.
@@ -62,6 +55,8 @@ Each has the answer that the program gives today.
 - With `sale_days`, a sale protects the credited broker for that many days from its own day, unless
   their period is longer. That's only for that person in that project, and only for the person's first
   reservation of the unit, under any of their records. A direct sale earns nobody any days.
+- A unit that's reserved again after a cancellation earns no days, even if the first sale was direct or
+  another broker's. Otherwise a cancellation could change who is protected, against rule 9.
 - A sale isn't a qualifying activity. A broker who had one keeps it, so their share after a lapse is
   counted from the end of the longer period.
 - A broker keeps a sale's days if it's cancelled. A merge that changes who is credited moves the days

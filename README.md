@@ -60,6 +60,9 @@ broker's second spelling does. "A7" is another unit.
 Money is in dirhams, under a trillion, and is written as digits with up to two decimals, as in
 `1500000` or `5000.50`. A price is above zero.
 
+**Put a mistaken row right by editing or deleting it, not by adding another.** A reservation that's
+entered again doesn't correct the first one's price, and a switch back doesn't undo a switch.
+
 **A duplicate under a second record needs a merge, not a cancellation.** If one person's reservation
 was entered under two records, add a `same_person` row, and the later entry becomes a repeat. A
 cancellation applies to all of a person's records, so once they're merged it would end the real sale.
@@ -87,11 +90,12 @@ With `sale_days`, a sale protects the credited broker for that many days from th
 unless their period is already longer. If it adds days, its line in the history ends as in `; Palm
 Realty is protected through 2026-04-30`. A sale isn't a qualifying activity, and the buyer can still
 ask for another broker. **A cancellation never changes who is protected,** so a cancelled sale keeps
-its days, and only a person's first reservation of a unit earns any. One policy covers all dates, so
-adding or changing `sale_days` applies to earlier sales too, and can change who is credited with those
-that followed them.
+its days, and only a person's first reservation of a unit earns any. **A broker can still earn days by
+reserving and cancelling a different unit each time.** One policy covers all dates, so adding or
+changing `sale_days` applies to earlier sales too, and can change who is credited with those that
+followed them.
 
-[NOTES.md](NOTES.md) has the finer rules, and the open questions.
+[NOTES.md](NOTES.md) has the finer rules.
 
 ## The statement
 `--statement` prints, in place of the list, what each broker has earned, has been paid and is due as
@@ -209,7 +213,9 @@ The proofs start at `Ledger.record` and `Ledger.merge`, and stop at a `Standing`
   the wording** are compared with that model too, as is narrowing by another spelling of a project.
 - **Which names count as two spellings of one** is tried with every invisible character and every
   letter's other case, and with examples of spaces and accents.
-- **The warnings** are compared with those expected of generated sheets.
+- **The warnings** are compared with those expected of generated sheets. On such sheets, a row that's
+  pasted below itself has to change no figure or get a warning.
+- **The time that a statement for each buyer takes** is tried with 10,000 buyers.
 - **Examples** cover which activities a policy lists, how near the calendar's end an event may be,
   reading the policy and its lists, reading and printing times and money, the command's options and
   exit codes, and a standing's `history` with its order and wording. An event whose outcome is "no

@@ -1,5 +1,8 @@
 # Reviews
 
+Each review describes the program at its commit. Since then, the slow statement has been fixed, a
+unit's second spelling (case 5) is refused, and cases 3, 4, 6 and the repeat in 10 get a warning.
+
 ## 2027-01-07, at 51dee7d: no bug found
 
 ### What was tried
