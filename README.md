@@ -36,12 +36,12 @@ bad command or an unreadable file, and 3 if output was lost.
 | `commission_percent` | Optional. The percentage of a sale's price that is its commission, above 0 and at most 100, with up to two decimals |
 | `brokers`, `projects` | Each optional. A list of names. Even if it's empty, an event is refused unless its broker or project is exactly one of them |
 
-Without those lists any name is accepted, so "Palm Realty" can renew its protection as "Palm Realty
+One policy covers all projects and all dates. Without those lists any name is accepted, so "Palm Realty" can renew its protection as "Palm Realty
 LLC", and "Marina Gate" and "Marina-Gate" each have a protected broker.
 
 **The events** are CSV, as in [example/events.csv](example/events.csv). Rows may be in any order. Of
 those with the same time, registrations count first and then the others, each from the top down.
-Every row has `at`, `event` and `buyer`. A time is Dubai's, as in `2026-03-01 14:30`, unless it has
+One bad row fails the whole sheet. Every row has `at`, `event` and `buyer`. A time is Dubai's, as in `2026-03-01 14:30`, unless it has
 seconds and an offset, as in `2026-03-01T10:30:00Z`.
 
 | `event` | Other columns | What it does |
@@ -83,7 +83,7 @@ nor the exit code. Buyers are compared exactly, and other typing slips in a buye
 reservation under "b-101" for "B-101" is a direct sale.
 
 Brokers whose periods are running stand in line, in the order in which they arrived. The first is
-protected and the rest are contesting. After enough silence a period lapses, and the next in line
+protected and the rest are contesting, with their own periods running meanwhile. After enough silence a period lapses, and the next in line
 takes over. Periods end at midnight in Dubai, so 30 days from January 1 lasts through January 31.
 
 With `sale_days`, a sale protects the credited broker for that many days from the day of the sale,

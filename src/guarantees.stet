@@ -1,6 +1,7 @@
-// The rules in NOTES.md that compare two answers, or say what must never happen. Each is about any
-// standing that `Ledger.standing` or `Ledger.standings` returns, since both claim `is_answer`.
-// They're stated on the recorded events, so they test the rules in rules.stet as well as the code.
+// The guarantees that compare two answers, or say what must never happen. README.md gives them in
+// words, under "What's proved". Each is about any standing that `Ledger.standing` or
+// `Ledger.standings` returns, since both claim `is_answer`. They're stated on the recorded events,
+// so they test the rules in rules.stet as well as the code.
 part of ledger
 
 // Records that are the same person give the answer that one record would have given. `single` has

@@ -1,5 +1,6 @@
 // Compares the ledger with a slow model, which walks the calendar a day at a time and keeps a row
-// for each broker. It's written from the rules in NOTES.md, and calls none of the library's.
+// for each broker. It's written from the rules in README.md and NOTES.md, and calls none of the
+// library's.
 import random
 import time
 import ./dubai { Time }

@@ -1,5 +1,6 @@
-// What sales and payouts should come to, in fils, by the rules in NOTES.md. It's only for claims,
-// and it mustn't share code with commission.stet or statement.stet, which are proved against it.
+// What sales and payouts should come to, in fils, by the rules in README.md and NOTES.md. It's only
+// for claims, and it mustn't share code with commission.stet or statement.stet, which are proved
+// against it.
 import ./events { Name, Payout }
 import ./money { Price }
 import ./policy { Rate }

@@ -1,5 +1,5 @@
-// What a whole history should come to, by the rules in NOTES.md. It's only for claims, so it's
-// never built, and it mustn't share code with contest.stet, which is proved against it.
+// What a whole history should come to, by the rules in README.md and NOTES.md. It's only for
+// claims, so it's never built. It mustn't share code with contest.stet, which is proved against it.
 import ./dubai { Time }
 import ./events { Action, Event, Name, Payout }
 import ./policy { Policy }
