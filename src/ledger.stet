@@ -8,7 +8,6 @@ part proofs/sales
 part proofs/lists
 
 import time { epoch_day }
-import unicode
 import ./bookings { Bookings }
 import ./doubts { Doubt }
 import ./dubai { Day, Time }
@@ -16,8 +15,9 @@ import ./events { Action, Event, Name }
 import ./money_rules
 import ./people { Merge, People }
 import ./policy { Policy, Rate }
-import ./rules { Spot, Step, broker_in, unit_in }
+import ./rules { Spot, Step, broker_in }
 import ./shares { Credit, Share }
+import ./spellings { Mention, Spellings, is_respelled, spelling_key, spellings_clash }
 import ./standing { FormerBroker, Period, Reservation, Standing }
 import ./statement { Statement }
 
@@ -49,9 +49,7 @@ pub type Ledger {
   positions: Map<Name, List<Size>> = Map(),
   bookings: Bookings = Bookings.new(),
   people: People = People.new(),
-  brokers: Spellings = Spellings {},
-  projects: Spellings = Spellings {},
-  units: Map<Name, Spellings> = Map(),  // by project
+  spellings: Spellings = Spellings.new(),
 }
   // Each event is listed once, under its own buyer.
   claim every position, event in @events {
@@ -69,28 +67,7 @@ pub type Ledger {
   claim every event in @events { rules.has_listed_names(event, @policy) }
   // With a commission, every reservation has a price.
   claim every event in @events { not rules.lacks_price(event, @policy) }
-  // The spellings are exactly those in the events.
-  claim every event in @events {
-    @projects.has(event.project)
-      and if broker_in(event.action) is some(broker) { @brokers.has(broker) }
-  }
-  claim every key, project in @projects.by_key {
-    key == spelling_key(project) and any event in @events { event.project == project }
-  }
-  claim every key, broker in @brokers.by_key {
-    key == spelling_key(broker) and any event in @events { broker_in(event.action) == broker }
-  }
-  claim every event in @events {
-    if unit_in(event.action) is some(unit) {
-      @units.get(event.project) is some(spellings) and spellings.has(unit)
-    }
-  }
-  claim every project, spellings in @units {
-    every key, unit in spellings.by_key {
-      key == spelling_key(unit)
-        and any event in @events { event.project == project and unit_in(event.action) == unit }
-    }
-  }
+  claim @spellings.are_those_in(@events)
 
 pub fn Ledger.new(take policy: Policy) -> Ledger {
   claim identical(result.policy, old policy)
@@ -118,25 +95,60 @@ pub fn Ledger.record(edit self, take event: Event) fails Refusal {
   if Day.of(event.at.day + @policy.longest_reach()) is none { fail :past_the_calendar }
   if event.action is :reservation(_, none) and @needs_prices() { fail :no_price }
 
-  // The office's lists may be long, so they're searched only the first time that a name is used.
-  broker = event.action.broker()
-  if @projects.check(event.project) is :new and not @policy.allows_project(event.project) {
-    fail :unknown_project(event.project)
-  }
-
-  if broker is some(name) and @brokers.check(name) is :new and not @policy.allows_broker(name) {
-    fail :unknown_broker(name)
-  }
-
-  unit = event.action.unit()
-  if unit is some(name) and @units.get(event.project) is some(known) { _ = known.check(name) }
-
-  @projects.add(event.project)
-  if broker is some(name) { @brokers.add(name) }
-  if unit is some(name) { @units.get_or_insert(event.project, Spellings {}).add(name) }
+  @spellings.add(@new_names_in(event))
   @positions.get_or_insert(event.buyer, []).push(@events.size)
   @bookings.add(event, @events.size)
   @events.push(event)
+}
+
+// The names that no earlier event has. It refuses a second spelling, and a name that isn't listed.
+fn Ledger.new_names_in(self, event: Event) -> List<Mention> fails Refusal {
+  claim fails
+    == (not rules.has_listed_names(event, @policy)
+      or any earlier in @events { spellings_clash(earlier, event) })
+  claim if succeeds { @spellings.lack_just(result, event) }
+
+  proof spellings.clashes_are_recorded(@spellings, @events, event)
+  var new_names = List<Mention>()
+  mentions = spellings.mentions_in(event)
+  for done, mention in mentions {
+    invariant every each in new_names {
+      mentions.has(each) and @spellings.under(each.scope, spelling_key(each.name)) is none
+    }
+
+    invariant every each in mentions[..done] {
+      is_listed(each, @policy)
+        and (new_names.has(each)
+          or @spellings.under(each.scope, spelling_key(each.name)) == each.name)
+    }
+
+    if @spellings.recorded(mention.scope, mention.name) is some(earlier) {
+      if earlier != mention.name { fail :spelled_two_ways(earlier, mention.name) }
+    } else {
+      // The office's lists may be long, so they're searched only when a name is first used.
+      check_listed(mention, @policy)
+      new_names.push(mention)
+    }
+  }
+
+  new_names
+}
+
+fn check_listed(mention: Mention, policy: Policy) fails Refusal {
+  name = mention.name
+  match mention.scope {
+    :projects => if not policy.allows_project(name) { fail :unknown_project(name) }
+    :brokers => if not policy.allows_broker(name) { fail :unknown_broker(name) }
+    :units(_) => {}
+  }
+}
+
+spec fn is_listed(mention: Mention, policy: Policy) -> Bool {
+  match mention.scope {
+    :projects => if policy.projects is some(projects) { projects.has(mention.name) }
+    :brokers => rules.is_listed_broker(mention.name, policy)
+    :units(_) => true
+  }
 }
 
 // Records that two buyers were found, at the moment `at`, to be the same person. Any answer for
@@ -177,7 +189,7 @@ pub spec fn Ledger.is_answer(self, found: Standing, buyer: Name, at: Time) -> Bo
 
 // The spelling that the events use for this project, or the given one if none of them is in it.
 fn Ledger.recorded_spelling(self, project: Name) -> Name {
-  @projects.by_key.get(spelling_key(project)) else project
+  @spellings.recorded(:projects, project) else project
 }
 
 // Where the brokers stood at the moment `at`, counting the events up to and including it. Any
@@ -422,52 +434,4 @@ fn Ledger.positions_of(self, person: [Name], at: Time) -> List<Size> {
   })
 
   found
-}
-
-// If "Palm" and "PALM" were both accepted, one broker could register a buyer twice, or two brokers
-// could be protected in one project. With "A-7" and "a-7", one sale could be paid twice.
-type Spellings { by_key: Map<Text, Name> = Map() }
-
-// Two names have the same key if they differ only in case, in the spaces between their words, in
-// how an accent was typed, or in the invisible characters that shape their letters.
-fn spelling_key(name: Name) -> Text {
-  // Most names have only single, plain spaces, and needn't be split.
-  if name.is_ascii() and not name.contains("  ") { return unicode.name_key(name) }
-
-  var visible = ""
-  for char in name.chars {
-    if not unicode.is_default_ignorable(char) { visible.push_char(char) }
-  }
-
-  // In Turkish the capitals of ı and i are I and İ, which name_key doesn't know, so all four are i.
-  spaced = unicode.words(visible).join(" ")
-  unicode.name_key(spaced.replace("ı", "i")).replace("i\u{307}", "i")
-}
-
-spec fn Spellings.has(self, name: Name) -> Bool { @by_key.get(spelling_key(name)) == name }
-
-type Novelty = new | recorded
-
-fn Spellings.check(self, name: Name) -> Novelty fails Refusal {
-  earlier = @by_key.get(spelling_key(name)) else return :new
-  if earlier != name { fail :spelled_two_ways(earlier, name) }
-
-  :recorded
-}
-
-fn Spellings.add(edit self, name: Name) { @by_key[spelling_key(name)] = name }
-
-spec fn spellings_clash(first: Event, second: Event) -> Bool {
-  is_respelled(first.project, second.project)
-    or broker_in(first.action) is some(one)
-      and broker_in(second.action) is some(other)
-      and is_respelled(one, other)
-    or first.project == second.project
-      and unit_in(first.action) is some(unit)
-      and unit_in(second.action) is some(other_unit)
-      and is_respelled(unit, other_unit)
-}
-
-spec fn is_respelled(one: Name, other: Name) -> Bool {
-  one != other and spelling_key(one) == spelling_key(other)
 }

@@ -1,3 +1,4 @@
+import unicode
 import ./events { Payout }
 import ./policy { FormerShare }
 import ./shares { Credit }
