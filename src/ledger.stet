@@ -9,7 +9,6 @@ part proofs/lists
 
 import time { epoch_day }
 import ./bookings { Bookings }
-import ./doubts { Doubt }
 import ./dubai { Day, Time }
 import ./events { Action, Event, Name }
 import ./money_rules
@@ -43,12 +42,12 @@ pub Refusal is Shown {
 }
 
 pub type Ledger {
-  policy: Policy,
-  events: List<Event> = [],
+  internal readonly policy: Policy,
+  internal readonly events: List<Event> = [],
   // For each buyer's record, where its events are in `events`.
   positions: Map<Name, List<Size>> = Map(),
   bookings: Bookings = Bookings.new(),
-  people: People = People.new(),
+  internal readonly people: People = People.new(),
   spellings: Spellings = Spellings.new(),
 }
   // Each event is listed once, under its own buyer.
@@ -93,7 +92,7 @@ pub fn Ledger.record(edit self, take event: Event) fails Refusal {
 
   if event.action is :activity(_, kind) and not @policy.lists(kind) { fail :unknown_activity(kind) }
   if Day.of(event.at.day + @policy.longest_reach()) is none { fail :past_the_calendar }
-  if event.action is :reservation(_, none) and @needs_prices() { fail :no_price }
+  if event.action is :reservation(_, none) and @policy.needs_prices() { fail :no_price }
 
   @spellings.add(@new_names_in(event))
   @positions.get_or_insert(event.buyer, []).push(@events.size)
@@ -161,24 +160,8 @@ pub fn Ledger.merge(edit self, buyer: Name, same_as: Name, at: Time) {
   @people.link(buyer, same_as, at)
 }
 
-internal fn Ledger.needs_prices(self) -> Bool { @policy.commission_percent is not none }
-
 // True if any event, at any time, is under this very record.
 internal fn Ledger.has_events(self, record: Name) -> Bool { @positions.has(record) }
-
-// The events that may be slips, going by every event and every merge.
-internal fn Ledger.doubts(self) -> List<Doubt> {
-  var all = List<Doubt>(), seen = Set<Name>()
-  for event in @events {
-    if event.action.unit() is none or seen.has(event.buyer) { continue }
-
-    person = @people.records_of(event.buyer, Time.latest())
-    seen.extend(person)
-    all.append(doubts.about(@positions_of(person, Time.latest()), @events))
-  }
-
-  all
-}
 
 // True if `found` is what the rules give for all of this buyer's records, in its project.
 pub spec fn Ledger.is_answer(self, found: Standing, buyer: Name, at: Time) -> Bool {
@@ -409,7 +392,7 @@ fn Ledger.history_of(self, person: [Name], at: Time) -> List<Event> {
 }
 
 // Where this person's events up to `at` are in `events`, in the order in which they count.
-fn Ledger.positions_of(self, person: [Name], at: Time) -> List<Size> {
+internal fn Ledger.positions_of(self, person: [Name], at: Time) -> List<Size> {
   proved require person.all_distinct(buyer => buyer)
   claim are_positions_of(result, @events, person, at) and are_in_order(result, @events)
 

@@ -55,6 +55,8 @@ pub fn Policy.allows_broker(self, name: Name) -> Bool { @brokers?.has(name) else
 
 pub fn Policy.allows_project(self, name: Name) -> Bool { @projects?.has(name) else true }
 
+internal fn Policy.needs_prices(self) -> Bool { @commission_percent is not none }
+
 // No period or share that an event leads to can end more than this many days after it.
 pub fn Policy.longest_reach(self) -> Int {
   var longest_period = @registration_days
