@@ -48,7 +48,8 @@ pub type Contest {
   pub readonly line: List<Place> = [],
   // Everyone who has ever been in the line. Nobody is removed, or they could register afresh.
   registered: Set<Name> = Set(),
-  // The units of which the buyer has an uncancelled sale.
+  // The units of which the buyer has an uncancelled sale. This is proved against `rules.holds`, and
+  // bookings.stet and warnings.stet, which work it out again, have to agree with it.
   reserved: Set<Name> = Set(),
   // The units of which a sale was ever cancelled. None is removed, or it could earn days again.
   cancelled: Set<Name> = Set(),

@@ -57,6 +57,19 @@ pub fn Action.unit(self) -> Name? {
 
 pub data Event { at: Time, buyer: Name, project: Name, action: Action }
 
+// Events count in the order of their turns: by time, then registrations first, and then by their
+// position among those that were recorded.
+pub type Turn = (Moment, Bool, Size)
+
+internal fn Event.turn(self, position: Size) -> Turn {
+  (@at.moment, @action is not :registration(_), position)
+}
+
+// A unit's name means something only within its project.
+pub data Property { project: Name, unit: Name }
+
+internal fn Event.property(self, unit: Name) -> Property { Property { project: @project, unit } }
+
 test "a name can't be mistaken for another by what doesn't show" {
   expect Name.of(each("Palm Realty", "عقارات النخيل", "B-1001")) is not none
   expect Name.of(each("", " Palm", "Palm\u{a0}", "Palm\nRealty", "Palm\u{200f}")) is none

@@ -133,8 +133,11 @@ internal fn replay(
   var state = Contest.new(events.first()?.at.day else at.day)
   var history = List<Entry>(), reservations = List<Reservation>(), payouts = List<Payout>()
 
-  // For each unit, where its latest sale is in `reservations`. Only a cancellation needs this.
+  // For each unit, where its latest sale is in `reservations`. The Contest decides whether a unit
+  // is held, and this only finds the sale that a cancellation ends, with no search.
   var latest = Map<Name, Size>()
+
+  // This is only for speed. Most histories have no cancellation, and needn't fill in `latest`.
   has_cancellations = events.any(event => event.action is :cancellation(_))
   for done, event in events {
     // The state, the reservations and the payouts are what the rules give for the events so far.

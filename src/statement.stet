@@ -1,7 +1,6 @@
 // The statement of account: what each broker has earned, has been paid and is due.
 part proofs/statement
 
-import ./bookings { Property }
 import ./commission { Division }
 import ./events { Name, Payout }
 import ./money { Dirhams, Total }
@@ -35,8 +34,10 @@ pub data Balance { earned: Total, paid: Total }
 // This is negative after an overpayment.
 pub fn Balance.due(self) -> Total { Total { fils: @earned.fils - @paid.fils } }
 
-// `held_twice` has the properties that two people hold, even if only one of them is `chosen`.
-internal fn draw_up(chosen: [Standing], held_twice: Set<Property>, rate: Rate) -> Statement {
+// For each of `chosen`, `held_twice` has the units that both that person and another hold.
+internal fn draw_up(chosen: [Standing], held_twice: [Set<Name>], rate: Rate) -> Statement {
+  require held_twice.size == chosen.size
+
   claim result.follows(chosen, rate) and result.adds_up()
 
   var lines = List<Line>(), total: i128 = 0, kept: i128 = 0
@@ -49,7 +50,7 @@ internal fn draw_up(chosen: [Standing], held_twice: Set<Property>, rate: Rate) -
     own = tally(found, rate)
     total += own.commission
     kept += own.kept
-    added = lines_of(found, own.entries, held_twice)
+    added = lines_of(found, own.entries, held_twice[done])
     proof one_more_standing(lines, chosen[..done], added, found, own.entries, rate)
     lines.append(added)
   }
@@ -114,11 +115,10 @@ fn earnings(sale: Reservation, division: Division) -> List<Entry> {
   entries
 }
 
-fn lines_of(found: Standing, entries: [Entry], held_twice: Set<Property>) -> List<Line> {
+fn lines_of(found: Standing, entries: [Entry], held_twice: Set<Name>) -> List<Line> {
   claim earned_in(result) == entries.sum(entry => entry.earned.units)
   claim sum_up(result, found, entries)
 
-  marked = units_held_twice(found, held_twice)
   groups = entries.group_by(entry => (entry.broker, entry.unit))
   proof sum_by_groups(
     entries,
@@ -154,22 +154,11 @@ fn lines_of(found: Standing, entries: [Entry], held_twice: Set<Property>) -> Lis
       unit,
       buyers: found.buyers,
       balance,
-      is_held_twice: marked.has(unit),
+      is_held_twice: held_twice.has(unit),
     })
   }
 
   lines
-}
-
-fn units_held_twice(found: Standing, held_twice: Set<Property>) -> Set<Name> {
-  var units = Set<Name>()
-  for sale in found.reservations {
-    if sale.cancelled_at is none and held_twice.has((found.project, sale.unit)) {
-      units.add(sale.unit)
-    }
-  }
-
-  units
 }
 
 fn accounts_of(take lines: List<Line>) -> List<Account> {

@@ -1,7 +1,7 @@
 // Finds and words the warnings. Each is about a row that counts as the rules say, but may not be
 // what the office meant.
 import ./dubai { Time }
-import ./events { Event, Name, Payout }
+import ./events { Event, Name, Payout, Property }
 import ./ledger { Ledger }
 import ./money { Price }
 
@@ -62,15 +62,17 @@ pub fn about(filled: Ledger, lines: Lines) -> List<Warning> {
 fn about_person(positions: [Size], events: [Event], lines: Lines) -> List<Warning> {
   var found = List<Warning>()
 
-  // For each project and unit that was ever reserved, the positions of its uncancelled sale and
-  // then of that sale's repeats.
-  var sales = Map<(Name, Name), List<Size>>()
+  // For each property that was ever reserved, the positions of its uncancelled sale and then of
+  // that sale's repeats, so the person holds it just when there are any. That has to agree with a
+  // replay, and the tests compare both with the model. It's worked out again because a replay
+  // doesn't say which rows a sale's repeats are on, and everyone would be replayed on every run.
+  var sales = Map<Property, List<Size>>()
   var payouts = Set<(Moment, Name, Payout)>()
   for position in positions {
     event = events[position]
     match event.action {
-      :reservation(unit, _) => sales.get_or_insert((event.project, unit), []).push(position)
-      :cancellation(unit) => if edit sales.get((event.project, unit)) is some(reservations) {
+      :reservation(unit, _) => sales.get_or_insert(event.property(unit), []).push(position)
+      :cancellation(unit) => if edit sales.get(event.property(unit)) is some(reservations) {
         found.append(about_sale(unit, reservations, position, events, lines))
         reservations.clear()
       } else {
@@ -83,8 +85,8 @@ fn about_person(positions: [Size], events: [Event], lines: Lines) -> List<Warnin
     }
   }
 
-  for (_, unit), reservations in sales {
-    found.append(about_sale(unit, reservations, none, events, lines))
+  for property, reservations in sales {
+    found.append(about_sale(property.unit, reservations, none, events, lines))
   }
 
   found

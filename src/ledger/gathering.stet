@@ -80,11 +80,7 @@ internal fn Ledger.positions_of(self, person: [Name], at: Time) -> List<Size> {
   }
 
   found.retain(position => @events[position].at.moment <= at.moment)
-  found.sort_by(position => {
-    event = @events[position]
-    (event.at.moment, event.action is not :registration(_), position)
-  })
-
+  found.sort_by(position => @events[position].turn(position))
   found
 }
 
