@@ -7,7 +7,7 @@ part guarantees
 part proofs/gathering
 part proofs/histories
 part proofs/protection
-part proofs/repeats
+part proofs/idle_events
 part proofs/sales
 part proofs/lists
 

@@ -1,4 +1,4 @@
-// Shows that a history is in order of time, and that it has only one answer.
+// Shows that a history has just the person's events, in order of time, and only one answer.
 part of ledger
 
 spec fn Ledger.history_for(self, found: Standing, at: Time) -> [Step] {
@@ -136,4 +136,55 @@ proof fn in_order(events: [Event], person: [Name], project: Name, at: Time) {
   claim every step in rules.history_in(events, person, project, at) { step.at.moment <= at.moment }
 
   if not events.is_empty() { in_order(events[..events.size - 1], person, project, at) }
+}
+
+proof fn has_every_event(events: [Event], person: [Name], project: Name, at: Time) {
+  claim every event in events {
+    if rules.concerns(event, person, at) and event.project == project {
+      rules.history_in(events, person, project, at).has(rules.step_of(event))
+    }
+  }
+
+  if not events.is_empty() {
+    has_every_event(events[..events.size - 1], person, project, at)
+  }
+}
+
+proof fn has_only_events(events: [Event], person: [Name], project: Name, at: Time) {
+  claim every step in rules.history_in(events, person, project, at) {
+    any event in events {
+      rules.concerns(event, person, at)
+        and event.project == project
+        and step == rules.step_of(event)
+    }
+  }
+
+  if not events.is_empty() {
+    has_only_events(events[..events.size - 1], person, project, at)
+  }
+}
+
+// A later history only adds to the end of an earlier one.
+proof fn history_grows(events: [Event], person: [Name], project: Name, then: Time, now: Time) {
+  require then.moment <= now.moment
+
+  spec early = rules.history_in(events, person, project, then)
+  spec steps = rules.history_in(events, person, project, now)
+
+  claim early.is_prefix_of(steps)
+  claim every i in early.size..steps.size { steps[i].at.moment > then.moment }
+
+  last = events.last() else return
+  earlier = events[..events.size - 1]
+  history_grows(earlier, person, project, then, now)
+  in_order(earlier, person, project, then)
+  (short, long) = (
+    rules.history_in(earlier, person, project, then),
+    rules.history_in(earlier, person, project, now),
+  )
+  prove if last.at.moment <= then.moment {
+    rules.place_for(rules.step_of(last), long) == rules.place_for(rules.step_of(last), short)
+  } else {
+    rules.place_for(rules.step_of(last), long) >= short.size
+  }
 }

@@ -1,20 +1,6 @@
 // Shows that protection is earned, and that what was earned is kept as a history grows.
 part of ledger
 
-proof fn has_only_events(events: [Event], person: [Name], project: Name, at: Time) {
-  claim every step in rules.history_in(events, person, project, at) {
-    any event in events {
-      rules.concerns(event, person, at)
-        and event.project == project
-        and step == rules.step_of(event)
-    }
-  }
-
-  if not events.is_empty() {
-    has_only_events(events[..events.size - 1], person, project, at)
-  }
-}
-
 spec fn step_earns(steps: [Step], i: Int, spot: Spot, policy: Policy) -> Bool {
   0 <= i < steps.size
     and earner_of(steps[i], steps[..i], policy) == spot.broker
@@ -123,31 +109,6 @@ proof fn former_ignore_reservation(
 
   reservation_moves_only_the_first(earlier, step, unit, policy)
   prove every each in former { epoch_day(each.expires) == each.expires.day_number() }
-}
-
-// A later history only adds to the end of an earlier one.
-proof fn history_grows(events: [Event], person: [Name], project: Name, then: Time, now: Time) {
-  require then.moment <= now.moment
-
-  spec early = rules.history_in(events, person, project, then)
-  spec steps = rules.history_in(events, person, project, now)
-
-  claim early.is_prefix_of(steps)
-  claim every i in early.size..steps.size { steps[i].at.moment > then.moment }
-
-  last = events.last() else return
-  earlier = events[..events.size - 1]
-  history_grows(earlier, person, project, then, now)
-  in_order(earlier, person, project, then)
-  (short, long) = (
-    rules.history_in(earlier, person, project, then),
-    rules.history_in(earlier, person, project, now),
-  )
-  prove if last.at.moment <= then.moment {
-    rules.place_for(rules.step_of(last), long) == rules.place_for(rules.step_of(last), short)
-  } else {
-    rules.place_for(rules.step_of(last), long) >= short.size
-  }
 }
 
 spec fn leads(line: [Spot], broker: Name, last_day: Int) -> Bool {

@@ -70,18 +70,6 @@ proof fn history_without(events: [Event], index: Int, person: [Name], project: N
   }
 }
 
-proof fn has_every_event(events: [Event], person: [Name], project: Name, at: Time) {
-  claim every event in events {
-    if rules.concerns(event, person, at) and event.project == project {
-      rules.history_in(events, person, project, at).has(rules.step_of(event))
-    }
-  }
-
-  if not events.is_empty() {
-    has_every_event(events[..events.size - 1], person, project, at)
-  }
-}
-
 proof fn inserted_without(step: Step, steps: [Step], position: Int) {
   require is_in_order(steps), 0 <= position < steps.size
 
