@@ -96,7 +96,8 @@ pub spec fn is_repeat(events: [Event], first: Size, again: Size, found: Standing
 }
 
 // No cancellation or payout changes who is protected, in line or owed a share, or until when.
-pub proof fn bookkeeping_changes_no_protection(
+// Without `sale_days`, nor does a reservation.
+pub proof fn idle_event_moves_no_broker(
   ledger: Ledger,
   found: Standing,
   without_it: Ledger,
@@ -108,35 +109,28 @@ pub proof fn bookkeeping_changes_no_protection(
   require ledger.is_answer(found, buyer, at), without_it.is_answer(plain, buyer, at)
   require found.project == plain.project, identical(ledger.policy, without_it.policy)
   require ledger.people.merges == without_it.people.merges
-  require index < ledger.events.size, ledger.events[index].action is :cancellation(_) | :payout(_)
+  require index < ledger.events.size, is_idle(ledger.events[index].action, ledger.policy)
   require without_it.events == ledger.events.without(index)
 
   claim found.protected == plain.protected and found.contesting == plain.contesting
   claim found.former == plain.former
 
-  idle_event_moves_no_broker(ledger, found, without_it, plain, buyer, at, index)
+  same_records(found.buyers, plain.buyers, buyer, ledger.people.merges, at)
+  (steps, fewer) = (ledger.history_for(found, at), without_it.history_for(found, at))
+  in_order(ledger.events, found.buyers, found.project, at)
+  history_without(ledger.events, index, found.buyers, found.project, at)
+  if covers(found, ledger.events[index]) and ledger.events[index].at.moment <= at.moment {
+    position = place_in_history(ledger.events, index, found.buyers, found.project, at)
+    rules_ignore_idle_step(steps, position, at.day, ledger.policy)
+    former_ignore_idle_step(found.former, steps, position, at.day, ledger.policy)
+  }
+
+  one_list_of_former(found.former, plain.former, fewer, at.day, ledger.policy)
 }
 
-// Without `sale_days`, nor does a reservation.
-pub proof fn sales_need_sale_days(
-  ledger: Ledger,
-  found: Standing,
-  without_it: Ledger,
-  plain: Standing,
-  buyer: Name,
-  at: Time,
-  index: Size,
-) {
-  require ledger.is_answer(found, buyer, at), without_it.is_answer(plain, buyer, at)
-  require found.project == plain.project, identical(ledger.policy, without_it.policy)
-  require ledger.people.merges == without_it.people.merges, ledger.policy.sale_days is none
-  require index < ledger.events.size, ledger.events[index].action is :reservation(_, _)
-  require without_it.events == ledger.events.without(index)
-
-  claim found.protected == plain.protected and found.contesting == plain.contesting
-  claim found.former == plain.former
-
-  idle_event_moves_no_broker(ledger, found, without_it, plain, buyer, at, index)
+pub spec fn is_idle(action: Action, policy: Policy) -> Bool {
+  action is :cancellation(_) | :payout(_)
+    or action is :reservation(_, _) and policy.sale_days is none
 }
 
 // A sale gives days only to the broker who is credited with it, and shortens nobody's period.

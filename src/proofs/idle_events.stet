@@ -89,46 +89,10 @@ spec fn is_repeat_at(steps: [Step], position: Int) -> Bool {
     and rules.has_registered(broker, steps[..position])
 }
 
-spec fn is_idle(action: Action, policy: Policy) -> Bool {
-  action is :cancellation(_) | :payout(_)
-    or action is :reservation(_, _) and policy.sale_days is none
-}
-
 spec fn is_idle_at(steps: [Step], position: Int, policy: Policy) -> Bool {
   0 <= position < steps.size
     and is_in_order(steps)
     and (is_repeat_at(steps, position) or is_idle(steps[position].action, policy))
-}
-
-proof fn idle_event_moves_no_broker(
-  ledger: Ledger,
-  found: Standing,
-  without_it: Ledger,
-  plain: Standing,
-  buyer: Name,
-  at: Time,
-  index: Size,
-) {
-  require ledger.is_answer(found, buyer, at), without_it.is_answer(plain, buyer, at)
-  require found.project == plain.project, identical(ledger.policy, without_it.policy)
-  require ledger.people.merges == without_it.people.merges
-  require index < ledger.events.size, is_idle(ledger.events[index].action, ledger.policy)
-  require without_it.events == ledger.events.without(index)
-
-  claim found.protected == plain.protected and found.contesting == plain.contesting
-  claim found.former == plain.former
-
-  same_records(found.buyers, plain.buyers, buyer, ledger.people.merges, at)
-  (steps, fewer) = (ledger.history_for(found, at), without_it.history_for(found, at))
-  in_order(ledger.events, found.buyers, found.project, at)
-  history_without(ledger.events, index, found.buyers, found.project, at)
-  if covers(found, ledger.events[index]) and ledger.events[index].at.moment <= at.moment {
-    position = place_in_history(ledger.events, index, found.buyers, found.project, at)
-    rules_ignore_idle_step(steps, position, at.day, ledger.policy)
-    former_ignore_idle_step(found.former, steps, position, at.day, ledger.policy)
-  }
-
-  one_list_of_former(found.former, plain.former, fewer, at.day, ledger.policy)
 }
 
 proof fn standing_ignores_repeat(
