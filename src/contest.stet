@@ -182,7 +182,8 @@ fn lapses_before(day: Day, line: [Place]) -> List<Lapse> {
 
 // Applies something that happened today.
 pub fn Contest.apply(edit self, action: Action, policy: Policy) -> Outcome {
-  claim @today == old @today
+  // This says just how the line, the shares and the units change, by rules.stet. The other claims
+  // are about the outcome and what's left untouched, or check those rules without using them.
   claim @is_after(old self, action, policy)
 
   // An event that's said to have had no effect really had none.
@@ -191,21 +192,6 @@ pub fn Contest.apply(edit self, action: Action, policy: Policy) -> Outcome {
   // Registering again changes nothing, even after a lapse, since no registration is forgotten.
   claim if action is :registration(broker) and (old @registered).has(broker) {
     identical(self, old self)
-  }
-
-  claim if action is :registration(broker) { @registered.has(broker) }
-  claim @registered.has_all(old @registered)
-
-  // A first registration joins the end of the line, for the policy's period.
-  claim if action is :registration(broker) and not (old @registered).has(broker) {
-    @line == old @line + [Place { broker, last_day: @today + policy.registration_days }]
-  }
-
-  // The buyer gets the broker whom they ask for, for a whole period, whoever was protected before.
-  claim if action is :switch(broker) {
-    @holder() is some(after)
-      and after.broker == broker
-      and after.last_day >= @today + policy.registration_days
   }
 
   // A reservation is credited to whoever is protected, and a repeat to nobody. Neither changes the
