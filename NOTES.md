@@ -6,7 +6,7 @@
 3. Nobody takes a buyer from the protected broker before the expiration date, unless the buyer asks.
    A merge can show that the protected broker came second, and there rule 6 overrides this one.
 4. A person has at most one uncancelled sale of a unit. A sale is credited exactly once, to whoever
-   was protected at its earliest entry.
+   was protected at its earliest reservation.
 5. The shares of a reservation add up to exactly one hundred percent, and nobody is paid twice.
 6. Records that are the same person give the answer, and the figures, that one record would have.
 7. With the office's lists, nobody outside them is ever protected or paid.

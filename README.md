@@ -64,7 +64,7 @@ Money is in dirhams, under a trillion, and is written as digits with up to two d
 entered again doesn't correct the first one's price, and a switch back doesn't undo a switch.
 
 **A duplicate under a second record needs a merge, not a cancellation.** If one person's reservation
-was entered under two records, add a `same_person` row, and the later entry becomes a repeat. A
+was entered under two records, add a `same_person` row, and the later one becomes a repeat. A
 cancellation applies to all of a person's records, so once they're merged it would end the real sale.
 
 **The command warns,** on standard error, of a row that may be a slip, and gives its line:
@@ -163,7 +163,7 @@ records that the merges found by then connect.
 - **The buyer gets the broker whom they ask for.** That broker is protected for `registration_days`,
   even after a merge, unless the buyer asks for another under any of their records.
 - **No cancellation or payout changes who is protected,** contesting or owed a share, or until when.
-- **A person has at most one uncancelled sale of a unit.** A sale has the price of its earliest entry,
+- **A person has at most one uncancelled sale of a unit.** A sale has the price of its earliest reservation,
   and is credited to the broker who was protected then, or to no broker if none was. Later events can
   cancel it but change nothing else about it, unless a merge brings in another record.
 - **A cancellation ends the person's sale of that unit,** and nothing else ends a sale.

@@ -29,7 +29,7 @@ pub proof fn merged_records_act_as_one(
   prove every each: Name { alone.buyers.has(each) == (each == record) }
 
   same_history(merged.events, found.buyers, single.events, alone.buyers, found.project, at)
-  one_answer(found, alone, merged.history_for(found, at), at.day, merged.policy)
+  one_answer(found, alone, merged.steps_behind(found, at), at.day, merged.policy)
 }
 
 // It makes no difference which of a person's records is asked about, or whether the standing comes
@@ -50,7 +50,7 @@ pub proof fn one_standing_for_each_person(
   prove every each: Name { first.buyers.has(each) == second.buyers.has(each) }
 
   same_members_sorted(first.buyers, second.buyers, (one, another) => one < another)
-  one_answer(first, second, ledger.history_for(first, at), at.day, ledger.policy)
+  one_answer(first, second, ledger.steps_behind(first, at), at.day, ledger.policy)
 }
 
 // Registering again changes no answer, at any moment. The event at `again` is a registration by a
@@ -68,24 +68,24 @@ pub proof fn registering_again_changes_nothing(
   require ledger.is_answer(found, buyer, at), without_it.is_answer(plain, buyer, at)
   require found.project == plain.project, identical(ledger.policy, without_it.policy)
   require ledger.people.merges == without_it.people.merges
-  require is_repeat(ledger.events, first, again, found),
+  require registers_again(ledger.events, first, again, found),
     without_it.events == ledger.events.without(again)
 
   claim give_same_answer(found, plain)
 
   same_records(found.buyers, plain.buyers, buyer, ledger.people.merges, at)
-  (steps, fewer) = (ledger.history_for(found, at), without_it.history_for(found, at))
+  (steps, fewer) = (ledger.steps_behind(found, at), without_it.steps_behind(found, at))
   in_order(ledger.events, found.buyers, found.project, at)
   history_without(ledger.events, again, found.buyers, found.project, at)
   position = place_in_history(ledger.events, again, found.buyers, found.project, at)
   if ledger.events[again].at.moment <= at.moment {
-    standing_ignores_repeat(found, steps, position, at.day, ledger.policy)
+    standing_ignores_reregistration(found, steps, position, at.day, ledger.policy)
   }
 
   one_answer(found, plain, fewer, at.day, ledger.policy)
 }
 
-pub spec fn is_repeat(events: [Event], first: Size, again: Size, found: Standing) -> Bool {
+pub spec fn registers_again(events: [Event], first: Size, again: Size, found: Standing) -> Bool {
   first < events.size
     and again < events.size
     and covers(found, events[first])
@@ -116,7 +116,7 @@ pub proof fn idle_event_moves_no_broker(
   claim found.former == plain.former
 
   same_records(found.buyers, plain.buyers, buyer, ledger.people.merges, at)
-  (steps, fewer) = (ledger.history_for(found, at), without_it.history_for(found, at))
+  (steps, fewer) = (ledger.steps_behind(found, at), without_it.steps_behind(found, at))
   in_order(ledger.events, found.buyers, found.project, at)
   history_without(ledger.events, index, found.buyers, found.project, at)
   if covers(found, ledger.events[index]) and ledger.events[index].at.moment <= at.moment {
@@ -164,9 +164,9 @@ pub proof fn sale_moves_only_its_broker(
   }
 
   same_records(before.buyers, after.buyers, buyer, ledger.people.merges, event.at)
-  (earlier, step) = (ledger.history_for(before, event.at), rules.step_of(event))
+  (earlier, step) = (ledger.steps_behind(before, event.at), rules.step_of(event))
   in_order(ledger.events, before.buyers, before.project, event.at)
-  prove with_it.history_for(after, event.at) == earlier + [step]
+  prove with_it.steps_behind(after, event.at) == earlier + [step]
   reservation_moves_only_the_first(earlier, step, unit, ledger.policy)
   reserved_units_were_sold(before.reservations, earlier, ledger.policy)
   standing.held_units(before.reservations, earlier, ledger.policy)
@@ -195,7 +195,7 @@ pub proof fn protection_is_earned(
     covers(found, event) and event.at.moment <= at.moment and ledger.earns(event, period, found)
   }
 
-  steps = ledger.history_for(found, at)
+  steps = ledger.steps_behind(found, at)
   line = rules.line_on(at.day, steps, ledger.policy)
   prove any spot in line {
     spot.broker == period.broker and spot.last_day == epoch_day(period.expires)
@@ -270,7 +270,7 @@ pub proof fn protection_is_kept(
     and kept.broker == period.broker
     and epoch_day(kept.expires) >= epoch_day(period.expires)
 
-  (early, steps) = (ledger.history_for(before, then), ledger.history_for(after, now))
+  (early, steps) = (ledger.steps_behind(before, then), ledger.steps_behind(after, now))
   history_grows(ledger.events, before.buyers, before.project, then, now)
   has_only_events(ledger.events, before.buyers, before.project, now)
   holder_stays(
@@ -307,7 +307,7 @@ pub proof fn request_is_honored(
 
   claim found.protected?.broker == broker
 
-  steps = ledger.history_for(found, at)
+  steps = ledger.steps_behind(found, at)
   in_order(ledger.events, found.buyers, found.project, at)
   has_every_event(ledger.events, found.buyers, found.project, at)
   has_only_events(ledger.events, found.buyers, found.project, at)
@@ -334,9 +334,9 @@ pub proof fn credit_is_kept(
   history_grows(ledger.events, before.buyers, before.project, then, now)
   reservations_grow(
     before.reservations,
-    ledger.history_for(before, then),
+    ledger.steps_behind(before, then),
     after.reservations,
-    ledger.history_for(after, now),
+    ledger.steps_behind(after, now),
     ledger.policy,
   )
 }
@@ -364,7 +364,7 @@ pub spec fn Ledger.is_later_answer(
 }
 
 // However often a person's reservation of a unit is entered, it's one sale until it's cancelled, at
-// the time and the price of its earliest entry. `are_credited` says who gets it.
+// the time and the price of its earliest reservation. `are_credited` says who gets it.
 pub proof fn each_unit_is_sold_once(ledger: Ledger, found: Standing, buyer: Name, at: Time) {
   require ledger.is_answer(found, buyer, at)
 
@@ -385,11 +385,11 @@ pub proof fn each_unit_is_sold_once(ledger: Ledger, found: Standing, buyer: Name
     }
   }
 
-  steps = ledger.history_for(found, at)
+  steps = ledger.steps_behind(found, at)
   in_order(ledger.events, found.buyers, found.project, at)
   has_every_event(ledger.events, found.buyers, found.project, at)
   has_only_events(ledger.events, found.buyers, found.project, at)
-  sales_are_earliest_entries(found.reservations, steps, ledger.policy)
+  reservations_have_sales(found.reservations, steps, ledger.policy)
   sales_are_recorded(found.reservations, steps, ledger.policy)
   sales_take_turns(found.reservations, steps, ledger.policy)
 }
@@ -452,7 +452,7 @@ pub proof fn only_cancellations_end_sales(ledger: Ledger, found: Standing, buyer
     }
   }
 
-  steps = ledger.history_for(found, at)
+  steps = ledger.steps_behind(found, at)
   in_order(ledger.events, found.buyers, found.project, at)
   has_every_event(ledger.events, found.buyers, found.project, at)
   has_only_events(ledger.events, found.buyers, found.project, at)
@@ -481,7 +481,7 @@ pub proof fn nobody_is_paid_twice(ledger: Ledger, found: Standing, buyer: Name, 
 
   claim every reservation in found.reservations { pays_each_once(reservation.credit) }
 
-  credits_pay_once(found.reservations, ledger.history_for(found, at), ledger.policy)
+  credits_pay_once(found.reservations, ledger.steps_behind(found, at), ledger.policy)
 }
 
 pub spec fn pays_each_once(credit: Credit) -> Bool {
@@ -506,7 +506,7 @@ pub proof fn outsiders_get_nothing(
   claim found.former.all(each => each.broker != broker)
   claim every sale in found.reservations { not pays(sale.credit, broker) }
 
-  steps = ledger.history_for(found, at)
+  steps = ledger.steps_behind(found, at)
   has_only_events(ledger.events, found.buyers, found.project, at)
   stranger_has_nothing(broker, at.day, steps, ledger.policy)
   stranger_is_unpaid(broker, found.reservations, steps, ledger.policy)

@@ -105,7 +105,7 @@ pub fn Ledger.standing(self, buyer: Name, project: Name, at: Time) -> Standing {
 
   person = @people.records_of(buyer, at)
   recorded = @recorded_spelling(project)
-  history = @history_of(person, at).filter(event => event.project == recorded)
+  history = @sorted_events_of(person, at).filter(event => event.project == recorded)
   standing.replay(person, recorded, history, @policy, at)
 }
 

@@ -414,7 +414,7 @@ test "registering the same person under a second record extends nothing" {
   expect ledger.protected("2026-01-31 10:00", "anne") == "palm 2026-01-31"
 }
 
-test "merges chain, even through a record with no events, and may repeat or loop" {
+test "merges chain, even through a record with no events, and may be made twice or loop" {
   var ledger = Ledger.new(terms)
   at = when("2026-01-01 10:00")
   ledger.add("2026-01-01 10:00", "c", :registration("palm"))

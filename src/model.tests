@@ -523,15 +523,15 @@ fn Step.ties_with(self, other: Step) -> Bool { (@day, @is_late) == (other.day, o
 fn expected_warning(step: Step, before: [Step], after: [Step], has_prices: Bool) -> Text? {
   // The sale that stands just before this row, and its repeats.
   since = before.find_last_where(row => row.kind is :cancellation) else 0
-  entries = before[since..].filter(row => row.kind is :reservation)
-  if step.kind is :reservation and entries.first() is some(sale) {
+  reservations = before[since..].filter(row => row.kind is :reservation)
+  if step.kind is :reservation and reservations.first() is some(sale) {
     if after.any(row => row.kind is :cancellation and row.ties_with(step)) { return "same time" }
     if has_prices and step.price != sale.price { return "another price" }
   }
 
   if step.kind is :cancellation {
     if not before.any(row => row.kind is :reservation) { return "no earlier reservation" }
-    if Set.of(entries.map(row => row.buyer)).size > 1 { return "more than one record" }
+    if Set.of(reservations.map(row => row.buyer)).size > 1 { return "more than one record" }
   }
 
   if step.kind is :payout {

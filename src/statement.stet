@@ -50,8 +50,8 @@ internal fn draw_up(chosen: [Standing], held_twice: [Set<Name>], rate: Rate) -> 
     own = tally(found, rate)
     total += own.commission
     kept += own.kept
-    added = lines_of(found, own.entries, held_twice[done])
-    proof one_more_standing(lines, chosen[..done], added, found, own.entries, rate)
+    added = lines_of(found, own.postings, held_twice[done])
+    proof one_more_standing(lines, chosen[..done], added, found, own.postings, rate)
     lines.append(added)
   }
 
@@ -60,23 +60,23 @@ internal fn draw_up(chosen: [Standing], held_twice: [Set<Name>], rate: Rate) -> 
 }
 
 // One amount that a broker earned or was paid.
-data Entry { broker: Name, unit: Name, earned: Dirhams = 0, paid: Dirhams = 0 }
+data Posting { broker: Name, unit: Name, earned: Dirhams = 0, paid: Dirhams = 0 }
 
 // One person's money in one project. The totals are in fils.
-data Tally { entries: List<Entry>, commission: i128, kept: i128 }
+data Tally { postings: List<Posting>, commission: i128, kept: i128 }
 
 fn tally(found: Standing, rate: Rate) -> Tally {
   claim result.commission == found.reservations.sum(sale => commission_of(sale, rate))
   claim result.kept == found.reservations.sum(sale => part_for(none, sale, rate))
-  claim result.entries.sum(entry => entry.earned.units) + result.kept == result.commission
-  claim are_entries_of(result.entries, found.reservations, found.payouts, rate)
+  claim result.postings.sum(posting => posting.earned.units) + result.kept == result.commission
+  claim are_postings_of(result.postings, found.reservations, found.payouts, rate)
 
-  var entries = List<Entry>(), total: i128 = 0, kept: i128 = 0
+  var postings = List<Posting>(), total: i128 = 0, kept: i128 = 0
   for done, sale in found.reservations {
     invariant total == found.reservations[..done].sum(each => commission_of(each, rate))
     invariant kept == found.reservations[..done].sum(each => part_for(none, each, rate))
-    invariant entries.sum(entry => entry.earned.units) + kept == total
-    invariant are_entries_of(entries, found.reservations[..done], [], rate)
+    invariant postings.sum(posting => posting.earned.units) + kept == total
+    invariant are_postings_of(postings, found.reservations[..done], [], rate)
 
     proof parts_of(sale, rate)
     if sale.cancelled_at is not none { continue }
@@ -86,66 +86,69 @@ fn tally(found: Standing, rate: Rate) -> Tally {
     total += division.commission.units
     if sale.credit.broker is none { kept += division.rest.units }
     added = earnings(sale, division)
-    proof one_more_sale(entries, found.reservations[..done], added, sale, division, rate)
-    entries.append(added)
+    proof one_more_sale(postings, found.reservations[..done], added, sale, division, rate)
+    postings.append(added)
   }
 
   for done, payout in found.payouts {
-    invariant entries.sum(entry => entry.earned.units) + kept == total
-    invariant are_entries_of(entries, found.reservations, found.payouts[..done], rate)
+    invariant postings.sum(posting => posting.earned.units) + kept == total
+    invariant are_postings_of(postings, found.reservations, found.payouts[..done], rate)
 
-    entries.push(Entry { broker: payout.broker, unit: payout.unit, paid: payout.amount })
+    postings.push(Posting { broker: payout.broker, unit: payout.unit, paid: payout.amount })
   }
 
-  Tally { entries, commission: total, kept }
+  Tally { postings, commission: total, kept }
 }
 
-fn earnings(sale: Reservation, division: Division) -> List<Entry> {
+fn earnings(sale: Reservation, division: Division) -> List<Posting> {
   claim are_earnings(result, sale, division)
 
-  var entries = List<Entry>()
+  var postings = List<Posting>()
   for i, share in sale.credit.former {
-    entries.push(Entry { broker: share.broker, unit: sale.unit, earned: division.former[i] })
+    postings.push(Posting { broker: share.broker, unit: sale.unit, earned: division.former[i] })
   }
 
   if sale.credit.broker is some(broker) {
-    entries.push(Entry { broker, unit: sale.unit, earned: division.rest })
+    postings.push(Posting { broker, unit: sale.unit, earned: division.rest })
   }
 
-  entries
+  postings
 }
 
-fn lines_of(found: Standing, entries: [Entry], held_twice: Set<Name>) -> List<Line> {
-  claim earned_in(result) == entries.sum(entry => entry.earned.units)
-  claim sum_up(result, found, entries)
+fn lines_of(found: Standing, postings: [Posting], held_twice: Set<Name>) -> List<Line> {
+  claim earned_in(result) == postings.sum(posting => posting.earned.units)
+  claim sum_up(result, found, postings)
 
-  groups = entries.group_by(entry => (entry.broker, entry.unit))
+  groups = postings.group_by(posting => (posting.broker, posting.unit))
   proof sum_by_groups(
-    entries,
-    entry => (entry.broker, entry.unit),
+    postings,
+    posting => (posting.broker, posting.unit),
     groups,
-    entry => entry.earned.units,
+    posting => posting.earned.units,
   )
   var lines = List<Line>()
   for (broker, unit), group in groups {
     invariant earned_in(lines)
-        + _rest.entry_list().sum(each => each.value.sum(entry => entry.earned.units))
-      == entries.sum(entry => entry.earned.units)
-    invariant every line in lines { sums_entries(line, found, entries) }
+        + _rest.entry_list().sum(each => each.value.sum(posting => posting.earned.units))
+      == postings.sum(posting => posting.earned.units)
+    invariant every line in lines { sums_postings(line, found, postings) }
     invariant every key, _ in groups {
       _rest.has(key)
-        or come_to_nothing(key.0, key.1, entries)
+        or come_to_nothing(key.0, key.1, postings)
         or any line in lines { is_about(line, key.0, key.1, found) }
     }
 
-    prove identical(group, entries.filter(entry => (entry.broker, entry.unit) == (broker, unit)))
+    prove identical(
+      group,
+      postings.filter(posting => (posting.broker, posting.unit) == (broker, unit)),
+    )
     balance = Balance {
-      earned: Total { fils: group.sum(entry => i128(entry.earned.units)) },
-      paid: Total { fils: group.sum(entry => i128(entry.paid.units)) },
+      earned: Total { fils: group.sum(posting => i128(posting.earned.units)) },
+      paid: Total { fils: group.sum(posting => i128(posting.paid.units)) },
     }
 
-    prove balance.earned.fils == earned_by(broker, unit, entries)
-    prove balance.paid.fils == paid_to(broker, unit, entries)
+    prove balance.earned.fils == earned_by(broker, unit, postings)
+    prove balance.paid.fils == paid_to(broker, unit, postings)
     if balance.earned.fils == 0 and balance.paid.fils == 0 { continue }
 
     lines.push(Line {

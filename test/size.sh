@@ -91,7 +91,7 @@ timeout 60 "$PROGRAM" policy.json strays.csv --at 2026-01-15 --statement > out 2
 test "$(grep -c 'no earlier reservation' err)" = 100000
 
 # One person, under a chain of 100,000 records that each enter one sale at a price of their own, and
-# the same payout. The sale is cancelled at the time of the last 50,000 entries.
+# the same payout. The sale is cancelled at the time of the last 50,000 reservations.
 awk 'BEGIN {
   print "at,event,buyer,project,broker,unit,same_as,price,amount"
   for (i = 0; i < 100000; i++) {

@@ -17,7 +17,7 @@ fn Ledger.standings_of(self, person: [Name], at: Time) -> List<Standing> {
   }
 
   var own = List<Standing>()
-  by_project = @history_of(person, at).group_by(event => event.project)
+  by_project = @sorted_events_of(person, at).group_by(event => event.project)
   for project, history in by_project {
     invariant every found in own { found.buyers == person and @is_listed_rightly(found, at) }
     invariant every found in own { not _rest.has(found.project) }
@@ -35,7 +35,7 @@ fn Ledger.standings_of(self, person: [Name], at: Time) -> List<Standing> {
 }
 
 // This person's events up to `at`, in every project, in the order in which they count.
-fn Ledger.history_of(self, person: [Name], at: Time) -> List<Event> {
+fn Ledger.sorted_events_of(self, person: [Name], at: Time) -> List<Event> {
   proved require person.all_distinct(buyer => buyer)
   claim every event in result { @events.has(event) and rules.concerns(event, person, at) }
   claim every event in @events {
@@ -55,9 +55,9 @@ fn Ledger.history_of(self, person: [Name], at: Time) -> List<Event> {
     sorted_is_history(found, @events, person, project, at)
   }
 
-  history = found.map(position => @events[position])
-  prove identical(history, events_at(found, @events))
-  history
+  sorted = found.map(position => @events[position])
+  prove identical(sorted, events_at(found, @events))
+  sorted
 }
 
 // Where this person's events up to `at` are in `events`, in the order in which they count.

@@ -1,7 +1,8 @@
 // Shows that a history has just the person's events, in order of time, and only one answer.
 part of ledger
 
-spec fn Ledger.history_for(self, found: Standing, at: Time) -> [Step] {
+// The history that `found` is the answer to.
+spec fn Ledger.steps_behind(self, found: Standing, at: Time) -> [Step] {
   rules.history_in(@events, found.buyers, found.project, at)
 }
 

@@ -1,5 +1,5 @@
-// Shows that a repeated registration, a cancellation, a payout or, without `sale_days`, a
-// reservation can be taken out of a history without moving any broker.
+// Shows that a second registration, a cancellation, a payout or, without `sale_days`, a reservation
+// can be taken out of a history without moving any broker.
 part of ledger
 
 // Where the event at `index` comes in its history.
@@ -82,7 +82,7 @@ proof fn inserted_without(step: Step, steps: [Step], position: Int) {
   claim moved == position or longer[..moved].has(step)
 }
 
-spec fn is_repeat_at(steps: [Step], position: Int) -> Bool {
+spec fn registers_again_at(steps: [Step], position: Int) -> Bool {
   0 <= position < steps.size
     and is_in_order(steps)
     and steps[position].action is :registration(broker)
@@ -92,24 +92,24 @@ spec fn is_repeat_at(steps: [Step], position: Int) -> Bool {
 spec fn is_idle_at(steps: [Step], position: Int, policy: Policy) -> Bool {
   0 <= position < steps.size
     and is_in_order(steps)
-    and (is_repeat_at(steps, position) or is_idle(steps[position].action, policy))
+    and (registers_again_at(steps, position) or is_idle(steps[position].action, policy))
 }
 
-proof fn standing_ignores_repeat(
+proof fn standing_ignores_reregistration(
   found: Standing,
   steps: [Step],
   position: Int,
   today: Day,
   policy: Policy,
 ) {
-  require is_repeat_at(steps, position), steps[position].at.day <= today
+  require registers_again_at(steps, position), steps[position].at.day <= today
   require found.follows(steps, today, policy)
 
   claim found.follows(steps.without(position), today, policy)
 
   rules_ignore_idle_step(steps, position, today, policy)
-  reservations_ignore_repeat(found.reservations, steps, position, policy)
-  holdings_ignore_repeat(steps, position)
+  reservations_ignore_reregistration(found.reservations, steps, position, policy)
+  holdings_ignore_reregistration(steps, position)
   former_ignore_idle_step(found.former, steps, position, today, policy)
 }
 
@@ -170,13 +170,13 @@ proof fn rules_ignore_idle_step(steps: [Step], position: Int, today: Day, policy
   }
 }
 
-proof fn reservations_ignore_repeat(
+proof fn reservations_ignore_reregistration(
   reservations: [Reservation],
   steps: [Step],
   position: Int,
   policy: Policy,
 ) {
-  require is_repeat_at(steps, position), standing.are_credited(reservations, steps, policy)
+  require registers_again_at(steps, position), standing.are_credited(reservations, steps, policy)
 
   spec fewer = steps.without(position)
 
@@ -189,12 +189,12 @@ proof fn reservations_ignore_repeat(
 
   prove fewer[..fewer.size - 1] == earlier.without(position) and fewer.last() == last
   rules_ignore_idle_step(earlier, position, last.at.day, policy)
-  holdings_ignore_repeat(earlier, position)
+  holdings_ignore_reregistration(earlier, position)
   before = standing.sales_before(last, earlier, reservations)
-  reservations_ignore_repeat(before, earlier, position, policy)
+  reservations_ignore_reregistration(before, earlier, position, policy)
 }
 
-proof fn holdings_ignore_repeat(steps: [Step], position: Int) {
+proof fn holdings_ignore_reregistration(steps: [Step], position: Int) {
   require 0 <= position < steps.size, steps[position].action is :registration(_)
 
   claim every unit: Name {
@@ -207,5 +207,5 @@ proof fn holdings_ignore_repeat(steps: [Step], position: Int) {
   (earlier, fewer) = (steps[..steps.size - 1], steps.without(position))
   if position == earlier.size { return }
 
-  holdings_ignore_repeat(earlier, position)
+  holdings_ignore_reregistration(earlier, position)
 }

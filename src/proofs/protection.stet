@@ -47,7 +47,7 @@ proof fn earning_step_is_recorded(
   period: Period,
   i: Int,
 ) {
-  spec steps = ledger.history_for(found, at)
+  spec steps = ledger.steps_behind(found, at)
   spec spot = Spot {
     broker: period.broker,
     last_day: epoch_day(period.expires),
@@ -66,7 +66,7 @@ proof fn earning_step_is_recorded(
     if rules.step_of(event) == steps[i] { ledger.earns(event, period, found) }
   } by {
     if steps[i].action is :reservation(_, _) {
-      first_entries_are_first_sales(found.reservations, steps, ledger.policy)
+      first_reservations_are_first_sales(found.reservations, steps, ledger.policy)
     } else {
       in_order(ledger.events, found.buyers, found.project, at)
       has_every_event(ledger.events, found.buyers, found.project, at)

@@ -1,7 +1,7 @@
 // Shows which of a history's reservations are sales, and which of those are cancelled.
 part of ledger
 
-proof fn sales_are_earliest_entries(sales: [Reservation], steps: [Step], policy: Policy) {
+proof fn reservations_have_sales(sales: [Reservation], steps: [Step], policy: Policy) {
   require standing.are_credited(sales, steps, policy), is_in_order(steps)
 
   claim every step in steps {
@@ -15,7 +15,7 @@ proof fn sales_are_earliest_entries(sales: [Reservation], steps: [Step], policy:
   last = steps.last() else return
   earlier = steps[..steps.size - 1]
   fewer = standing.sales_before(last, earlier, sales)
-  sales_are_earliest_entries(fewer, earlier, policy)
+  reservations_have_sales(fewer, earlier, policy)
   sales_are_recorded(fewer, earlier, policy)
   standing.held_units(fewer, earlier, policy)
 }
@@ -80,7 +80,7 @@ proof fn cancellations_end_sales(sales: [Reservation], steps: [Step], policy: Po
 }
 
 // A unit's first reservation is its first sale.
-proof fn first_entries_are_first_sales(sales: [Reservation], steps: [Step], policy: Policy) {
+proof fn first_reservations_are_first_sales(sales: [Reservation], steps: [Step], policy: Policy) {
   require standing.are_credited(sales, steps, policy)
 
   claim every i, step in steps {
@@ -96,7 +96,7 @@ proof fn first_entries_are_first_sales(sales: [Reservation], steps: [Step], poli
   last = steps.last() else return
   earlier = steps[..steps.size - 1]
   fewer = standing.sales_before(last, earlier, sales)
-  first_entries_are_first_sales(fewer, earlier, policy)
+  first_reservations_are_first_sales(fewer, earlier, policy)
   sales_are_recorded(fewer, earlier, policy)
   standing.held_units(fewer, earlier, policy)
 }
@@ -108,6 +108,6 @@ proof fn reserved_units_were_sold(sales: [Reservation], steps: [Step], policy: P
     rules.has_reserved(unit, steps) == sales.any(sale => sale.unit == unit)
   }
 
-  sales_are_earliest_entries(sales, steps, policy)
+  reservations_have_sales(sales, steps, policy)
   sales_are_recorded(sales, steps, policy)
 }

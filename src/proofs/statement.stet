@@ -56,48 +56,48 @@ pub spec fn has_figures_of(line: Line, found: Standing, rate: Rate) -> Bool {
     and line.balance.paid.fils == paid(line.broker, line.unit, found.payouts)
 }
 
-spec fn earned_by(broker: Name, unit: Name, entries: [Entry]) -> Int {
-  entries
-    .filter(entry => (entry.broker, entry.unit) == (broker, unit))
-    .sum(entry => entry.earned.units)
+spec fn earned_by(broker: Name, unit: Name, postings: [Posting]) -> Int {
+  postings
+    .filter(posting => (posting.broker, posting.unit) == (broker, unit))
+    .sum(posting => posting.earned.units)
 }
 
-spec fn paid_to(broker: Name, unit: Name, entries: [Entry]) -> Int {
-  entries
-    .filter(entry => (entry.broker, entry.unit) == (broker, unit))
-    .sum(entry => entry.paid.units)
+spec fn paid_to(broker: Name, unit: Name, postings: [Posting]) -> Int {
+  postings
+    .filter(posting => (posting.broker, posting.unit) == (broker, unit))
+    .sum(posting => posting.paid.units)
 }
 
-spec fn are_entries_of(
-  entries: [Entry],
+spec fn are_postings_of(
+  postings: [Posting],
   sales: [Reservation],
   payouts: [Payout],
   rate: Rate,
 ) -> Bool {
   every broker: Name {
     every unit: Name {
-      earned_by(broker, unit, entries) == earned(broker, unit, sales, rate)
-        and paid_to(broker, unit, entries) == paid(broker, unit, payouts)
+      earned_by(broker, unit, postings) == earned(broker, unit, sales, rate)
+        and paid_to(broker, unit, postings) == paid(broker, unit, payouts)
     }
   }
 }
 
-spec fn come_to_nothing(broker: Name, unit: Name, entries: [Entry]) -> Bool {
-  earned_by(broker, unit, entries) == 0 and paid_to(broker, unit, entries) == 0
+spec fn come_to_nothing(broker: Name, unit: Name, postings: [Posting]) -> Bool {
+  earned_by(broker, unit, postings) == 0 and paid_to(broker, unit, postings) == 0
 }
 
-spec fn sums_entries(line: Line, found: Standing, entries: [Entry]) -> Bool {
+spec fn sums_postings(line: Line, found: Standing, postings: [Posting]) -> Bool {
   is_about(line, line.broker, line.unit, found)
-    and line.balance.earned.fils == earned_by(line.broker, line.unit, entries)
-    and line.balance.paid.fils == paid_to(line.broker, line.unit, entries)
-    and not come_to_nothing(line.broker, line.unit, entries)
+    and line.balance.earned.fils == earned_by(line.broker, line.unit, postings)
+    and line.balance.paid.fils == paid_to(line.broker, line.unit, postings)
+    and not come_to_nothing(line.broker, line.unit, postings)
 }
 
-// True if there's a line for just those brokers and units whose entries come to something.
-spec fn sum_up(lines: [Line], found: Standing, entries: [Entry]) -> Bool {
-  (every line in lines { sums_entries(line, found, entries) }) and every broker: Name {
+// True if there's a line for just those brokers and units whose postings come to something.
+spec fn sum_up(lines: [Line], found: Standing, postings: [Posting]) -> Bool {
+  (every line in lines { sums_postings(line, found, postings) }) and every broker: Name {
     every unit: Name {
-      come_to_nothing(broker, unit, entries)
+      come_to_nothing(broker, unit, postings)
         or any line in lines { is_about(line, broker, unit, found) }
     }
   }
@@ -133,11 +133,11 @@ proof fn one_more_standing(
   chosen: [Standing],
   added: [Line],
   found: Standing,
-  entries: [Entry],
+  postings: [Posting],
   rate: Rate,
 ) {
-  require are_lines_of(lines, chosen, rate), sum_up(added, found, entries)
-  require are_entries_of(entries, found.reservations, found.payouts, rate)
+  require are_lines_of(lines, chosen, rate), sum_up(added, found, postings)
+  require are_postings_of(postings, found.reservations, found.payouts, rate)
 
   claim are_lines_of(lines + added, chosen + [found], rate)
 }
@@ -150,40 +150,40 @@ proof fn parts_of(sale: Reservation, rate: Rate) {
   }
 }
 
-spec fn are_earnings(entries: [Entry], sale: Reservation, division: Division) -> Bool {
+spec fn are_earnings(postings: [Posting], sale: Reservation, division: Division) -> Bool {
   count = sale.credit.former.size
   count <= division.former.size
-    and entries.size == count + Int(sale.credit.broker is not none)
+    and postings.size == count + Int(sale.credit.broker is not none)
     and (every i, share in sale.credit.former {
-      entries[i] == Entry { broker: share.broker, unit: sale.unit, earned: division.former[i] }
+      postings[i] == Posting { broker: share.broker, unit: sale.unit, earned: division.former[i] }
     })
     and if sale.credit.broker is some(broker) {
-      entries[count] == Entry { broker, unit: sale.unit, earned: division.rest }
+      postings[count] == Posting { broker, unit: sale.unit, earned: division.rest }
     }
 }
 
 proof fn one_more_sale(
-  entries: [Entry],
+  postings: [Posting],
   sales: [Reservation],
-  added: [Entry],
+  added: [Posting],
   sale: Reservation,
   division: Division,
   rate: Rate,
 ) {
-  require are_entries_of(entries, sales, [], rate), are_earnings(added, sale, division)
+  require are_postings_of(postings, sales, [], rate), are_earnings(added, sale, division)
   require every i, share in sale.credit.former {
     division.former[i].units == share_of(commission_of(sale, rate), share)
   }
 
   require division.rest.units == rest_of(commission_of(sale, rate), sale.credit)
 
-  claim are_entries_of(entries + added, sales + [sale], [], rate)
-  claim added.sum(entry => entry.earned.units) + part_for(none, sale, rate)
+  claim are_postings_of(postings + added, sales + [sale], [], rate)
+  claim added.sum(posting => posting.earned.units) + part_for(none, sale, rate)
     == commission_of(sale, rate)
 
   count = sale.credit.former.size
   parts_of(sale, rate)
-  shares_are_entered(added[..count], sale.credit.former, sale.unit, commission_of(sale, rate))
+  shares_are_posted(added[..count], sale.credit.former, sale.unit, commission_of(sale, rate))
   prove added == added[..count] + added[count..]
   prove every broker: Name {
     every unit: Name {
@@ -194,25 +194,26 @@ proof fn one_more_sale(
   }
 }
 
-proof fn shares_are_entered(entries: [Entry], shares: [Share], sold: Name, commission: Int) {
-  require entries.size == shares.size
-  require every i, entry in entries {
-    entry.broker == shares[i].broker
-      and entry.unit == sold
-      and entry.earned.units == share_of(commission, shares[i])
-      and entry.paid == 0
+proof fn shares_are_posted(postings: [Posting], shares: [Share], sold: Name, commission: Int) {
+  require postings.size == shares.size
+  require every i, posting in postings {
+    posting.broker == shares[i].broker
+      and posting.unit == sold
+      and posting.earned.units == share_of(commission, shares[i])
+      and posting.paid == 0
   }
 
-  claim entries.sum(entry => entry.earned.units) == shares.sum(share => share_of(commission, share))
+  claim postings.sum(posting => posting.earned.units)
+    == shares.sum(share => share_of(commission, share))
   claim every broker: Name {
     every unit: Name {
-      paid_to(broker, unit, entries) == 0
-        and earned_by(broker, unit, entries)
+      paid_to(broker, unit, postings) == 0
+        and earned_by(broker, unit, postings)
           == if sold == unit { money_rules.shares_for(broker, shares, commission) } else { 0 }
     }
   }
 
   if not shares.is_empty() {
-    shares_are_entered(entries[..shares.size - 1], shares[..shares.size - 1], sold, commission)
+    shares_are_posted(postings[..shares.size - 1], shares[..shares.size - 1], sold, commission)
   }
 }
