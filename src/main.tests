@@ -12,18 +12,21 @@ fn with_example(scene: fn()) {
   })
 }
 
-// Runs the command on a sheet with these rows.
-fn run_on(rows: Str, options: Str) -> CommandResult {
-  write_file("sheet", "at,event,buyer,project,broker,unit,same_as\n{rows}\n")
-  run_command("policy sheet {options}")
+// The same, with a commission of 4% in the policy.
+fn with_commission(scene: fn()) {
+  with_example(() => {
+    add_to_policy(`"commission_percent": 4`)
+    scene()
+  })
 }
 
-// The same, with the columns for money.
-fn run_with_money(rows: Str, options: Str) -> CommandResult {
+// Runs the command on a sheet with these rows.
+fn run_on(rows: Str, options: Str) -> CommandResult {
   write_file("sheet", "at,event,buyer,project,broker,unit,same_as,price,amount\n{rows}\n")
   run_command("policy sheet {options}")
 }
 
+// Makes the policy the example's with these fields, in place of any that were added before.
 fn add_to_policy(fields: Str) {
   write_file("policy", concat(["\{{fields},", example_policy[1..]]))
 }
@@ -32,6 +35,41 @@ fn printing(lines: Str) -> CommandResult { CommandResult { stdout: "{lines}\n" }
 
 fn failing(exit_code: u8, message: Str) -> CommandResult {
   CommandResult { exit_code, stderr: "protection: {message}\n" }
+}
+
+// `answer`, with one more warning about the sheet.
+fn warned(answer: CommandResult, line: Int, message: Str) -> CommandResult {
+  warning = "protection: warning: sheet: line {line}: {message}\n"
+  CommandResult { ..answer, stderr: answer.stderr + warning }
+}
+
+fn only_in_merges(record: Str) -> Text {
+  "\"{record}\" is only in same_person rows, so it may be mistyped"
+}
+
+const never_reserved =
+  `this buyer has no earlier reservation of unit "1240", so nothing is cancelled`
+
+const another_price = `this repeats a sale of unit "1204" at another price, which is ignored, so check which price is right`
+
+const nothing_sold = """
+  Statement as of 2026-02-28 23:59:59, Dubai time, in AED
+
+  Commission: 0.00, of which the developer keeps 0.00
+  """
+
+type Record = Int where 0 <= it <= 3
+type Row = merge(Record, Record) | registration(Record) | call(Record) | reservation(Record) | blank
+
+fn Row.cells(self) -> Text {
+  at = "2026-01-10 10:00"
+  match self {
+    :merge(buyer, same_as) => "{at},same_person,B-{buyer},,,,B-{same_as},,"
+    :registration(buyer) => "{at},registration,B-{buyer},Hills,Palm,,,,"
+    :call(buyer) => "{at},call,B-{buyer},Hills,Palm,,,,"
+    :reservation(buyer) => "{at},reservation,B-{buyer},Hills,,7,,,"
+    :blank => ",,,,,,,,"
+  }
 }
 
 test "every buyer's standing is printed" with scenarios {
@@ -186,11 +224,11 @@ test "a reservation that nobody protected is a direct sale" with scenarios {
 test "after a merge, the broker whom the buyer left doesn't get the sale" with scenarios {
   with_example(() => {
     rows = """
-      2026-01-01 10:00,registration,B-1,Marina Gate,Dune Homes,,
-      2026-01-10 10:00,registration,B-2,Marina Gate,Palm Realty,,
-      2026-01-29 10:00,switch,B-2,Marina Gate,Dune Homes,,
-      2026-02-03 10:00,reservation,B-2,Marina Gate,,1204,
-      2026-02-05 10:00,same_person,B-2,,,,B-1
+      2026-01-01 10:00,registration,B-1,Marina Gate,Dune Homes,,,,
+      2026-01-10 10:00,registration,B-2,Marina Gate,Palm Realty,,,,
+      2026-01-29 10:00,switch,B-2,Marina Gate,Dune Homes,,,,
+      2026-02-03 10:00,reservation,B-2,Marina Gate,,1204,,,
+      2026-02-05 10:00,same_person,B-2,,,,B-1,,
       """
     expect run_on(rows, "--at 2026-02-05 --history") == printing("""
       As of 2026-02-05 23:59:59, Dubai time
@@ -211,11 +249,11 @@ test "after a merge, the broker whom the buyer left doesn't get the sale" with s
 test "asking for the protected broker keeps a longer period, and earns no share" with scenarios {
   with_example(() => {
     rows = """
-      2026-01-01 10:00,registration,B-1,Marina Gate,Palm Realty,,
-      2026-01-05 10:00,viewing,B-1,Marina Gate,Palm Realty,,
-      2026-01-10 10:00,switch,B-1,Marina Gate,Palm Realty,,
-      2026-01-01 11:00,registration,B-2,Marina Gate,Dune Homes,,
-      2026-01-10 11:00,switch,B-2,Marina Gate,Dune Homes,,
+      2026-01-01 10:00,registration,B-1,Marina Gate,Palm Realty,,,,
+      2026-01-05 10:00,viewing,B-1,Marina Gate,Palm Realty,,,,
+      2026-01-10 10:00,switch,B-1,Marina Gate,Palm Realty,,,,
+      2026-01-01 11:00,registration,B-2,Marina Gate,Dune Homes,,,,
+      2026-01-10 11:00,switch,B-2,Marina Gate,Dune Homes,,,,
       """
     expect run_on(rows, "--at 2026-02-15 --history") == printing("""
       As of 2026-02-15 23:59:59, Dubai time
@@ -240,12 +278,12 @@ test "asking for the protected broker keeps a longer period, and earns no share"
 test "a unit that's entered under both of a person's records is credited once" with scenarios {
   with_example(() => {
     rows = """
-      2026-01-10 10:00,registration,B-1,Marina Gate,Palm Realty,,
-      2026-02-03 10:20,reservation,B-2,Marina Gate,,1204,
-      2026-02-03 10:00,reservation,B-1,Marina Gate,,1204,
-      2026-02-04 09:00,reservation,B-2,Marina Gate,,1205,
-      2026-02-04 12:00,reservation,B-1,Creek Views,,1204,
-      2026-02-05 10:00,same_person,B-2,,,,B-1
+      2026-01-10 10:00,registration,B-1,Marina Gate,Palm Realty,,,,
+      2026-02-03 10:20,reservation,B-2,Marina Gate,,1204,,,
+      2026-02-03 10:00,reservation,B-1,Marina Gate,,1204,,,
+      2026-02-04 09:00,reservation,B-2,Marina Gate,,1205,,,
+      2026-02-04 12:00,reservation,B-1,Creek Views,,1204,,,
+      2026-02-05 10:00,same_person,B-2,,,,B-1,,
       """
     expect run_on(rows, "--at 2026-02-05 --history") == printing("""
       As of 2026-02-05 23:59:59, Dubai time
@@ -272,12 +310,12 @@ test "a unit that's entered under both of a person's records is credited once" w
 test "a registration counts before the rows above it that have the same time" with scenarios {
   with_example(() => {
     rows = """
-      2026-02-08 10:00,reservation,B-101,Marina Gate,,7,
-      2026-01-01 10:00,viewing,B-101,Marina Gate,Palm Realty,,
-      2026-01-01 10:00,registration,B-101,Marina Gate,Palm Realty,,
-      2026-02-09 15:00,reservation,B-102,Marina Gate,,8,
-      2026-02-09 15:00,registration,B-102,Marina Gate,Palm Realty,,
-      2026-02-09 15:00,registration,B-102,Marina Gate,Dune Homes,,
+      2026-02-08 10:00,reservation,B-101,Marina Gate,,7,,,
+      2026-01-01 10:00,viewing,B-101,Marina Gate,Palm Realty,,,,
+      2026-01-01 10:00,registration,B-101,Marina Gate,Palm Realty,,,,
+      2026-02-09 15:00,reservation,B-102,Marina Gate,,8,,,
+      2026-02-09 15:00,registration,B-102,Marina Gate,Palm Realty,,,,
+      2026-02-09 15:00,registration,B-102,Marina Gate,Dune Homes,,,,
       """
     expect run_on(rows, "--at 2026-02-10 --history") == printing("""
       As of 2026-02-10 23:59:59, Dubai time
@@ -306,8 +344,8 @@ test "a broker on the office's list can't renew under a look-alike name" with sc
   with_example(() => {
     add_to_policy(`"brokers": ["Palm Realty", "Dune Homes"]`)
     rows = """
-      2026-01-01 10:00,registration,B-101,Marina Gate,Palm Realty,,
-      2026-01-30 10:00,registration,B-101,Marina Gate,Palm Realty LLC,,
+      2026-01-01 10:00,registration,B-101,Marina Gate,Palm Realty,,,,
+      2026-01-30 10:00,registration,B-101,Marina Gate,Palm Realty LLC,,,,
       """
     expect run_on(rows, "--at 2026-02-10")
       == failing(1, `sheet: line 3: the policy doesn't list the broker "Palm Realty LLC"`)
@@ -318,8 +356,8 @@ test "a sale can't go to a look-alike of a project on the office's list" with sc
   with_example(() => {
     add_to_policy(`"projects": ["Marina Gate", "Creek Views"]`)
     rows = """
-      2026-01-01 10:00,registration,B-101,Marina Gate,Palm Realty,,
-      2026-01-20 10:00,reservation,B-101,Marina-Gate,,1204,
+      2026-01-01 10:00,registration,B-101,Marina Gate,Palm Realty,,,,
+      2026-01-20 10:00,reservation,B-101,Marina-Gate,,1204,,,
       """
     expect run_on(rows, "--at 2026-02-10")
       == failing(1, `sheet: line 3: the policy doesn't list the project "Marina-Gate"`)
@@ -330,9 +368,9 @@ test "the office's lists don't apply to the cells that a row doesn't use" with s
   with_example(() => {
     add_to_policy(`"brokers": ["Palm", "Palm"], "projects": ["Hills"]`)
     rows = """
-      2026-01-01 10:00,registration,Ann,Hills,Palm,,
-      2026-01-02 10:00,reservation,Anne,Hills,Unlisted,7,
-      2026-01-03 10:00,same_person,Ann,Unlisted,Unlisted,,Anne
+      2026-01-01 10:00,registration,Ann,Hills,Palm,,,,
+      2026-01-02 10:00,reservation,Anne,Hills,Unlisted,7,,,
+      2026-01-03 10:00,same_person,Ann,Unlisted,Unlisted,,Anne,,
       """
     expect run_on(rows, "--at 2026-01-03") == printing("""
       As of 2026-01-03 23:59:59, Dubai time
@@ -348,13 +386,9 @@ test "an empty list refuses every name" with scenarios {
   with_example(() => {
     (column, name) = each(("broker", "Palm"), ("project", "Hills"))
     add_to_policy("\"{column}s\": []")
-    expect run_on("2026-01-01 10:00,registration,Ann,Hills,Palm,,", "--at 2026-01-01")
+    expect run_on("2026-01-01 10:00,registration,Ann,Hills,Palm,,,,", "--at 2026-01-01")
       == failing(1, "sheet: line 2: the policy doesn't list the {column} \"{name}\"")
   })
-}
-
-fn warning(line: Int, record: Str) -> Text {
-  "protection: warning: sheet: line {line}: \"{record}\" is only in same_person rows, so it may be mistyped\n"
 }
 
 test "a mistyped merge gets a warning, and the same answer" with scenarios {
@@ -363,9 +397,9 @@ test "a mistyped merge gets a warning, and the same answer" with scenarios {
       `"brokers": ["Palm Realty", "Dune Homes"], "projects": ["Marina Gate", "Creek Views"]`
     )
     rows = """
-      2026-01-10 10:00,registration,B-101,Marina Gate,Palm Realty,,
-      2026-01-12 10:00,registration,B-207,Marina Gate,Dune Homes,,
-      2026-02-05 10:00,same_person,B-207,,,,B-110
+      2026-01-10 10:00,registration,B-101,Marina Gate,Palm Realty,,,,
+      2026-01-12 10:00,registration,B-207,Marina Gate,Dune Homes,,,,
+      2026-02-05 10:00,same_person,B-207,,,,B-110,,
       """
     answer = printing("""
       As of 2026-02-05 23:59:59, Dubai time
@@ -376,29 +410,14 @@ test "a mistyped merge gets a warning, and the same answer" with scenarios {
       B-110 + B-207 in Marina Gate
         Protected: Dune Homes, through 2026-02-11
       """)
-    expect run_on(rows, "--at 2026-02-05")
-      == CommandResult { ..answer, stderr: warning(4, "B-110") }
+    expect run_on(rows, "--at 2026-02-05") == warned(answer, 4, only_in_merges("B-110"))
   })
-}
-
-type Record = Int where 0 <= it <= 3
-type Row = merge(Record, Record) | registration(Record) | call(Record) | reservation(Record) | blank
-
-fn Row.cells(self) -> Text {
-  at = "2026-01-10 10:00"
-  match self {
-    :merge(buyer, same_as) => "{at},same_person,B-{buyer},,,,B-{same_as}"
-    :registration(buyer) => "{at},registration,B-{buyer},Hills,Palm,,"
-    :call(buyer) => "{at},call,B-{buyer},Hills,Palm,,"
-    :reservation(buyer) => "{at},reservation,B-{buyer},Hills,,7,"
-    :blank => ",,,,,,"
-  }
 }
 
 test "just the records that are only in merges get a warning each, whatever the options" (
   rows: List<Row>,
 ) with scenarios {
-  var expected = ""
+  var expected = CommandResult {}
   var seen = rows.filter_map(row => match row {
     :registration(buyer) | :call(buyer) | :reservation(buyer) => buyer
     :merge(_, _) | :blank => none
@@ -407,7 +426,10 @@ test "just the records that are only in merges get a warning each, whatever the 
   for i, row in rows {
     :merge(buyer, same_as) = row else continue
     for record in [buyer, same_as] {
-      if not seen.has(record) { expected.add(warning(i + 2, "B-{record}")) }
+      if not seen.has(record) {
+        expected = warned(expected, i + 2, only_in_merges("B-{record}"))
+      }
+
       seen.push(record)
     }
   }
@@ -415,7 +437,7 @@ test "just the records that are only in merges get a warning each, whatever the 
   with_example(() => {
     for options in ["--at 2026-01-10", "--at 2026-01-01 --buyer B-0 --project Marina"] {
       ran = run_on(rows.map(row => row.cells()).join("\n"), options)
-      expect ran.exit_code == 0 and ran.stderr == expected
+      expect ran.exit_code == 0 and ran.stderr == expected.stderr
     }
   })
 }
@@ -424,19 +446,18 @@ test "a cancellation of a unit that wasn't reserved gets a warning, in the order
     with scenarios {
   with_example(() => {
     rows = """
-      2026-01-10 10:00,reservation,B-1,Hills,,1204,
-      2026-01-11 10:00,same_person,B-1,,,,B-8
-      2026-01-12 10:00,cancellation,B-1,Hills,,1240,
-      2026-01-13 10:00,same_person,B-1,,,,B-9
-      2026-01-14 10:00,cancellation,B-2,Hills,,1204,
-      9999-12-31 23:59:59.999999,same_person,B-1,,,,B-2
+      2026-01-10 10:00,reservation,B-1,Hills,,1204,,,
+      2026-01-11 10:00,same_person,B-1,,,,B-8,,
+      2026-01-12 10:00,cancellation,B-1,Hills,,1240,,,
+      2026-01-13 10:00,same_person,B-1,,,,B-9,,
+      2026-01-14 10:00,cancellation,B-2,Hills,,1204,,,
+      9999-12-31 23:59:59.999999,same_person,B-1,,,,B-2,,
       """
-    stray = `line 4: this buyer has no earlier reservation of unit "1240", so nothing is cancelled`
-    answer = printing("As of 2026-01-01 23:59:59, Dubai time\n\nNo matching events by then.")
-    expect run_on(rows, "--at 2026-01-01") == CommandResult {
-      ..answer,
-      stderr: "{warning(3, "B-8")}protection: warning: sheet: {stray}\n{warning(5, "B-9")}",
-    }
+    var answer = printing("As of 2026-01-01 23:59:59, Dubai time\n\nNo matching events by then.")
+    answer = warned(answer, 3, only_in_merges("B-8"))
+    answer = warned(answer, 4, never_reserved)
+    answer = warned(answer, 5, only_in_merges("B-9"))
+    expect run_on(rows, "--at 2026-01-01") == answer
   })
 }
 
@@ -453,7 +474,7 @@ test "cancellations and payouts show in the history, and need no commission" wit
       2026-03-05 10:00,reservation,B-2,Marina Gate,,1204,,,
       2026-03-06 09:00,same_person,B-2,,,,B-1,,
       """
-    expect run_with_money(rows, "--at 2026-03-10 --history") == printing("""
+    expect run_on(rows, "--at 2026-03-10 --history") == printing("""
       As of 2026-03-10 23:59:59, Dubai time
 
       B-1 + B-2 in Marina Gate
@@ -475,13 +496,12 @@ test "cancellations and payouts show in the history, and need no commission" wit
 }
 
 test "with a commission, a price that isn't in digits fails the sheet" with scenarios {
-  with_example(() => {
-    add_to_policy(`"commission_percent": 4`)
+  with_commission(() => {
     rows = """
       2026-01-05 10:00,registration,B-1,Marina Gate,Palm Realty,,,,
       2026-01-10 10:00,reservation,B-1,Marina Gate,,1204,,1.5M,
       """
-    expect run_with_money(rows, "--at 2026-01-31") == failing(
+    expect run_on(rows, "--at 2026-01-31") == failing(
       1,
       `sheet: line 3: price "1.5M" isn't dirhams above zero and under a trillion, such as 1500000 or 999999.50`,
     )
@@ -489,8 +509,7 @@ test "with a commission, a price that isn't in digits fails the sheet" with scen
 }
 
 test "the statement shows a payout for a sale that a merge gave to another broker" with scenarios {
-  with_example(() => {
-    add_to_policy(`"commission_percent": 4`)
+  with_commission(() => {
     rows = """
       2026-01-05 10:00,registration,B-101,Marina Gate,Palm Realty,,,,
       2026-01-20 09:15,registration,B-207,Marina Gate,Dune Homes,,,,
@@ -499,7 +518,7 @@ test "the statement shows a payout for a sale that a merge gave to another broke
       2026-02-10 09:00,same_person,B-207,,,,B-101,,
       2026-03-02 12:00,payout,B-101,Marina Gate,Palm Realty,1204,,,60000
       """
-    expect run_with_money(rows, "--at 2026-02-28 --statement") == printing("""
+    expect run_on(rows, "--at 2026-02-28 --statement") == printing("""
       Statement as of 2026-02-28 23:59:59, Dubai time, in AED
 
       Dune Homes: earned 0.00, paid 60000.00, due -60000.00
@@ -528,7 +547,7 @@ test "the statement divides each commission to the fils" with scenarios {
       2026-02-15 12:00,payout,B-1,Marina Gate,Oasis Estates,905,,,10000
       2026-02-20 12:00,payout,B-1,Marina Gate,Oasis Estates,905,,,5000.50
       """
-    expect run_with_money(rows, "--at 2026-02-28 --statement") == printing("""
+    expect run_on(rows, "--at 2026-02-28 --statement") == printing("""
       Statement as of 2026-02-28 23:59:59, Dubai time, in AED
 
       Dune Homes: earned 6358.02, paid 0.00, due 6358.02
@@ -550,8 +569,7 @@ test "the statement divides each commission to the fils" with scenarios {
 }
 
 test "a cancelled sale earns nothing, and the next is at its own price" with scenarios {
-  with_example(() => {
-    add_to_policy(`"commission_percent": 4`)
+  with_commission(() => {
     rows = """
       2026-01-05 10:00,registration,B-1,Marina Gate,Palm Realty,,,,
       2026-01-10 10:00,reservation,B-1,Marina Gate,,1204,,1500000,
@@ -578,17 +596,12 @@ test "a cancelled sale earns nothing, and the next is at its own price" with sce
 
       Commission: 64000.00, of which the developer keeps 0.00
       """)
-    expect run_with_money(rows, "--at 2026-03-31 --statement") == warned(
-      answer,
-      9,
-      `this repeats a sale of unit "1204" at another price, which is ignored, so check which price is right`,
-    )
+    expect run_on(rows, "--at 2026-03-31 --statement") == warned(answer, 9, another_price)
   })
 }
 
 test "a unit that two people hold is flagged, even if --buyer hides one" with scenarios {
-  with_example(() => {
-    add_to_policy(`"commission_percent": 4`)
+  with_commission(() => {
     rows = """
       2026-01-05 10:00,registration,B-1,Marina Gate,Palm Realty,,,,
       2026-01-06 10:00,registration,B-2,Marina Gate,Dune Homes,,,,
@@ -597,7 +610,7 @@ test "a unit that two people hold is flagged, even if --buyer hides one" with sc
       2026-01-11 10:00,registration,B-2,Creek Views,Dune Homes,,,,
       2026-01-12 10:00,reservation,B-2,Creek Views,,1204,,900000,
       """
-    expect run_with_money(rows, "--at 2026-01-31 --statement --buyer B-2") == printing("""
+    expect run_on(rows, "--at 2026-01-31 --statement --buyer B-2") == printing("""
       Statement as of 2026-01-31 23:59:59, Dubai time, in AED
 
       Dune Homes: earned 96000.00, paid 0.00, due 96000.00
@@ -607,7 +620,7 @@ test "a unit that two people hold is flagged, even if --buyer hides one" with sc
       Commission: 96000.00, of which the developer keeps 0.00
       """)
     for nobody in ["--buyer B-3", "--buyer ''", "--project Hills", "--project ''"] {
-      expect run_with_money(rows, "--at 2026-01-31 --statement {nobody}") == printing("""
+      expect run_on(rows, "--at 2026-01-31 --statement {nobody}") == printing("""
         Statement as of 2026-01-31 23:59:59, Dubai time, in AED
 
         Commission: 0.00, of which the developer keeps 0.00
@@ -617,8 +630,7 @@ test "a unit that two people hold is flagged, even if --buyer hides one" with sc
 }
 
 test "--project narrows the statement's totals, but not the warnings" with scenarios {
-  with_example(() => {
-    add_to_policy(`"commission_percent": 4`)
+  with_commission(() => {
     rows = """
       2026-01-05 10:00,registration,B-1,Marina Gate,Palm Realty,,,,
       2026-01-10 10:00,reservation,B-1,Marina Gate,,1204,,1500000,
@@ -630,21 +642,19 @@ test "--project narrows the statement's totals, but not the warnings" with scena
 
       Commission: 36000.00, of which the developer keeps 36000.00
       """)
-    stray = `line 4: this buyer has no earlier reservation of unit "1240", so nothing is cancelled`
-    expect run_with_money(rows, "--at 2026-01-31 --statement --project 'creek views'")
-      == CommandResult { ..answer, stderr: "protection: warning: sheet: {stray}\n" }
+    expect run_on(rows, "--at 2026-01-31 --statement --project 'creek views'")
+      == warned(answer, 4, never_reserved)
   })
 }
 
 test "a unit's second spelling fails the sheet, whatever the buyer and the date" with scenarios {
-  with_example(() => {
-    add_to_policy(`"commission_percent": 4`)
+  with_commission(() => {
     twice = """
       2026-01-05 10:00,registration,B-1,Marina Gate,Palm Realty,,,,
       2026-01-30 10:00,reservation,B-1,Marina Gate,,A-7,,1500000,
       2026-01-30 10:05,reservation,B-1,Marina Gate,,a-7,,1500000,
       """
-    expect run_with_money(twice, "--at 2026-02-28 --statement")
+    expect run_on(twice, "--at 2026-02-28 --statement")
       == failing(1, `sheet: line 4: "a-7" was spelled "A-7" earlier`)
 
     paid_later = """
@@ -652,21 +662,20 @@ test "a unit's second spelling fails the sheet, whatever the buyer and the date"
       2026-01-30 10:00,reservation,B-1,Marina Gate,,Villa 7,,1500000,
       2026-03-10 12:00,payout,B-2,Marina Gate,Palm Realty,VILLA  7,,,60000
       """
-    expect run_with_money(paid_later, "--at 2026-02-28")
+    expect run_on(paid_later, "--at 2026-02-28")
       == failing(1, `sheet: line 4: "VILLA  7" was spelled "Villa 7" earlier`)
   })
 }
 
 test "A7 and A-7 are two units, and another project may spell one otherwise" with scenarios {
-  with_example(() => {
-    add_to_policy(`"commission_percent": 4`)
+  with_commission(() => {
     rows = """
       2026-01-05 10:00,registration,B-1,Marina Gate,Palm Realty,,,,
       2026-01-30 10:00,reservation,B-1,Marina Gate,,A-7,,1500000,
       2026-01-31 10:00,reservation,B-1,Marina Gate,,A7,,1000000,
       2026-02-01 10:00,reservation,B-1,Creek Views,,a-7,,900000,
       """
-    expect run_with_money(rows, "--at 2026-02-28 --statement") == printing("""
+    expect run_on(rows, "--at 2026-02-28 --statement") == printing("""
       Statement as of 2026-02-28 23:59:59, Dubai time, in AED
 
       Palm Realty: earned 100000.00, paid 0.00, due 100000.00
@@ -678,26 +687,15 @@ test "A7 and A-7 are two units, and another project may spell one otherwise" wit
   })
 }
 
-fn warned(answer: CommandResult, line: Int, message: Str) -> CommandResult {
-  CommandResult { ..answer, stderr: "protection: warning: sheet: line {line}: {message}\n" }
-}
-
-const nothing_sold = """
-  Statement as of 2026-02-28 23:59:59, Dubai time, in AED
-
-  Commission: 0.00, of which the developer keeps 0.00
-  """
-
 test "a rebooking that's above its cancellation gets one warning, at any price" with scenarios {
-  with_example(() => {
-    add_to_policy(`"commission_percent": 4`)
+  with_commission(() => {
     rows = """
       2026-02-01 10:00,reservation,B-1,Marina Gate,,1204,,{each(1_500_000, 1_400_000)},
       2026-02-01 10:00,cancellation,B-1,Marina Gate,,1204,,,
       2026-01-30 10:00,reservation,B-1,Marina Gate,,1204,,1500000,
       2026-01-05 10:00,registration,B-1,Marina Gate,Palm Realty,,,,
       """
-    expect run_with_money(rows, "--at 2026-02-28 --statement") == warned(
+    expect run_on(rows, "--at 2026-02-28 --statement") == warned(
       printing(nothing_sold),
       2,
       `this repeats a sale of unit "1204" that's cancelled at the same time, so check whether it's a rebooking, which belongs below the cancellation`,
@@ -712,7 +710,7 @@ test "a repeat at another price gets a warning, unless there's no commission" wi
       2026-01-30 10:00,reservation,B-1,Marina Gate,,1204,,150000,
       2026-01-30 10:05,reservation,B-1,Marina Gate,,1204,,1500000,
       """
-    expect run_with_money(rows, "--at 2026-02-28").stderr == ""
+    expect run_on(rows, "--at 2026-02-28").stderr == ""
 
     add_to_policy(`"commission_percent": 4`)
     answer = printing("""
@@ -723,18 +721,13 @@ test "a repeat at another price gets a warning, unless there's no commission" wi
 
       Commission: 6000.00, of which the developer keeps 0.00
       """)
-    expect run_with_money(rows, "--at 2026-02-28 --statement") == warned(
-      answer,
-      4,
-      `this repeats a sale of unit "1204" at another price, which is ignored, so check which price is right`,
-    )
+    expect run_on(rows, "--at 2026-02-28 --statement") == warned(answer, 4, another_price)
   })
 }
 
 test "cancelling a sale that was entered under two records gets a warning, even before the merge"
     with scenarios {
-  with_example(() => {
-    add_to_policy(`"commission_percent": 4`)
+  with_commission(() => {
     (first, second) = each(("B-1", "B-2"), ("B-2", "B-1"))
     rows = """
       2026-01-05 10:00,registration,B-1,Marina Gate,Palm Realty,,,,
@@ -743,9 +736,8 @@ test "cancelling a sale that was entered under two records gets a warning, even 
       2026-01-31 09:00,cancellation,B-2,Marina Gate,,1204,,,
       2026-02-10 09:00,same_person,B-2,,,,B-1,,
       """
-    doubt = `this ends the whole sale of unit "1204", which was entered under more than one record, so check that it wasn't meant only for a duplicate`
-    expect run_with_money(rows, "--at 2026-02-28 --statement")
-      == warned(printing(nothing_sold), 5, doubt)
+    message = `this ends the whole sale of unit "1204", which was entered under more than one record, so check that it wasn't meant only for a duplicate`
+    expect run_on(rows, "--at 2026-02-28 --statement") == warned(printing(nothing_sold), 5, message)
 
     before_the_merge = printing("""
       Statement as of 2026-02-05 23:59:59, Dubai time, in AED
@@ -755,13 +747,12 @@ test "cancelling a sale that was entered under two records gets a warning, even 
 
       Commission: 60000.00, of which the developer keeps 0.00
       """)
-    expect run_with_money(rows, "--at 2026-02-05 --statement") == warned(before_the_merge, 5, doubt)
+    expect run_on(rows, "--at 2026-02-05 --statement") == warned(before_the_merge, 5, message)
   })
 }
 
 test "a payout that's entered twice gets a warning, and still counts" with scenarios {
-  with_example(() => {
-    add_to_policy(`"commission_percent": 4`)
+  with_commission(() => {
     rows = """
       2026-01-05 10:00,registration,B-1,Marina Gate,Palm Realty,,,,
       2026-01-30 10:00,reservation,B-1,Marina Gate,,1204,,1500000,
@@ -777,7 +768,7 @@ test "a payout that's entered twice gets a warning, and still counts" with scena
 
       Commission: 60000.00, of which the developer keeps 0.00
       """)
-    expect run_with_money(rows, "--at 2026-02-28 --statement") == warned(
+    expect run_on(rows, "--at 2026-02-28 --statement") == warned(
       answer,
       5,
       `a higher row has the same payout for unit "1204", and both count, so check that it wasn't entered twice`,
@@ -791,11 +782,11 @@ test "a statement needs a commission, and has no history" with scenarios {
       2026-01-05 10:00,registration,B-1,Marina Gate,Palm Realty,,,,
       2026-01-10 10:00,reservation,B-1,Marina Gate,,1204,,1500000,
       """
-    expect run_with_money(rows, "--at 2026-01-31 --statement")
+    expect run_on(rows, "--at 2026-01-31 --statement")
       == failing(1, "policy: a statement needs a commission_percent in the policy")
 
     if each(false, true) { add_to_policy(`"commission_percent": 4`) }
-    expect run_with_money(rows, "--at 2026-01-31 --statement --history")
+    expect run_on(rows, "--at 2026-01-31 --statement --history")
       == failing(2, "--statement can't be used with --history")
   })
 }
@@ -808,7 +799,7 @@ test "the history says how long a sale protects its broker" with scenarios {
       2026-01-30 14:00,reservation,B-101,Marina Gate,,1204,,1500000,
       2026-02-10 11:00,reservation,B-101,Marina Gate,,1205,,1800000,
       """
-    expect run_with_money(rows, "--at 2026-02-28 --history") == printing("""
+    expect run_on(rows, "--at 2026-02-28 --history") == printing("""
       As of 2026-02-28 23:59:59, Dubai time
 
       B-101 in Marina Gate
@@ -832,7 +823,7 @@ test "former and contesting brokers get no days from a sale" with scenarios {
       2026-01-20 10:00,registration,B-101,Marina Gate,Oasis Estates,,,,
       2026-01-30 14:00,reservation,B-101,Marina Gate,,1204,,,
       """
-    expect run_with_money(rows, "--at 2026-02-15 --history") == printing("""
+    expect run_on(rows, "--at 2026-02-15 --history") == printing("""
       As of 2026-02-15 23:59:59, Dubai time
 
       B-101 in Marina Gate
@@ -860,7 +851,7 @@ test "a sale's days last through midnight, and earn the next sale's commission" 
       2026-04-30 23:59,reservation,B-101,Marina Gate,,1205,,1800000,
       2026-05-01 00:00,reservation,B-150,Marina Gate,,802,,1100000,
       """
-    expect run_with_money(rows, "--at 2026-05-31 --statement") == printing("""
+    expect run_on(rows, "--at 2026-05-31 --statement") == printing("""
       Statement as of 2026-05-31 23:59:59, Dubai time, in AED
 
       Dune Homes: earned 40000.00, paid 0.00, due 40000.00
@@ -884,7 +875,7 @@ test "a repeat, a direct sale and a sale within a longer period add no days" wit
       2026-02-01 09:00,reservation,B-101,Marina Gate,,1204,,,
       2026-02-10 11:00,reservation,B-101,Marina Gate,,1205,,,
       """
-    expect run_with_money(rows, "--at 2026-02-15 --history") == printing("""
+    expect run_on(rows, "--at 2026-02-15 --history") == printing("""
       As of 2026-02-15 23:59:59, Dubai time
 
       B-101 in Marina Gate
@@ -914,7 +905,7 @@ test "a sale earns no share after a lapse, and the buyer can still switch" with 
       2026-01-30 14:00,reservation,B-103,Marina Gate,,1404,,,
       2026-03-01 10:00,switch,B-103,Marina Gate,Dune Homes,,,,
       """
-    expect run_with_money(rows, "--at 2026-03-12") == printing("""
+    expect run_on(rows, "--at 2026-03-12") == printing("""
       As of 2026-03-12 23:59:59, Dubai time
 
       B-101 in Marina Gate
@@ -944,7 +935,7 @@ test "a merge moves a sale's days with its credit, in that project only" with sc
       2026-01-25 14:00,reservation,B-207,Marina Gate,,1204,,,
       2026-02-10 09:00,same_person,B-207,,,,B-101,,
       """
-    expect run_with_money(rows, "--at 2026-02-12") == printing("""
+    expect run_on(rows, "--at 2026-02-12") == printing("""
       As of 2026-02-12 23:59:59, Dubai time
 
       B-101 + B-207 in Creek Views
@@ -966,7 +957,7 @@ test "with a sale_days of null, a sale earns no days" with scenarios {
       2026-01-30 14:00,reservation,B-101,Marina Gate,,1204,,1500000,
       2026-02-10 11:00,reservation,B-101,Marina Gate,,1205,,1800000,
       """
-    expect run_with_money(rows, "--at 2026-02-28") == printing("""
+    expect run_on(rows, "--at 2026-02-28") == printing("""
       As of 2026-02-28 23:59:59, Dubai time
 
       B-101 in Marina Gate
@@ -988,8 +979,8 @@ test "a bad sale_days is refused" with scenarios {
 test "--project finds a project by another spelling" with scenarios {
   with_example(() => {
     rows = """
-      2026-01-10 10:00,registration,B-101,Marina Gate,Palm Realty,,
-      2026-01-12 10:00,registration,B-101,Creek Views,Dune Homes,,
+      2026-01-10 10:00,registration,B-101,Marina Gate,Palm Realty,,,,
+      2026-01-12 10:00,registration,B-101,Creek Views,Dune Homes,,,,
       """
     expect run_on(rows, "--at 2026-02-05 --project 'marina gate'") == printing("""
       As of 2026-02-05 23:59:59, Dubai time
