@@ -213,3 +213,37 @@ test "cancellations and payouts show in the history, and need no commission" wit
       """)
   })
 }
+
+test "the history says why an event changed nothing, and who takes over at each lapse"
+    with scenarios {
+  with_example(() => {
+    rows = """
+      2026-01-03 10:00,viewing,B-1,Marina Gate,Dune Homes,,,,
+      2026-01-05 10:00,registration,B-1,Marina Gate,Palm Realty,,,,
+      2026-01-10 10:00,meeting,B-1,Marina Gate,Palm Realty,,,,
+      2026-01-20 10:00,registration,B-1,Marina Gate,Dune Homes,,,,
+      2026-02-01 10:00,call,B-1,Marina Gate,Palm Realty,,,,
+      2026-02-06 10:00,registration,B-1,Marina Gate,Palm Realty,,,,
+      2026-02-10 10:00,viewing,B-1,Marina Gate,Palm Realty,,,,
+      2026-02-12 10:00,reservation,B-1,Marina Gate,,1204,,,
+      """
+    expect run_on(rows, "--at 2026-02-25 --history") == printing("""
+      As of 2026-02-25 23:59:59, Dubai time
+
+      B-1 in Marina Gate
+        Protected: Palm Realty, through 2026-03-27
+        Reserved: unit 1204 on 2026-02-12 10:00, 75% to Dune Homes, 25% to Palm Realty
+        History:
+          2026-01-03 10:00  viewing by Dune Homes: no change, since the broker hasn't registered this buyer
+          2026-01-05 10:00  registration by Palm Realty: protected through 2026-02-04
+          2026-01-10 10:00  meeting by Palm Realty: qualifies, but the period already runs through 2026-02-04
+          2026-01-20 10:00  registration by Dune Homes: contesting Palm Realty through 2026-02-19
+          2026-02-01 10:00  call by Palm Realty: no change, since it isn't a qualifying activity
+          2026-02-04 24:00  Palm Realty lapsed: Dune Homes takes over, protected through 2026-02-19
+          2026-02-06 10:00  registration by Palm Realty: no change, since the broker has registered this buyer before
+          2026-02-10 10:00  viewing by Palm Realty: contesting Dune Homes through 2026-03-27
+          2026-02-12 10:00  reservation of unit 1204: 75% to Dune Homes, 25% to Palm Realty
+          2026-02-19 24:00  Dune Homes lapsed: Palm Realty takes over, protected through 2026-03-27
+      """)
+  })
+}

@@ -1,7 +1,7 @@
 // The list: who is protected, contesting and owed a share, and who gets each sale.
 import server/scenarios { run_command, write_file }
 import /src/main { example_events, with_example }
-import ./helpers { printing }
+import ./helpers { printing, run_on }
 
 test "every buyer's standing is printed" with scenarios {
   with_example(() => {
@@ -90,6 +90,33 @@ test "a reservation that nobody protected is a direct sale" with scenarios {
       Ann in Hills
         Protected: nobody
         Reserved: unit 7 on 2026-01-01 10:00, 100% to the developer (direct sale)
+      """)
+  })
+}
+
+test "three former brokers divide the share, and a later merge is left out" with scenarios {
+  with_example(() => {
+    rows = """
+      2026-01-05 10:00,registration,B-1,Marina Gate,Palm Realty,,,,
+      2026-01-06 10:00,switch,B-2,Marina Gate,Dune Homes,,,,
+      2026-01-07 10:00,switch,B-1,Marina Gate,Oasis Estates,,,,
+      2026-01-08 10:00,switch,B-2,Marina Gate,Falcon Properties,,,,
+      2026-01-09 10:00,registration,B-2,Creek Views,Dune Homes,,,,
+      2026-01-09 10:00,registration,B-3,Marina Gate,Dune Homes,,,,
+      2026-01-10 10:00,same_person,B-2,,,,B-1,,
+      2026-02-01 10:00,same_person,B-3,,,,B-1,,
+      """
+    expect run_on(rows, "--at 2026-01-31 --buyer B-2") == printing("""
+      As of 2026-01-31 23:59:59, Dubai time
+
+      B-1 + B-2 in Creek Views
+        Protected: Dune Homes, through 2026-02-08
+
+      B-1 + B-2 in Marina Gate
+        Protected: Falcon Properties, through 2026-02-07
+        Former: Dune Homes, owed 8.34% of a reservation made now, and a share through 2026-03-08
+        Former: Oasis Estates, owed 8.33% of a reservation made now, and a share through 2026-03-09
+        Former: Palm Realty, owed 8.33% of a reservation made now, and a share through 2026-03-07
       """)
   })
 }

@@ -112,3 +112,15 @@ test "--project finds a project by another spelling" with scenarios {
     }
   })
 }
+
+test "a row that respells both its broker and its unit is refused for the broker" with scenarios {
+  with_commission(() => {
+    rows = """
+      2026-01-05 10:00,registration,B-1,Marina Gate,Palm Realty,,,,
+      2026-01-30 10:00,reservation,B-1,Marina Gate,,A-7,,1500000,
+      2026-02-10 12:00,payout,B-1,Marina Gate,PALM REALTY,a-7,,,60000
+      """
+    expect run_on(rows, "--at 2026-02-28")
+      == failing(1, `sheet: line 4: "PALM REALTY" was spelled "Palm Realty" earlier`)
+  })
+}

@@ -187,3 +187,34 @@ test "a bad sale_days is refused" with scenarios {
     expect ran.exit_code == 1 and ran.stdout == "" and ran.stderr.contains("sale_days")
   })
 }
+
+test "a cancelled sale keeps its days, and reserving the unit again earns no more" with scenarios {
+  with_example(() => {
+    add_to_policy(`"sale_days": 90`)
+    rows = """
+      2026-01-05 10:00,registration,B-1,Marina Gate,Palm Realty,,,,
+      2026-01-30 14:00,reservation,B-1,Marina Gate,,1204,,,
+      2026-02-10 10:00,cancellation,B-1,Marina Gate,,1204,,,
+      2026-04-01 10:00,reservation,B-1,Marina Gate,,1204,,,
+      2026-04-02 10:00,cancellation,B-1,Marina Gate,,1204,,,
+      2026-05-01 00:00,reservation,B-1,Marina Gate,,1204,,,
+      """
+    expect run_on(rows, "--at 2026-05-01 --history") == printing("""
+      As of 2026-05-01 23:59:59, Dubai time
+
+      B-1 in Marina Gate
+        Protected: nobody
+        Reserved: unit 1204 on 2026-01-30 14:00, 100% to Palm Realty, cancelled on 2026-02-10 10:00
+        Reserved: unit 1204 on 2026-04-01 10:00, 100% to Palm Realty, cancelled on 2026-04-02 10:00
+        Reserved: unit 1204 on 2026-05-01 00:00, 100% to the developer (direct sale)
+        History:
+          2026-01-05 10:00  registration by Palm Realty: protected through 2026-02-04
+          2026-01-30 14:00  reservation of unit 1204: 100% to Palm Realty; Palm Realty is protected through 2026-04-30
+          2026-02-10 10:00  cancellation of unit 1204: sale cancelled
+          2026-04-01 10:00  reservation of unit 1204: 100% to Palm Realty
+          2026-04-02 10:00  cancellation of unit 1204: sale cancelled
+          2026-04-30 24:00  Palm Realty lapsed
+          2026-05-01 00:00  reservation of unit 1204: 100% to the developer (direct sale)
+      """)
+  })
+}

@@ -119,3 +119,78 @@ test "with a commission, a price that isn't in digits fails the sheet" with scen
     )
   })
 }
+
+test "CHECK goes by the other person's rows in the order in which they count, up to --at"
+    with scenarios {
+  with_commission(() => {
+    rows = """
+      2026-01-05 10:00,registration,B-1,Marina Gate,Palm Realty,,,,
+      2026-01-10 10:00,reservation,B-1,Marina Gate,,1,,1000000,
+      2026-01-10 10:00,reservation,B-1,Marina Gate,,2,,1000000,
+      2026-01-10 10:00,reservation,B-1,Marina Gate,,3,,1000000,
+      2026-01-10 10:00,reservation,B-1,Marina Gate,,4,,1000000,
+      2026-01-15 10:00,reservation,B-2,Marina Gate,,1,,900000,
+      2026-01-15 10:00,cancellation,B-2,Marina Gate,,1,,,
+      2026-01-12 10:00,reservation,B-2,Marina Gate,,2,,900000,
+      2026-01-15 10:00,cancellation,B-2,Marina Gate,,2,,,
+      2026-01-15 10:00,reservation,B-2,Marina Gate,,2,,950000,
+      2026-01-12 10:00,reservation,B-2,Marina Gate,,3,,900000,
+      2026-02-01 00:00,cancellation,B-2,Marina Gate,,3,,,
+      2026-02-01 00:00,reservation,B-2,Marina Gate,,4,,900000,
+      """
+    expect run_on(rows, "--at 2026-01-31 --statement --buyer B-1") == printing("""
+      Statement as of 2026-01-31 23:59:59, Dubai time, in AED
+
+      Palm Realty: earned 160000.00, paid 0.00, due 160000.00
+        Marina Gate, unit 1, B-1: earned 40000.00, paid 0.00, due 40000.00
+        Marina Gate, unit 2, B-1: earned 40000.00, paid 0.00, due 40000.00, CHECK: another person also holds this unit
+        Marina Gate, unit 3, B-1: earned 40000.00, paid 0.00, due 40000.00, CHECK: another person also holds this unit
+        Marina Gate, unit 4, B-1: earned 40000.00, paid 0.00, due 40000.00
+
+      Commission: 160000.00, of which the developer keeps 0.00
+      """)
+  })
+}
+
+test "a cancellation under another record lifts CHECK only once the two are merged" with scenarios {
+  with_commission(() => {
+    rows = """
+      2026-01-05 10:00,registration,B-1,Marina Gate,Palm Realty,,,,
+      2026-01-10 10:00,reservation,B-1,Marina Gate,,1,,1000000,
+      2026-01-10 10:00,reservation,B-1,Marina Gate,,2,,1000000,
+      2026-01-11 10:00,reservation,B-2,Marina Gate,,1,,900000,
+      2026-01-12 10:00,cancellation,B-3,Marina Gate,,1,,,
+      2026-01-13 10:00,same_person,B-3,,,,B-2,,
+      2026-01-11 10:00,reservation,B-4,Marina Gate,,2,,900000,
+      2026-01-12 10:00,cancellation,B-5,Marina Gate,,2,,,
+      2026-02-01 10:00,same_person,B-5,,,,B-4,,
+      2026-01-02 10:00,registration,B-6,Marina Gate,Dune Homes,,,,
+      2026-01-03 10:00,reservation,B-6,Marina Gate,,2,,1000000,
+      2026-01-04 10:00,payout,B-6,Marina Gate,Dune Homes,2,,,40000
+      2026-01-08 10:00,cancellation,B-6,Marina Gate,,2,,,
+      """
+    expect run_on(rows, "--at 2026-01-31 --statement") == printing("""
+      Statement as of 2026-01-31 23:59:59, Dubai time, in AED
+
+      Dune Homes: earned 0.00, paid 40000.00, due -40000.00
+        Marina Gate, unit 2, B-6: earned 0.00, paid 40000.00, due -40000.00
+
+      Palm Realty: earned 80000.00, paid 0.00, due 80000.00
+        Marina Gate, unit 1, B-1: earned 40000.00, paid 0.00, due 40000.00
+        Marina Gate, unit 2, B-1: earned 40000.00, paid 0.00, due 40000.00, CHECK: another person also holds this unit
+
+      Commission: 116000.00, of which the developer keeps 36000.00
+      """)
+  })
+}
+
+test "a price with an invisible character fails the sheet" with scenarios {
+  with_commission(() => {
+    rows = """
+      2026-01-05 10:00,registration,B-1,Marina Gate,Palm Realty,,,,
+      2026-01-30 10:00,reservation,B-1,Marina Gate,,1204,,1500000\u{200f},
+      """
+    expect run_on(rows, "--at 2026-02-28 --statement")
+      == failing(1, `sheet: line 3: price has an invisible or control character in it`)
+  })
+}

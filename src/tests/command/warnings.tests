@@ -7,6 +7,10 @@ fn only_in_merges(record: Str) -> Text {
   "\"{record}\" is only in same_person rows, so it may be mistyped"
 }
 
+fn cancelled_at_once(unit: Str) -> Text {
+  "this repeats a sale of unit \"{unit}\" that's cancelled at the same time, so check whether it's a rebooking, which belongs below the cancellation"
+}
+
 const never_reserved =
   `this buyer has no earlier reservation of unit "1240", so nothing is cancelled`
 
@@ -182,11 +186,8 @@ test "a rebooking that's above its cancellation gets one warning, at any price" 
       2026-01-30 10:00,reservation,B-1,Marina Gate,,1204,,1500000,
       2026-01-05 10:00,registration,B-1,Marina Gate,Palm Realty,,,,
       """
-    expect run_on(rows, "--at 2026-02-28 --statement") == warned(
-      printing(nothing_sold),
-      2,
-      `this repeats a sale of unit "1204" that's cancelled at the same time, so check whether it's a rebooking, which belongs below the cancellation`,
-    )
+    expect run_on(rows, "--at 2026-02-28 --statement")
+      == warned(printing(nothing_sold), 2, cancelled_at_once("1204"))
   })
 }
 
@@ -238,5 +239,24 @@ test "a payout that's entered twice gets a warning, and still counts" with scena
       5,
       `a higher row has the same payout for unit "1204", and both count, so check that it wasn't entered twice`,
     )
+  })
+}
+
+test "a warning is given for a row that --at, --buyer and --project all leave out" with scenarios {
+  with_example(() => {
+    rows = """
+      2026-01-05 10:00,registration,B-1,Marina Gate,Palm Realty,,,,
+      2026-01-20 10:00,reservation,B-2,Creek Views,,17,,900000,
+      2026-03-01 10:00,reservation,B-2,Creek Views,,17,,850000,
+      2026-03-01 10:00,cancellation,B-2,Creek Views,,17,,,
+      """
+    answer = printing("""
+      As of 2026-01-31 23:59:59, Dubai time
+
+      B-1 in Marina Gate
+        Protected: Palm Realty, through 2026-02-04
+      """)
+    expect run_on(rows, "--at 2026-01-31 --buyer B-1 --project 'marina gate'")
+      == warned(answer, 4, cancelled_at_once("17"))
   })
 }
