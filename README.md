@@ -1,10 +1,31 @@
 # Broker Client Protection
 
-Works out which property broker holds a buyer in a project, until when, which former brokers are
-owed a share, and what each broker is due. It's a library, with a small command that drives it.
+This program is for the sales office of a property developer in Dubai, where two brokers often claim
+the same buyer. From the office's policy and its sheet of events, it works out which broker holds
+each buyer in each project, until when, which former brokers are owed a share of a sale, and what
+each broker is due. It's a library, with a small command that drives it.
 
-## Running it
-`stet build` writes the command to tmp/main.
+It's [proved](#whats-proved) that the library's answers and figures follow the rules, whatever the
+events. Reading the files, the warnings and the printing are [only tested](#whats-only-tested).
+
+## How protection works
+A broker earns a period of days by registering a buyer in a project, and extends it by a qualifying
+activity, such as a viewing. Brokers whose periods are running stand in line, in the order in which
+they arrived. The first is *protected*, which means that a sale is credited to them. The rest are
+*contesting*, and their own periods run meanwhile. After enough silence a period *lapses*, and the
+next in line takes over. Periods end at midnight in Dubai, so 30 days from January 1 lasts through
+January 31.
+
+The buyer can also ask to *switch* to another broker. A *former* broker is one who has lost the
+buyer, by a switch or by a lapse after a qualifying activity, and the policy can give them a share
+of any sale for a while. A sale that's made when nobody is protected is a *direct sale*.
+
+One *person* may turn out to be in the sheet under several buyers' *records*. Once those are
+*merged*, their events count as one history. [NOTES.md](NOTES.md) has the finer rules.
+
+## Listing who is protected
+Run `stet build` in this folder, which writes the command to tmp/main. Then give the command a
+policy and a sheet of events.
 
     $ tmp/main example/policy.json example/events.csv --at 2026-03-05
     As of 2026-03-05 23:59:59, Dubai time
@@ -24,7 +45,8 @@ left out. `--buyer` and `--project` narrow the list, and "marina gate" finds "Ma
 `--history` says what each event did and why. The exit code is 1 for a bad policy or row, 2 for a
 bad command or an unreadable file, and 3 if output was lost.
 
-**The policy** is JSON, as in [example/policy.json](example/policy.json).
+## The policy
+The policy is JSON, as in [example/policy.json](example/policy.json).
 
 | Field | What it gives |
 |-|-|
@@ -36,23 +58,25 @@ bad command or an unreadable file, and 3 if output was lost.
 | `commission_percent` | Optional. The percentage of a sale's price that is its commission, above 0 and at most 100, with up to two decimals |
 | `brokers`, `projects` | Each optional. A list of names. Even if it's empty, an event is refused unless its broker or project is exactly one of them |
 
-One policy covers all projects and all dates. Without those lists any name is accepted, so "Palm Realty" can renew its protection as "Palm Realty
-LLC", and "Marina Gate" and "Marina-Gate" each have a protected broker.
+One policy covers all projects and all dates. Without those lists any name is accepted, so "Palm
+Realty" can renew its protection as "Palm Realty LLC", and "Marina Gate" and "Marina-Gate" each have
+a protected broker.
 
-**The events** are CSV, as in [example/events.csv](example/events.csv). Rows may be in any order. Of
-those with the same time, registrations count first and then the others, each from the top down.
-One bad row fails the whole sheet. Every row has `at`, `event` and `buyer`. A time is Dubai's, as in `2026-03-01 14:30`, unless it has
-seconds and an offset, as in `2026-03-01T10:30:00Z`.
+## The events
+The sheet of events is CSV, as in [example/events.csv](example/events.csv). Rows may be in any order.
+Of those with the same time, registrations count first and then the others, each from the top down.
+One bad row fails the whole sheet. Every row has `at`, `event` and `buyer`. A time is Dubai's, as in
+`2026-03-01 14:30`, unless it has seconds and an offset, as in `2026-03-01T10:30:00Z`.
 
 | `event` | Other columns | What it does |
 |-|-|-|
 | `registration` | `project`, `broker` | Starts the broker's period, the first time only |
 | an activity, such as `viewing` | `project`, `broker` | If it qualifies and the broker has registered the buyer, extends or restarts their period |
 | `switch` | `project`, `broker` | Gives protection to that broker, at the buyer's request, or renews it if they have it |
-| `reservation` | `project`, `unit`, and `price` if the policy has a commission | Is credited to the protected broker, who earns any `sale_days`, or else is a direct sale. Entering it again changes nothing, until it's cancelled |
+| `reservation` | `project`, `unit`, and `price` if the policy has a commission | Is credited to the protected broker, who earns any `sale_days`, or else is a direct sale. If the person already has an uncancelled sale of that unit, it's a *repeat*, and changes nothing |
 | `cancellation` | `project`, `unit` | Ends the person's sale of that unit, so nobody earns money from it. Their next reservation of it is a new sale, but earns no days |
 | `payout` | `project`, `unit`, `broker`, `amount` | Records money paid to the broker for the person's unit or, with a leading minus, recovered |
-| `same_person` | `same_as` | Combines two buyers' records, in every project |
+| `same_person` | `same_as` | Merges two buyers' records, in every project |
 
 A unit has one spelling in each project. Once a row has "A-7", one with "a-7" fails the sheet, as a
 broker's second spelling does. "A7" is another unit.
@@ -67,7 +91,18 @@ entered again doesn't correct the first one's price, and a switch back doesn't u
 was entered under two records, add a `same_person` row, and the later one becomes a repeat. A
 cancellation applies to all of a person's records, so once they're merged it would end the real sale.
 
-**The command warns,** on standard error, of a row that may be a slip, and gives its line:
+## The days that a sale earns
+With `sale_days`, a sale protects the credited broker for that many days from the day of the sale,
+unless their period is already longer. If it adds days, its line in the history ends as in `; Palm
+Realty is protected through 2026-04-30`. A sale isn't a qualifying activity, and the buyer can still
+ask for another broker. **A cancellation never changes who is protected,** so a cancelled sale keeps
+its days, and only a person's first reservation of a unit earns any. **A broker can still earn days by
+reserving and cancelling a different unit each time.** One policy covers all dates, so adding or
+changing `sale_days` applies to earlier sales too, and can change who is credited with those that
+followed them.
+
+## Warnings
+The command warns, on standard error, of a row that may be a slip, and gives its line:
 - The first row of a record that's only in `same_person` rows, which may be mistyped.
 - A cancellation whose person has no earlier reservation of that unit.
 - A repeat whose price isn't its sale's, if the policy has a commission. The sale's price stands.
@@ -82,26 +117,12 @@ Warnings go by the whole sheet and all its merges, whatever the options, and cha
 nor the exit code. Buyers are compared exactly, and other typing slips in a buyer aren't caught: a
 reservation under "b-101" for "B-101" is a direct sale.
 
-Brokers whose periods are running stand in line, in the order in which they arrived. The first is
-protected and the rest are contesting, with their own periods running meanwhile. After enough silence a period lapses, and the next in line
-takes over. Periods end at midnight in Dubai, so 30 days from January 1 lasts through January 31.
-
-With `sale_days`, a sale protects the credited broker for that many days from the day of the sale,
-unless their period is already longer. If it adds days, its line in the history ends as in `; Palm
-Realty is protected through 2026-04-30`. A sale isn't a qualifying activity, and the buyer can still
-ask for another broker. **A cancellation never changes who is protected,** so a cancelled sale keeps
-its days, and only a person's first reservation of a unit earns any. **A broker can still earn days by
-reserving and cancelling a different unit each time.** One policy covers all dates, so adding or
-changing `sale_days` applies to earlier sales too, and can change who is credited with those that
-followed them.
-
-[NOTES.md](NOTES.md) has the finer rules.
-
 ## The statement
 `--statement` prints, in place of the list, what each broker has earned, has been paid and is due as
 of `--at`. It exits with 1 if the policy has no `commission_percent`, and with 2 if it's given with
 `--history`. Here Dune Homes was paid for a sale that a later merge gave to Palm Realty.
 
+    $ tmp/main example/policy-with-commission.json example/sales.csv --statement --at 2026-02-28
     Statement as of 2026-02-28 23:59:59, Dubai time, in AED
 
     Dune Homes: earned 0.00, paid 60000.00, due -60000.00
@@ -163,9 +184,9 @@ records that the merges found by then connect.
 - **The buyer gets the broker whom they ask for.** That broker is protected for `registration_days`,
   even after a merge, unless the buyer asks for another under any of their records.
 - **No cancellation or payout changes who is protected,** contesting or owed a share, or until when.
-- **A person has at most one uncancelled sale of a unit.** A sale has the price of its earliest reservation,
-  and is credited to the broker who was protected then, or to no broker if none was. Later events can
-  cancel it but change nothing else about it, unless a merge brings in another record.
+- **A person has at most one uncancelled sale of a unit.** A sale has the price of its earliest
+  reservation, and is credited to the broker who was protected then, or to no broker if none was. Later
+  events can cancel it but change nothing else about it, unless a merge brings in another record.
 - **A cancellation ends the person's sale of that unit,** and nothing else ends a sale.
 - **A sale's shares add up to exactly 100%,** none is negative, and no broker is in it twice.
 - **With the office's lists, nobody outside them is protected, contesting or in a sale's shares,** and
@@ -200,7 +221,8 @@ All of these have the same limits.
 - **A panic isn't ruled out.** The proofs cover the calls that return.
 
 Most of the claims are in [src/guarantees.stet](src/guarantees.stet) and
-[src/ledger.stet](src/ledger.stet).
+[src/ledger.stet](src/ledger.stet). `stet prove` checks them, and `stet test --scripts` runs the
+tests, which include the two commands above.
 
 ## What's only tested
 The proofs start at `Ledger.record` and `Ledger.merge`, and stop at a `Standing` or a `Statement`.
