@@ -61,7 +61,7 @@ fn expect_statements_agree(steps: [Step], merges: [Merge], terms: Terms, today: 
   }
 }
 
-// Just the right rows get a warning, one each and in order, which names the unit and the doubt.
+// Just the right rows get a warning, one each and in order, which names the unit and the concern.
 fn expect_warnings_agree(steps: [Step], merges: [Merge], terms: Terms) {
   first_line = 2 + merges.size
   for has_prices in [true, false] {
