@@ -20,7 +20,7 @@ import ./people { Merge, People }
 import ./policy { Policy, Rate }
 import ./rules { Spot, Step, broker_in }
 import ./shares { Credit, Share }
-import ./spellings { Mention, Spellings, is_respelled, spelling_key, spellings_clash }
+import ./spellings { Mention, Scope, Spellings, is_respelled, spelling_key, spellings_clash }
 import ./standing { FormerBroker, Period, Reservation, Standing }
 import ./statement { Statement }
 

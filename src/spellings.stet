@@ -13,23 +13,6 @@ pub type Scope = projects | brokers | units(project: Name)
 // A name as an event spells it.
 pub data Mention { scope: Scope, name: Name }
 
-// These are in the order in which they're checked, which decides the refusal if two are wrong.
-pub fn mentions_in(event: Event) -> List<Mention> {
-  claim every scope: Scope {
-    every name: Name {
-      result.has(Mention { scope, name }) == (name_in(event, scope) == name)
-    }
-  }
-
-  var mentions: List<Mention> = [Mention { scope: :projects, name: event.project }]
-  if event.action.broker() is some(name) { mentions.push(Mention { scope: :brokers, name }) }
-  if event.action.unit() is some(name) {
-    mentions.push(Mention { scope: :units(event.project), name })
-  }
-
-  mentions
-}
-
 pub type Spellings { by_key: Map<(Scope, Text), Name> }
 
 pub fn Spellings.new() -> Spellings { Spellings { by_key: Map() } }

@@ -37,44 +37,28 @@ fn Ledger.new_names_in(self, event: Event) -> List<Mention> fails Refusal {
 
   proof spellings.clashes_are_recorded(@spellings, @events, event)
   var new_names = List<Mention>()
-  mentions = spellings.mentions_in(event)
-  for done, mention in mentions {
-    invariant every each in new_names {
-      mentions.has(each) and @spellings.under(each.scope, spelling_key(each.name)) is none
-    }
 
-    invariant every each in mentions[..done] {
-      is_listed(each, @policy)
-        and (new_names.has(each)
-          or @spellings.under(each.scope, spelling_key(each.name)) == each.name)
-    }
-
-    if @spellings.recorded(mention.scope, mention.name) is some(earlier) {
-      if earlier != mention.name { fail :spelled_two_ways(earlier, mention.name) }
-    } else {
-      // The office's lists may be long, so they're searched only when a name is first used.
-      check_listed(mention, @policy)
-      new_names.push(mention)
-    }
-  }
-
+  // This order decides the refusal if two names are wrong.
+  @note_name(:projects, event.project, edit new_names)
+  if event.action.broker() is some(name) { @note_name(:brokers, name, edit new_names) }
+  if event.action.unit() is some(name) { @note_name(:units(event.project), name, edit new_names) }
   new_names
 }
 
-fn check_listed(mention: Mention, policy: Policy) fails Refusal {
-  name = mention.name
-  match mention.scope {
-    :projects => if not policy.allows_project(name) { fail :unknown_project(name) }
-    :brokers => if not policy.allows_broker(name) { fail :unknown_broker(name) }
+// Adds `name` to `new_names`, unless it's recorded already.
+fn Ledger.note_name(self, scope: Scope, name: Name, edit new_names: List<Mention>) fails Refusal {
+  if @spellings.recorded(scope, name) is some(earlier) {
+    if earlier != name { fail :spelled_two_ways(earlier, name) }
+
+    return
+  }
+
+  // The office's lists may be long, so they're searched only when a name is first used.
+  match scope {
+    :projects => if not @policy.allows_project(name) { fail :unknown_project(name) }
+    :brokers => if not @policy.allows_broker(name) { fail :unknown_broker(name) }
     :units(_) => {}
   }
-}
 
-// This is only for claims, so it shares nothing with `check_listed`.
-spec fn is_listed(mention: Mention, policy: Policy) -> Bool {
-  match mention.scope {
-    :projects => if policy.projects is some(projects) { projects.has(mention.name) }
-    :brokers => rules.is_listed_broker(mention.name, policy)
-    :units(_) => true
-  }
+  new_names.push(Mention { scope, name })
 }
