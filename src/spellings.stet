@@ -13,7 +13,7 @@ pub type Scope = projects | brokers | units(project: Name)
 // A name as an event spells it.
 pub data Mention { scope: Scope, name: Name }
 
-pub type Spellings { by_key: Map<(Scope, Text), Name> }
+pub type Spellings { by_key: Map<Scope, Map<Text, Name>> }
 
 pub fn Spellings.new() -> Spellings { Spellings { by_key: Map() } }
 
@@ -21,7 +21,7 @@ pub fn Spellings.new() -> Spellings { Spellings { by_key: Map() } }
 pub fn Spellings.recorded(self, scope: Scope, name: Name) -> Name? {
   claim result == @under(scope, spelling_key(name))
 
-  @by_key.get((scope, spelling_key(name)))
+  (try @by_key.get(scope)).get(spelling_key(name))
 }
 
 pub fn Spellings.add(edit self, mentions: [Mention]) {
@@ -34,7 +34,7 @@ pub fn Spellings.add(edit self, mentions: [Mention]) {
   for done, mention in mentions {
     invariant @extend(old self, mentions[..done])
 
-    @by_key[(mention.scope, spelling_key(mention.name))] = mention.name
+    @by_key.get_or_insert(mention.scope, Map())[spelling_key(mention.name)] = mention.name
   }
 }
 

@@ -15,7 +15,9 @@ pub spec fn Spellings.are_those_in(self, events: [Event]) -> Bool {
   }
 }
 
-pub spec fn Spellings.under(self, scope: Scope, key: Text) -> Name? { @by_key.get((scope, key)) }
+pub spec fn Spellings.under(self, scope: Scope, key: Text) -> Name? {
+  (try @by_key.get(scope)).get(key)
+}
 
 // True if these are the spellings `before`, with those of `mentions` as well.
 pub spec fn Spellings.extend(self, before: Spellings, mentions: [Mention]) -> Bool {
